@@ -1,0 +1,124 @@
+// The family's sketch, which is all that the player knows before measuring anything.
+import ./lengths { Limit, Mark, Positions, Span, wall_thickness }
+
+// A space is a room if it's at least this many feet each way, inside.
+pub const smallest_room = 8
+
+// What a room takes out of a house, counting the wall that closes it off.
+pub const room_takes = smallest_room + wall_thickness
+
+// What a chimney or a cupboard takes, counted in the same way.
+pub const nook_takes_least = 3
+pub const nook_takes_most = 5
+
+// The middle of a doorway is at least this far from the middle of the walls on either hand.
+const doorway_clearance = 3
+
+// Rooms that adjoin share at least this much wall.
+const least_shared_wall = 3
+
+pub type Axis = across | down
+
+pub fn Axis.other(self) -> Axis {
+  if self == :across { :down } else { :across }
+}
+
+pub table Side | axis: Axis | is_start: Bool {
+  west         | :across    | true
+  east         | :across    | false
+  north        | :down      | true
+  south        | :down      | false
+}
+
+// The four walls round a space.
+pub data Walls { across: Span, down: Span }
+
+pub fn Walls.along(self, axis: Axis) -> Span {
+  if axis == :across { @across } else { @down }
+}
+
+pub fn Walls.is_room_sized(self, at: Positions) -> Bool {
+  @across.inside(at) >= smallest_room and @down.inside(at) >= smallest_room
+}
+
+pub data Room { name: Text, walls: Walls }
+
+pub type Front = wardrobe | chimney | cupboard
+
+// A place where a room may stop short of the wall that its neighbors reach. Behind a wardrobe the
+// two walls may be one and the same, and then there's no void at all.
+pub data Gap { room: Int, side: Side, front: Front, walls: Walls }
+
+// Its length is the number of feet that the gap takes out of the house.
+pub fn Gap.depth(self) -> Span { @walls.along(@side.axis) }
+
+// Doorways that line up, so that a tape can run straight through these rooms.
+pub data Sightline { axis: Axis, mark: Mark, rooms: List<Int> }
+
+// Two rooms that adjoin, where going from the first to the second is a step along the axis.
+pub data Neighbors { axis: Axis, first: Int, second: Int }
+
+pub data Sketch {
+  rooms: List<Room>,
+  gaps: List<Gap>,
+  sightlines: List<Sightline>,
+  neighbors: List<Neighbors>,
+  guess: Positions,  // Where the family drew each wall, which can't be trusted.
+}
+
+// What the sketch can be trusted for. None of it comes from the family's proportions.
+pub fn Sketch.limits(self) -> List<Limit> {
+  @rooms.flat_map(room_limits)
+    + @gaps.map(gap_limit)
+    + @neighbors.flat_map(pair => @neighbor_limits(pair))
+    + @sightlines.flat_map(line => @doorway_limits(line))
+}
+
+fn room_limits(room: Room) -> List<Limit> {
+  Axis.all.map(axis => Limit { span: room.walls.along(axis), least: room_takes })
+}
+
+fn gap_limit(gap: Gap) -> Limit {
+  if gap.front == :wardrobe { return Limit { span: gap.depth(), least: 0 } }
+  Limit { span: gap.depth(), least: nook_takes_least, most: nook_takes_most }
+}
+
+fn Sketch.neighbor_limits(self, pair: Neighbors) -> List<Limit> {
+  first = @rooms[pair.first].walls.along(pair.axis.other())
+  second = @rooms[pair.second].walls.along(pair.axis.other())
+  overlap(first, second, least_shared_wall)
+}
+
+fn Sketch.doorway_limits(self, line: Sightline) -> List<Limit> {
+  middle = Span { from: line.mark, to: line.mark }
+  line.rooms.flat_map(
+    room => overlap(@rooms[room].walls.along(line.axis.other()), middle, doorway_clearance)
+  )
+}
+
+// Each span ends at least this many feet beyond the start of the other.
+fn overlap(a: Span, b: Span, feet: Int) -> List<Limit> {
+  [
+    Limit { span: Span { from: a.from, to: b.to }, least: feet },
+    Limit { span: Span { from: b.from, to: a.to }, least: feet },
+  ]
+}
+
+// The positions in `gaps` of those that have a wardrobe in front.
+pub fn Sketch.wardrobes(self) -> List<Int> {
+  claim every gap: Int {
+    result.has(gap) == (0 <= gap < @gaps.size and @gaps[gap].front == :wardrobe)
+  }
+
+  var found = List<Int>()
+  for index, gap in @gaps {
+    if gap.front == :wardrobe { found.push(index) }
+  }
+
+  found
+}
+
+// Such as "Library wardrobe".
+pub fn Sketch.gap_name(self, gap: Int) -> Text {
+  "{@rooms[@gaps[gap].room].name} {@gaps[gap].front.name}"
+}
