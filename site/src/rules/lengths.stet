@@ -30,4 +30,4 @@ pub fn Limit.holds(self, at: Positions) -> Bool { @least <= @span.length(at) <= 
 
 pub fn obeys(at: Positions, limits: [Limit]) -> Bool { limits.all(limit => limit.holds(at)) }
 
-pub fn is_house_sized(at: Positions) -> Bool { at.all(feet => -far <= 2 * feet <= far) }
+pub fn is_house_sized(at: Positions) -> Bool { at.all(a => at.all(b => b - a <= far)) }

@@ -1,0 +1,37 @@
+// Makes up a real floor plan for a sketch.
+import random { Rng }
+import ./bounds { Bounds }
+import ./lengths { Span }
+import ./plan { Plan }
+import ./settle { Wish, settle }
+import ./sketch { Axis, Gap, Sketch, nook_takes_least, nook_takes_most, room_takes }
+
+pub fn build(sketch: Sketch, secret: Int, edit rng: Rng) -> Plan {
+  var depths = List<Wish>(), sizes = List<Wish>()
+  for index, gap in sketch.gaps {
+    length = if index == secret { room_takes + rng.below(3) } else { nook_length(gap, edit rng) }
+    depths.push(Wish { span: gap.depth(), length })
+  }
+
+  for room in sketch.rooms {
+    for axis in Axis.all {
+      sizes.push(misjudged(room.walls.along(axis), sketch, edit rng))
+    }
+  }
+
+  rng.shuffle(edit sizes)
+  at = settle(settle(Bounds().narrowed(sketch.limits()), depths), sizes).example()
+  Plan.checked(sketch, at, secret) else panic("the sketch has no space for its secret room")
+}
+
+// Half of the innocent wardrobes stand against a plain wall.
+fn nook_length(gap: Gap, edit rng: Rng) -> Int {
+  if gap.front == :wardrobe and rng.chance(0.5) { return 0 }
+  rng.between(nook_takes_least, nook_takes_most)
+}
+
+// A real length for a span, which the family may have drawn far too long or too short.
+fn misjudged(span: Span, sketch: Sketch, edit rng: Rng) -> Wish {
+  length = span.length(sketch.guess) * rng.between(55, 150) / 100
+  Wish { span, length: max(length, room_takes + rng.between(2, 4)) }
+}

@@ -1,0 +1,31 @@
+// The one real floor plan, which every measurement is taken from.
+import ./lengths { Positions, is_house_sized, obeys }
+import ./sketch { Sketch, nook_takes_most }
+
+// `secret` is the position in the sketch's gaps of the missing room.
+pub type Plan { pub readonly sketch: Sketch, pub readonly at: Positions, pub readonly secret: Int }
+  // The sketch is right about which rooms adjoin, and which doorways line up.
+  claim is_house_sized(@at) and obeys(@at, @sketch.limits())
+  // Exactly one void is large enough to be a room, and it's behind a wardrobe.
+  claim 0 <= @secret < @sketch.gaps.size and @sketch.gaps[@secret].front == :wardrobe
+  claim every index, gap in @sketch.gaps { gap.walls.is_room_sized(@at) == (index == @secret) }
+  // None of the others is deeper than a chimney.
+  claim every index, gap in @sketch.gaps {
+    index == @secret or gap.depth().length(@at) <= nook_takes_most
+  }
+
+// Returns none unless these positions keep the rules above.
+pub fn Plan.checked(sketch: Sketch, at: Positions, secret: Int) -> Plan? {
+  claim if result is some(plan) {
+    plan.sketch == sketch and plan.at == at and plan.secret == secret
+  }
+
+  hidden = try sketch.gaps.get(secret)
+  if hidden.front != :wardrobe or not hidden.walls.is_room_sized(at) { return none }
+  if not is_house_sized(at) or not obeys(at, sketch.limits()) { return none }
+  for index, gap in sketch.gaps {
+    if index != secret and gap.depth().length(at) > nook_takes_most { return none }
+  }
+
+  Plan { sketch, at, secret }
+}
