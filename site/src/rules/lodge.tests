@@ -3,7 +3,9 @@ import ./draft { Draft, bare, fitted }
 import ./bounds { Bounds }
 import ./lengths { Positions, exactly }
 import ./plan { Plan }
+import ./game { Game }
 import ./sketch { Sketch }
+import ./tape { Run, all_runs }
 
 pub fn lodge() -> Sketch {
   Draft {
@@ -41,4 +43,16 @@ pub fn lodge_positions(library: Int, study: Int, hall_down: Int, gaps: [Int]) ->
 // Library's wardrobe hides 10 ft, the Study's chimney takes 4, and the Hall's wardrobe hides 3.
 pub fn lodge_plan() -> Plan {
   Plan.checked(lodge(), lodge_positions(12, 10, 9, [10, 4, 3]), 0) else panic("the plan is sound")
+}
+
+pub fn lodge_run(title: Str) -> Run {
+  drawn = lodge()
+  all_runs(drawn).first_where(run => run.title(drawn) == title) else panic("there's no such run")
+}
+
+// A game in which the runs with these titles have been measured.
+pub fn measured(real: Plan, titles: [Str]) -> Game {
+  var visit = Game(real, 6)
+  for title in titles { expect visit.measure(lodge_run(title)) }
+  visit
 }

@@ -1,0 +1,57 @@
+// One visit to one house. The real plan is private to this file until a wardrobe has been moved.
+import ./plan { Plan }
+import ./sketch { Sketch }
+import ./tape { Reading, Run, all_runs }
+
+pub type Game {
+  plan: Plan,
+  pub readonly allowance: Size,
+  pub readonly readings: List<Reading>,
+  pub readonly moved: Int?,
+}
+  // The tape is limited.
+  claim @readings.size <= @allowance
+  // Every length is taken from the one real plan.
+  claim every reading in @readings { reading.feet == reading.run.span.inside(@plan.at) }
+
+pub fn Game.new(plan: Plan, allowance: Size) -> Game {
+  Game { plan, allowance, readings: [], moved: none }
+}
+
+pub fn Game.sketch(self) -> read Sketch { @plan.sketch }
+
+pub fn Game.measurements_left(self) -> Int { @allowance - @readings.size }
+
+pub fn Game.can_measure(self) -> Bool { @moved is none and @measurements_left() > 0 }
+
+// Returns false if the tape can't be laid there, or can't be used any more.
+pub fn Game.measure(edit self, run: Run) -> Bool {
+  spec has_tape = old @readings.size < (old @allowance)
+  claim result == (has_tape and @moved is none and all_runs(@plan.sketch).has(run))
+  claim identical(self, Game { ..old self, readings: @readings })
+  claim if result {
+    @readings == old @readings + [Reading { run, feet: run.span.inside(@plan.at) }]
+  }
+
+  claim if not result { identical(self, old self) }
+
+  if not @can_measure() or not all_runs(@plan.sketch).has(run) { return false }
+  @readings.push(Reading { run, feet: run.span.inside(@plan.at) })
+  true
+}
+
+// Returns false if there's no wardrobe there, or one has been moved already.
+pub fn Game.move_wardrobe(edit self, gap: Int) -> Bool {
+  claim result == (old @moved is none and @plan.sketch.wardrobes().has(gap))
+  claim identical(self, if result { Game { ..old self, moved: gap } } else { old self })
+
+  if @moved is not none or not @plan.sketch.wardrobes().has(gap) { return false }
+  @moved = gap
+  true
+}
+
+pub fn Game.revealed(self) -> Plan? {
+  claim result == if @moved is none { none } else { some(@plan) }
+
+  if @moved is none { none } else { @plan }
+}
