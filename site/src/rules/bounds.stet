@@ -78,7 +78,7 @@ pub fn Bounds.narrowed(self, limits: [Limit]) -> Bounds {
   claim result.is_within(self)
   claim every at: Positions {
     if @admits(at) and obeys(at, limits) {
-      result.admits(at) and limits.all(limit => result.ensures(limit))
+      result.admits(at) and every limit in limits { result.ensures(limit) }
     }
   }
 
@@ -92,4 +92,19 @@ pub fn Bounds.example(self) -> Positions {
   claim @admits(result)
 
   @reach[0]
+}
+
+// Bounds that allow whatever either of two others allows.
+pub fn Bounds.either(self, other: Bounds) -> Bounds {
+  claim @is_within(result) and other.is_within(result)
+  claim every outer: Bounds {
+    if @is_within(outer) and other.is_within(outer) { result.is_within(outer) }
+  }
+
+  Bounds {
+    reach: List.filled_by(
+      mark_count,
+      a => List.filled_by(mark_count, b => max(@reach[a][b], other.reach[a][b])),
+    ),
+  }
 }

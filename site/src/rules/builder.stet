@@ -1,6 +1,7 @@
 // Makes up a real floor plan for a sketch.
 import random { Rng }
 import ./bounds { Bounds }
+import ./fit { arrange }
 import ./lengths { Span }
 import ./plan { Plan }
 import ./settle { Wish, settle }
@@ -20,7 +21,7 @@ pub fn build(sketch: Sketch, secret: Int, edit rng: Rng) -> Plan {
   }
 
   rng.shuffle(edit sizes)
-  at = settle(settle(Bounds().narrowed(sketch.limits()), depths), sizes).example()
+  at = arrange(sketch, settle(settle(Bounds().narrowed(sketch.limits()), depths), sizes))
   Plan.checked(sketch, at, secret) else panic("the sketch has no space for its secret room")
 }
 

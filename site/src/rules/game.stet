@@ -1,4 +1,7 @@
 // One visit to one house. The real plan is private to this file until a wardrobe has been moved.
+import ./findings { Findings, deduce, hides_room, honors }
+import ./fit { fit }
+import ./lengths { Positions, obeys }
 import ./plan { Plan }
 import ./sketch { Sketch }
 import ./tape { Reading, Run, all_runs }
@@ -54,4 +57,29 @@ pub fn Game.revealed(self) -> Plan? {
   claim result == if @moved is none { none } else { some(@plan) }
 
   if @moved is none { none } else { @plan }
+}
+
+pub fn Game.findings(self) -> Findings {
+  // The page never rules out the real room, or any real length.
+  claim result.suspects.has(@plan.secret) and result.bounds.admits(@plan.at)
+
+  deduce(@plan.sketch, @readings)
+}
+
+// Where to draw each wall.
+pub fn Game.drawing(self) -> Positions {
+  // The sketch always honors the measurements taken.
+  claim honors(result, @readings)
+
+  // However it stretches, rooms still adjoin and doorways still line up.
+  claim obeys(result, @plan.sketch.limits())
+
+  fit(@plan.sketch, @findings().bounds)
+}
+
+// The sketch never borrows from what's unknown: two houses that have measured the same so far are
+// drawn the same, however much their real plans differ.
+pub proof fn never_borrows(one: Game, other: Game) {
+  require identical(one.plan.sketch, other.plan.sketch) and identical(one.readings, other.readings)
+  claim one.drawing() == other.drawing() and one.findings() == other.findings()
 }

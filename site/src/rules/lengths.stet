@@ -3,7 +3,7 @@
 pub const wall_thickness = 1
 pub const mark_count = 64
 
-// No house is wider than this, so it stands in for "no upper limit".
+// No house is wider than this, so it stands in for "no limit".
 pub const far = 500
 
 // A mark names the middle of a wall, or of a row of doorways, without saying where that is.
@@ -22,12 +22,20 @@ pub fn Span.length(self, at: Positions) -> Int { at[@to] - at[@from] }
 pub fn Span.inside(self, at: Positions) -> Int { @length(at) - wall_thickness }
 
 // Something that's known about a span's length.
-pub data Limit { span: Span, least: Int, most: Int = far }
+pub data Limit { span: Span, least: Int = -far, most: Int = far }
 
 pub fn exactly(span: Span, length: Int) -> Limit { Limit { span, least: length, most: length } }
 
-pub fn Limit.holds(self, at: Positions) -> Bool { @least <= @span.length(at) <= @most }
+pub spec fn Limit.holds(self, at: Positions) -> Bool {
+  @least <= at[@span.to] - at[@span.from] <= @most
+}
 
-pub fn obeys(at: Positions, limits: [Limit]) -> Bool { limits.all(limit => limit.holds(at)) }
+pub spec fn obeys(at: Positions, limits: [Limit]) -> Bool {
+  every limit in limits { limit.holds(at) }
+}
 
-pub fn is_house_sized(at: Positions) -> Bool { at.all(a => at.all(b => b - a <= far)) }
+pub spec fn is_house_sized(at: Positions) -> Bool {
+  every a: Mark {
+    every b: Mark { at[b] - at[a] <= far }
+  }
+}

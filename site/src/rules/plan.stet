@@ -1,5 +1,5 @@
 // The one real floor plan, which every measurement is taken from.
-import ./lengths { Positions, is_house_sized, obeys }
+import ./lengths { Positions, far, is_house_sized, obeys }
 import ./sketch { Sketch, nook_takes_most }
 
 // `secret` is the position in the sketch's gaps of the missing room.
@@ -22,7 +22,11 @@ pub fn Plan.checked(sketch: Sketch, at: Positions, secret: Int) -> Plan? {
 
   hidden = try sketch.gaps.get(secret)
   if hidden.front != :wardrobe or not hidden.walls.is_room_sized(at) { return none }
-  if not is_house_sized(at) or not obeys(at, sketch.limits()) { return none }
+  if at.any(a => at.any(b => b - a > far)) { return none }
+  for limit in sketch.limits() {
+    if not (limit.least <= limit.span.length(at) <= limit.most) { return none }
+  }
+
   for index, gap in sketch.gaps {
     if index != secret and gap.depth().length(at) > nook_takes_most { return none }
   }

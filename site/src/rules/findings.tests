@@ -1,0 +1,30 @@
+import ./game { Game }
+import ./lodge { lodge_plan, lodge_run, measured }
+
+fn depth_ranges(visit: Game) -> List<(Int, Int)> {
+  bounds = visit.findings().bounds
+  visit.sketch().gaps.map(gap => (bounds.least(gap.depth()), bounds.most(gap.depth())))
+}
+
+test "every wardrobe is a suspect until two routes can be compared" {
+  expect measured(lodge_plan(), []).findings().suspects == [0, 2]
+  expect measured(lodge_plan(), ["Hall, west to east"]).findings().suspects == [0, 2]
+}
+
+test "a chimney explains only some of 14 missing feet" {
+  visit = measured(lodge_plan(), ["Hall, west to east", "Library to Study"])
+  expect visit.findings().suspects == [0]
+  expect depth_ranges(visit) == [(9, 11), (3, 5), (0, 5)]
+}
+
+test "clearing every other wardrobe finds the room too" {
+  visit = measured(lodge_plan(), ["Kitchen, north to south", "Library to Hall"])
+  expect visit.findings().suspects == [0]
+  expect depth_ranges(visit)[2] == (3, 3)
+}
+
+test "a length is known only if it follows from the readings" {
+  found = measured(lodge_plan(), ["Library, west to east", "Library to Study"]).findings()
+  expect found.known_inside(lodge_run("Study, west to east").span) == 10
+  expect found.known_inside(lodge_run("Hall, west to east").span) is none
+}
