@@ -1,0 +1,85 @@
+// A surveyor who knows only what the player knows. She gives the hints, and she tries each plan
+// before it's played, to make sure that the tape is enough.
+import ./findings { Findings }
+import ./game { Game }
+import ./route { Link, cheapest_route }
+import ./sketch { Sketch }
+import ./tape { Run, all_runs }
+
+// Measuring `run` is the first of `count` measurements that would test the wardrobe. The sum that
+// they make has so many suspects in it, and so many nooks of unknown depth.
+pub data Advice { run: Run, wardrobe: Int, count: Int, suspects_tested: Int, nooks: Int }
+
+type Piece = known | unmeasured(Run) | nook | suspect
+
+// Passing through another suspect is free, since the same sum then tests them both.
+table cost_of(piece: Piece) -> Size {
+  :suspect       => 0
+  :known         => 1
+  :nook          => 30
+  :unmeasured(_) => 100
+}
+
+pub fn advise(sketch: Sketch, found: Findings) -> Advice? {
+  if found.is_certain() { return none }
+  links = all_links(sketch, found)
+  options = found.suspects.filter_map(wardrobe => plan_test(sketch, links, wardrobe))
+  options.min_by(
+    advice => (100 * advice.count / advice.suspects_tested, advice.count, advice.nooks)
+  )
+}
+
+fn all_links(sketch: Sketch, found: Findings) -> List<Link<Piece>> {
+  var links = List<Link<Piece>>()
+  for run in all_runs(sketch) {
+    source = if found.known_inside(run.span) is none { Piece.unmeasured(run) } else { Piece.known }
+    links.push(Link { span: run.span, cost: cost_of(source), source })
+  }
+
+  for index, gap in sketch.gaps {
+    is_known = found.known_inside(gap.depth()) is not none
+    source: Piece = if is_known {
+      :known
+    } else if found.suspects.has(index) {
+      :suspect
+    } else {
+      :nook
+    }
+
+    links.push(Link { span: gap.depth(), cost: cost_of(source), source })
+  }
+
+  links
+}
+
+// Looks for a way round from the front of a wardrobe's gap to its back. If the cheapest has been
+// measured already and settled nothing, she tries again with fewer unknowns in the sum.
+fn plan_test(sketch: Sketch, links: [Link<Piece>], wardrobe: Int) -> Advice? {
+  depth = sketch.gaps[wardrobe].depth()
+  var usable = links.filter(link => link.span != depth)
+  if go_round(sketch, usable, wardrobe) is some(advice) { return advice }
+  usable.retain(link => link.source != :suspect)
+  if go_round(sketch, usable, wardrobe) is some(advice) { return advice }
+  usable.retain(link => link.source != :nook)
+  go_round(sketch, usable, wardrobe)
+}
+
+fn go_round(sketch: Sketch, links: [Link<Piece>], wardrobe: Int) -> Advice? {
+  var runs = List<Run>(), suspects_tested = 1, nooks = 0
+  for step in try cheapest_route(links, sketch.gaps[wardrobe].depth()) {
+    if step.source is :unmeasured(run) { runs.push(run) }
+    if step.source is :suspect { suspects_tested += 1 }
+    if step.source is :nook { nooks += 1 }
+  }
+
+  Advice { run: try runs.first(), wardrobe, count: runs.size, suspects_tested, nooks }
+}
+
+// Follows her own advice for as long as the tape lasts.
+pub fn survey(take visit: Game) -> Game {
+  while advise(visit.sketch(), visit.findings()) is some(advice) {
+    if not visit.measure(advice.run) { break }
+  }
+
+  visit
+}
