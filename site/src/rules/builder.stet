@@ -8,20 +8,24 @@ import ./settle { Wish, settle }
 import ./sketch { Axis, Gap, Sketch, nook_takes_least, nook_takes_most, room_takes }
 
 pub fn build(sketch: Sketch, secret: Int, edit rng: Rng) -> Plan {
-  var depths = List<Wish>(), sizes = List<Wish>()
+  var depths = List<Wish>(), fronts = List<Wish>(), rest = List<Wish>()
   for index, gap in sketch.gaps {
     length = if index == secret { room_takes + rng.below(3) } else { nook_length(gap, edit rng) }
     depths.push(Wish { span: gap.depth(), length })
+
+    // The room in front is sized before the others, or being cramped would give its secret away.
+    fronts.push(misjudged(sketch.rooms[gap.room].walls.along(gap.side.axis), sketch, edit rng))
   }
 
   for room in sketch.rooms {
     for axis in Axis.all {
-      sizes.push(misjudged(room.walls.along(axis), sketch, edit rng))
+      rest.push(misjudged(room.walls.along(axis), sketch, edit rng))
     }
   }
 
-  rng.shuffle(edit sizes)
-  at = arrange(sketch, settle(settle(Bounds().narrowed(sketch.limits()), depths), sizes))
+  rng.shuffle(edit rest)
+  opened = settle(Bounds().narrowed(sketch.limits()), depths)
+  at = arrange(sketch, settle(settle(opened, fronts), rest))
   Plan.checked(sketch, at, secret) else panic("the sketch has no space for its secret room")
 }
 

@@ -1,0 +1,48 @@
+// The eight houses, and how a game is dealt in one.
+import random
+import ./builder { build }
+import ./draft { Draft }
+import ./game { Game }
+import ./maps
+import ./surveyor { survey }
+
+pub table House | title: Str        | allowance: Size {
+  cottage       | "Wren Cottage"    | 4
+  farm          | "Tallow Farm"     | 6
+  inn           | "The Mermaid Inn" | 6
+  rectory       | "The Old Rectory" | 7
+  villa         | "Gull House"      | 7
+  grange        | "Abbot’s Grange"  | 8
+  hall          | "Ravensmoor Hall" | 9
+  manor         | "Great Wyvern"    | 10
+}
+
+pub table draft_of(house: House) -> Draft {
+  :cottage => maps.cottage
+  :farm    => maps.farm
+  :inn     => maps.inn
+  :rectory => maps.rectory
+  :villa   => maps.villa
+  :grange  => maps.grange
+  :hall    => maps.hall
+  :manor   => maps.manor
+}
+
+const most_tries = 200
+
+pub fn House.next(self) -> House? { House.all.get(Int(self) + 1) }
+
+// A new game, in which the tape is enough to find the room without guessing.
+pub fn House.deal(self, seed: Int) -> Game {
+  sketch = draft_of(self).sketch()
+  var rng = random.stream(seed, Int(self))
+
+  // The wardrobe is chosen just once, so that those that are hard to test are no less likely.
+  secret = rng.choice(sketch.wardrobes()) else panic("a house has wardrobes")
+  for _ in 0..most_tries {
+    dealt = Game(build(sketch, secret, edit rng), @allowance)
+    if survey(dealt).findings().is_certain() { return dealt }
+  }
+
+  panic("the tape is too short for this house")
+}

@@ -1,0 +1,79 @@
+import ./lengths { Positions, Span }
+import ./sketch { Sketch }
+import ./sums { find_sums }
+import ./tape { all_runs }
+
+fn do_overlap(a: Span, b: Span, at: Positions) -> Bool {
+  max(at[a.from], at[b.from]) < min(at[a.to], at[b.to])
+}
+
+fn expect_no_overlap(drawn: Sketch, at: Positions) {
+  spaces = drawn.rooms.map(room => room.walls) + drawn.gaps.map(gap => gap.walls)
+  for index, a in spaces {
+    for b in spaces[..index] {
+      expect not (do_overlap(a.across, b.across, at) and do_overlap(a.down, b.down, at))
+    }
+  }
+}
+
+test "every house can be dealt, with its room behind any of its wardrobes" {
+  set_time_limit(120s)
+  house = each(House.all)
+  wardrobes = draft_of(house).sketch().wardrobes()
+  var secrets = Set<Int>()
+  for seed in 0..60 {
+    dealt = house.deal(seed)
+    expect dealt.findings().suspects == wardrobes
+    secrets.add(survey(dealt).findings().suspects[0])
+  }
+
+  expect secrets.size == wardrobes.size
+}
+
+test "every doorway joins two neighbors, has nothing in its way, and no room is shut in" {
+  drawn = draft_of(each(House.all)).sketch()
+  for line in drawn.sightlines {
+    for step in 1..line.rooms.size {
+      (first, second) = (line.rooms[step - 1], line.rooms[step])
+      expect drawn.neighbors.any(
+        pair => (pair.axis, pair.first, pair.second) == (line.axis, first, second)
+      )
+      for gap in drawn.gaps {
+        expect gap.side.axis != line.axis
+          or gap.room != if gap.side.is_start { second } else { first }
+      }
+    }
+  }
+
+  var reached = Set.of([0])
+  for _ in drawn.rooms {
+    for line in drawn.sightlines {
+      if not line.rooms.any(room => reached.has(room)) { continue }
+      for room in line.rooms { reached.add(room) }
+    }
+  }
+
+  expect reached.size == drawn.rooms.size
+}
+
+test "whatever is measured, no spaces overlap and each sum's gaps hold what it misses" (
+  house: House,
+  seed: u32,
+) {
+  set_time_limit(120s)
+  var visit = house.deal(seed), rng = random.new(seed)
+  drawn = draft_of(house).sketch()
+  for run in rng.sample(all_runs(drawn), house.allowance) {
+    expect visit.measure(run)
+    expect_no_overlap(drawn, visit.drawing())
+  }
+
+  expect visit.move_wardrobe(drawn.wardrobes()[0])
+  real = visit.revealed() else panic("a wardrobe was moved")
+  expect_no_overlap(drawn, real.at)
+  depths = drawn.gaps.map(gap => gap.depth().length(real.at))
+  for sum in find_sums(drawn, visit.readings) {
+    expect sum.missing()
+      == sum.shorter.gaps.sum(gap => depths[gap]) - sum.longer.gaps.sum(gap => depths[gap])
+  }
+}
