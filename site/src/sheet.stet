@@ -1,0 +1,33 @@
+// The sheet of paper that the sketch is drawn on.
+import extra/zoomable { Zoomable }
+import ./drawing/fixtures { Furniture, Patterns, Voids, placement }
+import ./drawing/rooms { RoomNames, Rooms }
+import ./visit
+
+pub view Sheet() {
+  live placed = visit.placed
+  live paper = @placed.paper()
+
+  <div class="sheet">
+    <Zoomable label="Sketch of {visit.house.title}" fills={true} most={4.0} key={visit.house}>
+      <svg
+        class="sketch"
+        viewBox="{@paper.across.start} {@paper.down.start} {@paper.across.size()} {@paper.down.size()}"
+      >
+        <Patterns/>
+        <Rooms placed={@placed} found={visit.found}/>
+        <Voids placed={@placed} found={visit.found}/>
+        for index, gap in @placed.sketch.gaps key index {
+          <g transform={placement(@placed, gap)}><Furniture front={gap.front}/></g>
+        }
+        <RoomNames placed={@placed} found={visit.found}/>
+      </svg>
+    </Zoomable>
+    <svg class="compass" viewBox="-20 -34 40 56" role="img" aria-label="North is up">
+      <circle r="12"/>
+      <path d="M0 -19L5 0L0 19L-5 0ZM-17 0H17"/>
+      <path class="needle" d="M0 -19L5 0H-5Z"/>
+      <text y="-23">"N"</text>
+    </svg>
+  </div>
+}

@@ -1,0 +1,87 @@
+/* The page is a desk, with the sketch on the left and the notebook on the right. */
+body {
+  background: radial-gradient(ellipse at 40% 20%, #33494420, #0006), var(--baize);
+}
+
+.desk {
+  display: grid;
+  grid-template: auto minmax(0, 1fr) / minmax(0, 1fr);
+  gap: 0.75rem;
+  height: 100dvh;
+  min-height: 36rem;
+  max-width: 100rem;
+  margin: auto;
+  background: none;
+  padding: 0.75rem 1.5rem 1.25rem;
+  color: var(--ink);
+  font-variant-numeric: lining-nums;
+}
+
+.masthead {
+  display: flex;
+  align-items: center;
+  gap: 0.5rem;
+  color: var(--paper);
+
+  h1 { margin: 0 auto 0 0; font-size: 1.6rem; font-weight: 400; color: inherit }
+
+  .missing {
+    padding: 0 0.3em;
+    border: 1px dashed var(--brass);
+    color: var(--brass);
+    font-style: italic;
+  }
+}
+
+main {
+  display: grid;
+  grid-template: minmax(0, 1fr) / minmax(0, 1fr) 24rem;
+  gap: 1rem;
+}
+
+.drawing-board {
+  display: grid;
+  grid-template: auto minmax(0, 1fr) / minmax(0, 1fr);
+  border-radius: 3px;
+  /* The sketch has been folded in four. */
+  background:
+    linear-gradient(90deg, #0000 47%, #5a3c100d 50%, #fff5 50.1%, #0000 52%),
+    linear-gradient(#0000 46%, #5a3c100b 50%, #fff5 50.1%, #0000 53%),
+    var(--paper);
+  box-shadow: inset 0 0 5rem #a9803a38, 0 0.5rem 1.5rem #0007;
+
+  > header {
+    display: flex;
+    flex-wrap: wrap;
+    align-items: center;
+    justify-content: space-between;
+    gap: 0.25rem 1rem;
+    padding: 1rem 1.5rem 0;
+  }
+
+  h2 { margin: 0; font-size: 1.7rem; font-style: italic; font-weight: 400 }
+}
+
+.sheet { position: relative }
+
+.compass {
+  position: absolute;
+  bottom: 0.75rem;
+  left: 1.25rem;
+  width: 2.5rem;
+  fill: none;
+  stroke: var(--pencil);
+  pointer-events: none;
+
+  .needle, text { fill: var(--pencil); stroke: none; font-size: 13px; text-anchor: middle }
+}
+
+@media (max-width: 56rem) {
+  .desk { height: auto; padding: 0.5rem }
+  .masthead h1 { font-size: 1.15rem }
+  main { grid-template: auto / minmax(0, 1fr); gap: 0.5rem }
+  .drawing-board > header { padding: 0.6rem 0.75rem 0 }
+  .drawing-board h2 { font-size: 1.3rem }
+  .sheet { height: min(100vw, 56dvh) }
+  .compass { left: 0.4rem; bottom: 0.3rem; width: 1.5rem }
+}
