@@ -7,13 +7,13 @@ import ./maps
 import ./surveyor { survey }
 
 pub table House | title: Str        | allowance: Size {
-  cottage       | "Wren Cottage"    | 4
+  cottage       | "Wren Cottage"    | 5
   farm          | "Tallow Farm"     | 6
   inn           | "The Mermaid Inn" | 6
   rectory       | "The Old Rectory" | 7
-  villa         | "Gull House"      | 7
-  grange        | "Abbot’s Grange"  | 8
-  hall          | "Ravensmoor Hall" | 9
+  villa         | "Gull House"      | 8
+  grange        | "Abbot’s Grange"  | 9
+  hall          | "Ravensmoor Hall" | 10
   manor         | "Great Wyvern"    | 10
 }
 

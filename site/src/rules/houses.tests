@@ -77,3 +77,20 @@ test "whatever is measured, no spaces overlap and each sum's gaps hold what it m
       == sum.shorter.gaps.sum(gap => depths[gap]) - sum.longer.gaps.sum(gap => depths[gap])
   }
 }
+
+// With these odds, a deal won't run out of tries.
+test "wherever the room is, the tape is enough in at least a fifth of the plans" {
+  set_time_limit(120s)
+  house = each(House.all)
+  drawn = draft_of(house).sketch()
+  var rng = random.new(1)
+  for secret in drawn.wardrobes() {
+    var solved = 0
+    for _ in 0..30 {
+      done = survey(Game(build(drawn, secret, edit rng), house.allowance))
+      if done.findings().is_certain() { solved += 1 }
+    }
+
+    expect solved >= 6
+  }
+}
