@@ -1,6 +1,8 @@
 @import "stet/look";
 @import "./styles/desk.css";
 @import "./styles/sketch.css";
+@import "./styles/tape.css";
+@import "./styles/notebook.css";
 
 @palette { color: #9c2f26; gray: warm }
 

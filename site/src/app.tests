@@ -1,4 +1,5 @@
 import test_tabs { css, open_tab }
+import ./steps { drawn_size, measure }
 
 with test_tabs
 
@@ -8,5 +9,56 @@ test "the first sketch has the family's proportions, and gives no length away" {
     == ["Parlor", "Kitchen", "Hall", "Dairy", "Bedroom", "Nursery"]
   expect tab.texts(css(".void")) == ["3–5 ft"]
   expect tab.count(css(".inked")) == 0
+  expect drawn_size(tab, "Parlor") == drawn_size(tab, "Kitchen")
   expect tab.count(css(".doorway")) == 6
+}
+
+test "the sketch stretches to each measurement" {
+  tab = open_tab("/")
+  measure(tab, "Hall", "Hall, west to east")
+  expect tab.texts(css(".room-size[data-room=Hall]")) == ["46 × ?"]
+  measure(tab, "Hall", "Hall, north to south")
+  measure(tab, "Dairy", "Hall to Dairy")
+  expect drawn_size(tab, "Hall") == (46.0, 9.0) and drawn_size(tab, "Dairy").0 == 12.0
+  expect tab.texts(css(".room-size[data-room=Dairy]")) == ["12 × ?"]
+  expect tab.texts(css(".reading")) == ["46", "9", "59"]
+  expect tab.texts(css(".measurements b")) == ["46 ft", "9 ft", "59 ft"]
+  expect tab.count(css(".inked")) == 6 and tab.is_visible("2 measurements left")
+
+  // The last tape spans the whole house, whose middle is at the origin.
+  expect tab.count(css(".tape-face[d^='M-295.0 '][d*='L295.0 ']")) == 1
+}
+
+test "a room offers its own walls and its doorways, but no length that's known" {
+  tab = open_tab("/")
+  measure(tab, "Parlor", "Parlor, north to south")
+  tab.click("Kitchen")
+  expect tab.texts(css(".choices button")) == [
+    "Kitchen, west to east",
+    "Kitchen, north to south: known to be 15 ft",
+    "Parlor to Kitchen",
+    "Kitchen to Hall",
+    "Kitchen to Nursery",
+  ]
+  expect tab.is_disabled("Kitchen, north to south: known to be 15 ft")
+  expect tab.count(css(".handle")) == 4
+}
+
+test "trying a run out costs nothing, and Escape puts the tape away" {
+  tab = open_tab("/")
+  tab.press_in("Hall", "enter")
+  tab.hover("Hall to Dairy")
+  expect tab.count(css(".preview")) == 1 and tab.count(css(".reading")) == 0
+  tab.press("escape")
+  expect tab.count(css(".preview, .handle")) == 0 and tab.is_visible("5 measurements left")
+}
+
+test "nothing can be measured once the tape has run out" {
+  tab = open_tab("/")
+  for room in ["Parlor", "Kitchen", "Dairy", "Bedroom", "Nursery"] {
+    measure(tab, room, "{room}, west to east")
+  }
+
+  expect tab.is_visible("The tape has run out") and tab.count(css(".room-button")) == 0
+  expect tab.count(css(".gauge .spent")) == 5
 }

@@ -2,6 +2,8 @@
 import extra/zoomable { Zoomable }
 import ./drawing/fixtures { Furniture, Patterns, Voids, placement }
 import ./drawing/rooms { RoomNames, Rooms }
+import ./controls { Handles, Preview, RoomButtons }
+import ./drawing/tapes { Tapes }
 import ./visit
 
 pub view Sheet() {
@@ -17,10 +19,14 @@ pub view Sheet() {
         <Patterns/>
         <Rooms placed={@placed} found={visit.found}/>
         <Voids placed={@placed} found={visit.found}/>
+        <RoomButtons placed={@placed}/>
+        <Preview placed={@placed}/>
+        <Tapes placed={@placed} readings={visit.game.readings}/>
         for index, gap in @placed.sketch.gaps key index {
           <g transform={placement(@placed, gap)}><Furniture front={gap.front}/></g>
         }
         <RoomNames placed={@placed} found={visit.found}/>
+        <Handles placed={@placed}/>
       </svg>
     </Zoomable>
     <svg class="compass" viewBox="-20 -34 40 56" role="img" aria-label="North is up">
@@ -29,5 +35,16 @@ pub view Sheet() {
       <path class="needle" d="M0 -19L5 0H-5Z"/>
       <text y="-23">"N"</text>
     </svg>
+  </div>
+}
+
+pub view TapeGauge() {
+  live left = visit.game.measurements_left()
+
+  <div class="gauge">
+    <span>"{@left.with_noun("measurement", "measurements")} left"</span>
+    <span class="gauge-tape" aria-hidden="true">
+      for index in 0..visit.game.allowance { <i class.spent={index >= @left}></i> }
+    </span>
   </div>
 }

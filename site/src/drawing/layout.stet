@@ -1,5 +1,5 @@
 // Where the parts of a sketch go on the paper.
-import ../rules/lengths { Positions, Span, wall_thickness }
+import ../rules/lengths { Mark, Positions, Span, wall_thickness }
 import ../rules/sketch { Axis, Sightline, Sketch, Walls }
 import ./shapes { Area, Band, area_on, around }
 
@@ -88,4 +88,17 @@ pub fn Layout.clear_floor(self, room: Int) -> Area {
   var length = whole.along(side.axis)
   if side.is_start { length.start += furniture_depth } else { length.end -= furniture_depth }
   area_on(side.axis, length, whole.along(side.axis.other()))
+}
+
+// Every stretch of the wall that has this mark.
+pub fn Layout.wall_pieces(self, mark: Mark) -> List<Area> {
+  var pieces = List<Area>()
+  for walls in spaces(@sketch) {
+    for axis in Axis.all {
+      if walls.along(axis).from == mark { pieces.push(@end_walls(walls, axis)[0]) }
+      if walls.along(axis).to == mark { pieces.push(@end_walls(walls, axis)[1]) }
+    }
+  }
+
+  pieces
 }

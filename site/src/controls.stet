@@ -1,0 +1,82 @@
+// The parts of the sketch that can be pressed.
+import ./choosing
+import ./drawing/layout { Layout, foot }
+import ./drawing/rooms { Block }
+import ./drawing/shapes { Point, point_on }
+import ./drawing/tapes { EndWalls, Tape, course }
+import ./rules/tape { Run }
+import ./visit
+
+// SVG has no button of its own. A double click on one mustn't zoom the sketch.
+view Pressable(label: Str, on.press, children: view(), ...g) {
+  <g
+    role="button"
+    tabindex="0"
+    aria-label={label}
+    on.click={on.press()}
+    on.dblclick={event.stop_propagation()}
+    on.keydown.enter.prevent={on.press()}
+    on.keydown.space.prevent={on.press()}
+    ...
+  >
+    children()
+  </g>
+}
+
+pub view RoomButtons(placed: Layout) {
+  if not visit.game.can_measure() { return }
+  for index, room in placed.sketch.rooms key index {
+    <Pressable
+      class="room-button"
+      label={room.name}
+      aria-pressed={choosing.room == index}
+      on.press={choosing.toggle_room(index)}
+    >
+      <Block area={placed.room_floor(index)}/>
+    </Pressable>
+  }
+}
+
+pub view Preview(placed: Layout) {
+  for run in choosing.runs key run.title(placed.sketch) {
+    if visit.found.known_inside(run.span) is none {
+      <path class="offered" d={course(placed, run, visit.game.readings).path()}/>
+    }
+  }
+  if choosing.preview is some(run) {
+    <g class="preview" key={run.title(placed.sketch)}>
+      <EndWalls placed={placed} run={run}/>
+      <Tape laid={course(placed, run, visit.game.readings)}/>
+    </g>
+  }
+}
+
+pub view Handles(placed: Layout) {
+  for run in choosing.runs key run.title(placed.sketch) {
+    if visit.found.known_inside(run.span) is not none { continue }
+    spot = handle_spot(placed, run)
+    <Pressable
+      class="handle"
+      label="Pull the tape: {run.title(placed.sketch)}"
+      transform="translate({spot.pair()}) rotate({if run.axis == :across { 0 } else { 90 }})"
+      on.press={choosing.measure(run)}
+      on.pointerenter={choosing.try_out(run)}
+      on.pointerleave={choosing.try_out(none)}
+      on.focus={choosing.try_out(run)}
+      on.blur={choosing.try_out(none)}
+    >
+      <circle r="14"/>
+      <path d="M-8 0H8M-4 -4L-8 0L-4 4M4 -4L8 0L4 4"/>
+    </Pressable>
+  }
+}
+
+// A run through doorways has its handle just short of the far end from the chosen room.
+fn handle_spot(placed: Layout, run: Run) -> Point {
+  laid = course(placed, run, visit.game.readings)
+  mark = run.sightline else return laid.label
+  is_outward = choosing.room == run.first_room()
+  far_room = if is_outward { run.last_room() } else { run.first_room() }
+  length = placed.clear_floor(far_room).along(run.axis).grown(-1.7 * foot)
+  point_on(run.axis, if is_outward { length.end } else { length.start }, placed.at[mark])
+}

@@ -1,0 +1,83 @@
+// The tape, where it has been laid and where it could be.
+import ../rules/tape { Reading, Run }
+import ./layout { Layout, foot, wall }
+import ./rooms { Block }
+import ./shapes { Band, Point, point_on }
+
+// How far from the middle of a doorway each of the tapes that share it lies.
+const lanes = [0.0, -8.0, 8.0, -4.0, 4.0]
+
+const from_wall = 1.4 * foot
+
+// `label` is where the tape's reading goes.
+pub data Course { start: Point, end: Point, label: Point }
+
+// `earlier` has the tapes that are already down, which this one keeps clear of.
+pub fn course(placed: Layout, run: Run, earlier: [Reading]) -> Course {
+  length = Band { start: placed.at[run.span.from], end: placed.at[run.span.to] }.grown(-wall / 2.0)
+  (beside, label) = if run.sightline is some(mark) {
+    lane = earlier.count(reading => reading.run.sightline == mark)
+    (placed.at[mark] + lanes[lane % lanes.size], at_doorway(placed, run, lane))
+  } else {
+    along_wall(placed, run)
+  }
+
+  Course {
+    start: point_on(run.axis, length.start, beside),
+    end: point_on(run.axis, length.end, beside),
+    label: point_on(run.axis, label, beside),
+  }
+}
+
+// Labels are staggered by lane, so that two at one doorway can both be read.
+fn at_doorway(placed: Layout, run: Run, lane: Int) -> F64 {
+  threshold = placed.at[placed.sketch.rooms[run.last_room()].walls.along(run.axis).from]
+  threshold + 3.5 * lanes[lane % lanes.size]
+}
+
+// A tape follows the north or west wall, unless there's furniture against that.
+fn along_wall(placed: Layout, run: Run) -> (F64, F64) {
+  floor = placed.room_floor(run.first_room())
+  blocked =
+    placed.sketch.gaps.first_where(gap => gap.room == run.first_room() and gap.side.is_start)
+  breadth = floor.along(run.axis.other()).grown(-from_wall)
+  beside = if blocked is some(gap) and gap.side.axis != run.axis {
+    breadth.end
+  } else {
+    breadth.start
+  }
+
+  // The label keeps away from the corner where the room's two tapes cross.
+  share = if blocked is some(gap) and gap.side.axis == run.axis { 0.22 } else { 0.78 }
+  (beside, floor.along(run.axis).part_way(share))
+}
+
+pub fn Course.path(self) -> Text { "M{@start.pair()} L{@end.pair()}" }
+
+pub view Tape(laid: Course) {
+  <g class="tape">
+    <path class="tape-edge" d={laid.path()} pathLength="1"/>
+    <path class="tape-face" d={laid.path()} pathLength="1"/>
+    <path class="tape-ticks" d={laid.path()}/>
+  </g>
+}
+
+pub view Tapes(placed: Layout, readings: [Reading]) {
+  for index, reading in readings key index {
+    <Tape laid={course(placed, reading.run, readings[..index])}/>
+  }
+  for index, reading in readings key index {
+    label = course(placed, reading.run, readings[..index]).label
+    <g class="reading" transform="translate({label.pair()})">
+      <rect x="-13" y="-9" width="26" height="18" rx="4"/>
+      <text>"{reading.feet}"</text>
+    </g>
+  }
+}
+
+// The whole of the two walls that a run ends at, which shows what it could be compared with.
+pub view EndWalls(placed: Layout, run: Run) {
+  for index, area in placed.wall_pieces(run.span.from) + placed.wall_pieces(run.span.to) key index {
+    <Block class="end-wall" area={area}/>
+  }
+}

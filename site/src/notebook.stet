@@ -1,0 +1,62 @@
+// The notebook beside the sketch: what to do next, and what has been found so far.
+import icons { Icon }
+import ./choosing
+import ./visit
+
+pub view Notebook() {
+  <aside class="notebook" aria-label="Notebook" tabindex="-1">
+    <section class="next-step">
+      if choosing.room is some(room) { <RunChoices room={room}/> } else { <Prompt/> }
+    </section>
+    <Measurements/>
+  </aside>
+}
+
+view Prompt() {
+  if visit.game.can_measure() {
+    <h3>"Pick a room to measure from"</h3>
+    <p>
+      "Measure between the same two walls by two different routes. If one comes up short, something is taking up the difference."
+    </p>
+  } else {
+    <h3>"The tape has run out"</h3>
+  }
+}
+
+view RunChoices(room: Int) {
+  live sketch = visit.game.sketch()
+
+  <header>
+    <h3>"From the {@sketch.rooms[room].name}"</h3>
+    <button class="ghost small" on.click={choosing.clear()}>"Cancel"</button>
+  </header>
+  <div class="choices">
+    for run in choosing.runs key run.title(@sketch) {
+      known = visit.found.known_inside(run.span)
+      <button
+        disabled={known is not none}
+        on.click={choosing.measure(run)}
+        on.pointerenter={if known is none { choosing.try_out(run) }}
+        on.pointerleave={choosing.try_out(none)}
+        on.focus={choosing.try_out(run)}
+        on.blur={choosing.try_out(none)}
+      >
+        <Icon name={if run.axis == :across { icons.move_horizontal } else { icons.move_vertical }}/>
+        {run.title(@sketch)}
+        if known is some(feet) { ": known to be {feet} ft" }
+      </button>
+    }
+  </div>
+}
+
+view Measurements() {
+  <section>
+    <h3>"Measurements"</h3>
+    if visit.game.readings.is_empty() { <p class="muted">"None yet. Every wall is 1 ft thick."</p> }
+    <ol class="measurements" aria-live="polite">
+      for index, reading in visit.game.readings key index {
+        <li><span>{reading.run.title(visit.game.sketch())}</span> <b>"{reading.feet} ft"</b></li>
+      }
+    </ol>
+  </section>
+}

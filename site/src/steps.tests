@@ -1,0 +1,25 @@
+// Steps that the page tests share.
+//
+// The tests play the first deal of Wren Cottage, whose real plan is:
+//
+//     Parlor  15 × 15   its wardrobe hides 4 ft     Kitchen 22 × 15   its chimney takes 4 ft
+//     Hall    46 × 9                                Dairy   12 × 15
+//     Bedroom 14 × 12   its wardrobe hides 3 ft     Nursery 22 × 15   its wardrobe hides 9 ft
+import test_tabs { BrowserTab, css, wait }
+
+pub fn measure(tab: BrowserTab, room: Str, run: Str) {
+  tab.click(room)
+  tab.click("Pull the tape: {run}")
+  wait(2s)
+}
+
+// An attribute of something on the sketch, in feet.
+pub fn feet(tab: BrowserTab, selector: Str, name: Str) -> F64 {
+  units = tab.attribute(css(selector), name)?.to_float() else panic("that isn't a number")
+  units / 10.0
+}
+
+pub fn drawn_size(tab: BrowserTab, room: Str) -> (F64, F64) {
+  floor = ".floor[data-room='{room}']"
+  (feet(tab, floor, "width"), feet(tab, floor, "height"))
+}

@@ -1,0 +1,37 @@
+.notebook {
+  overflow-y: auto;
+  border-left: 0.6rem solid #6f2a22;
+  border-radius: 3px 10px 10px 3px;
+  outline: none;
+  background: #fdf9ee;
+  box-shadow: inset 0.6rem 0 0.6rem -0.5rem #0004, 0 0.5rem 1.5rem #0007;
+
+  > section { padding: 0.85rem 1.1rem; border-bottom: 1px solid var(--rule) }
+  > section:last-child { border-bottom: 0 }
+  header { display: flex; align-items: baseline; justify-content: space-between }
+  p { margin: 0.35rem 0 0; line-height: 1.35 }
+  ol, ul { margin: 0; padding: 0; list-style: none }
+
+  h3 {
+    margin: 0 0 0.3rem;
+    color: var(--pencil);
+    font-size: 0.78rem;
+    letter-spacing: 0.12em;
+    text-transform: uppercase;
+  }
+
+  .next-step { background: #f5c5311f }
+  .next-step h3 { color: var(--ink); font-size: 1.2rem; letter-spacing: 0; text-transform: none }
+}
+
+.choices {
+  display: grid;
+  gap: 0.35rem;
+  margin-top: 0.35rem;
+
+  button { justify-content: start; height: auto; padding-block: 0.4rem; text-align: start; white-space: normal }
+  button:enabled { border: 1px solid #d8c38a; background: #fffdf6; color: var(--ink) }
+  button:enabled:hover { background: var(--tape) }
+}
+
+.measurements li { display: flex; justify-content: space-between; gap: 1rem; margin: 0; padding: 0.1rem 0 }
