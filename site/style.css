@@ -21,3 +21,7 @@
   --font-sans: "Iowan Old Style", "Palatino Linotype", Palatino, Georgia, "Liberation Serif", serif;
   --font-heading: var(--font-sans);
 }
+
+@media (prefers-reduced-motion: reduce) {
+  .desk * { animation: none !important; transition: none !important }
+}

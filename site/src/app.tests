@@ -1,4 +1,4 @@
-import test_tabs { css, open_tab }
+import test_tabs { css, open_tab, wait }
 import ./steps { drawn_size, measure }
 
 with test_tabs
@@ -61,4 +61,22 @@ test "nothing can be measured once the tape has run out" {
 
   expect tab.is_visible("The tape has run out") and tab.count(css(".room-button")) == 0
   expect tab.count(css(".gauge .spent")) == 5
+}
+
+test "a stretch that's interrupted by another measurement ends by honoring both" {
+  tab = open_tab("/")
+  tab.click("Hall")
+  tab.click("Hall, west to east")
+  wait(200ms)
+  expect 36.0 < drawn_size(tab, "Hall").0 < 46.0
+  measure(tab, "Dairy", "Dairy, west to east")
+  expect drawn_size(tab, "Hall").0 == 46.0 and drawn_size(tab, "Dairy").0 == 12.0
+}
+
+test "with reduced motion, the sketch fits at once" {
+  tab = open_tab("/")
+  tab.set_reduced_motion(true)
+  tab.click("Hall")
+  tab.click("Hall, west to east")
+  expect drawn_size(tab, "Hall").0 == 46.0
 }

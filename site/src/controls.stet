@@ -7,14 +7,13 @@ import ./drawing/tapes { EndWalls, Tape, course }
 import ./rules/tape { Run }
 import ./visit
 
-// SVG has no button of its own. A double click on one mustn't zoom the sketch.
+// SVG has no button of its own.
 view Pressable(label: Str, on.press, children: view(), ...g) {
   <g
     role="button"
     tabindex="0"
     aria-label={label}
     on.click={on.press()}
-    on.dblclick={event.stop_propagation()}
     on.keydown.enter.prevent={on.press()}
     on.keydown.space.prevent={on.press()}
     ...
@@ -51,6 +50,8 @@ pub view Preview(placed: Layout) {
   }
 }
 
+// A handle keeps its press from the zoomable frame, which would take a quick press on a room and
+// then on a handle for a double click.
 pub view Handles(placed: Layout) {
   for run in choosing.runs key run.title(placed.sketch) {
     if visit.found.known_inside(run.span) is not none { continue }
@@ -60,6 +61,7 @@ pub view Handles(placed: Layout) {
       label="Pull the tape: {run.title(placed.sketch)}"
       transform="translate({spot.pair()}) rotate({if run.axis == :across { 0 } else { 90 }})"
       on.press={choosing.measure(run)}
+      on.pointerdown={event.stop_propagation()}
       on.pointerenter={choosing.try_out(run)}
       on.pointerleave={choosing.try_out(none)}
       on.focus={choosing.try_out(run)}

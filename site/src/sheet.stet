@@ -1,33 +1,18 @@
 // The sheet of paper that the sketch is drawn on.
 import extra/zoomable { Zoomable }
 import ./drawing/fixtures { Furniture, Patterns, Voids, placement }
+import ./drawing/layout { Layout }
 import ./drawing/rooms { RoomNames, Rooms }
 import ./controls { Handles, Preview, RoomButtons }
 import ./drawing/tapes { Tapes }
 import ./visit
 
-pub view Sheet() {
-  live placed = visit.placed
-  live paper = @placed.paper()
+const stretch_ms = 1100.0
 
+pub view Sheet() {
   <div class="sheet">
     <Zoomable label="Sketch of {visit.house.title}" fills={true} most={4.0} key={visit.house}>
-      <svg
-        class="sketch"
-        viewBox="{@paper.across.start} {@paper.down.start} {@paper.across.size()} {@paper.down.size()}"
-      >
-        <Patterns/>
-        <Rooms placed={@placed} found={visit.found}/>
-        <Voids placed={@placed} found={visit.found}/>
-        <RoomButtons placed={@placed}/>
-        <Preview placed={@placed}/>
-        <Tapes placed={@placed} readings={visit.game.readings}/>
-        for index, gap in @placed.sketch.gaps key index {
-          <g transform={placement(@placed, gap)}><Furniture front={gap.front}/></g>
-        }
-        <RoomNames placed={@placed} found={visit.found}/>
-        <Handles placed={@placed}/>
-      </svg>
+      <Drawing target={visit.placed}/>
     </Zoomable>
     <svg class="compass" viewBox="-20 -34 40 56" role="img" aria-label="North is up">
       <circle r="12"/>
@@ -36,6 +21,44 @@ pub view Sheet() {
       <text y="-23">"N"</text>
     </svg>
   </div>
+}
+
+view Drawing(target: Layout) {
+  var placed = target
+  live paper = @placed.paper()
+
+  task stretch {
+    restart on target.at
+
+    start = @placed
+    if start.at != target.at and not Window.matches_media("(prefers-reduced-motion: reduce)") {
+      began = await Window.next_frame()
+      loop {
+        share = (await Window.next_frame() - began) / stretch_ms
+        if share >= 1.0 { break }
+        @placed = start.toward(target, 1.0 - (1.0 - share).pow(3.0))
+      }
+    }
+
+    @placed = target
+  }
+
+  <svg
+    class="sketch"
+    viewBox="{@paper.across.start} {@paper.down.start} {@paper.across.size()} {@paper.down.size()}"
+  >
+    <Patterns/>
+    <Rooms placed={@placed} found={visit.found}/>
+    <Voids placed={@placed} found={visit.found}/>
+    <RoomButtons placed={@placed}/>
+    <Preview placed={@placed}/>
+    <Tapes placed={@placed} readings={visit.game.readings}/>
+    for index, gap in @placed.sketch.gaps key index {
+      <g transform={placement(@placed, gap)}><Furniture front={gap.front}/></g>
+    }
+    <RoomNames placed={@placed} found={visit.found}/>
+    <Handles placed={@placed}/>
+  </svg>
 }
 
 pub view TapeGauge() {

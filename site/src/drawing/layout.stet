@@ -102,3 +102,9 @@ pub fn Layout.wall_pieces(self, mark: Mark) -> List<Area> {
 
   pieces
 }
+
+// A length that two layouts agree on is the same all the way between them.
+pub fn Layout.toward(self, target: Layout, share: F64) -> Layout {
+  at = List.filled_by(@at.size, mark => @at[mark] + (target.at[mark] - @at[mark]) * share)
+  Layout { sketch: target.sketch, at }
+}
