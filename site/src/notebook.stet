@@ -1,6 +1,7 @@
 // The notebook beside the sketch: what to do next, and what has been found so far.
 import icons { Icon }
 import ./choosing
+import ./reckoning { Sums, Wardrobes }
 import ./visit
 
 pub view Notebook() {
@@ -8,6 +9,8 @@ pub view Notebook() {
     <section class="next-step">
       if choosing.room is some(room) { <RunChoices room={room}/> } else { <Prompt/> }
     </section>
+    <Wardrobes/>
+    <Sums/>
     <Measurements/>
   </aside>
 }

@@ -1,7 +1,8 @@
 // What the page says about the things that have been found.
 import ./rules/findings { Findings }
 import ./rules/lengths { far }
-import ./rules/sketch { Gap, Walls }
+import ./rules/sketch { Gap, Sketch, Walls }
+import ./rules/sums { Sum, Way }
 
 // Such as "12 × ?". It's empty while neither length is known.
 pub fn room_size(walls: Walls, found: Findings) -> Text {
@@ -20,3 +21,53 @@ pub fn taken(gap: Gap, found: Findings) -> Text {
 
 // A bound this large comes from the stand-in for "no limit", and not from any measurement.
 fn is_unlimited(feet: Int) -> Bool { feet > far / 2 }
+
+pub type Verdict = suspect | cleared | certain
+
+pub fn verdict(gap: Int, found: Findings) -> Verdict {
+  if not found.suspects.has(gap) { return :cleared }
+  if found.is_certain() { :certain } else { :suspect }
+}
+
+// What's known about the space behind a wardrobe.
+pub fn behind(gap: Gap, found: Findings) -> Text {
+  (least, most) = (found.bounds.least(gap.depth()), found.bounds.most(gap.depth()))
+  if most == 0 { return "plain wall" }
+  if least == 0 and is_unlimited(most) { "unknown" } else { taken(gap, found) }
+}
+
+// Such as "12 + 10 + 1 wall = 23 ft".
+pub fn arithmetic(way: Way) -> Text {
+  if way.wall_count() == 0 { return "{way.total()} ft" }
+  terms = way.readings.map(reading => "{reading.feet}").join(" + ")
+  "{terms} + {way.wall_count().with_noun("wall", "walls")} = {way.total()} ft"
+}
+
+pub fn headline(sum: Sum) -> Text {
+  if sum.missing() == 0 { "It adds up." } else { "{sum.missing()} ft is missing." }
+}
+
+pub fn explanation(sum: Sum, sketch: Sketch) -> Text {
+  (more, less) = (sum.shorter.gaps, sum.longer.gaps)
+  if more.is_empty() and less.is_empty() { return "" }
+  if sum.missing() == 0 and (more.is_empty() or less.is_empty()) {
+    return "Nothing is behind {gap_list(more + less, sketch)}."
+  }
+
+  if less.is_empty() {
+    place = if more.size == 1 { "It’s behind" } else { "That’s the total behind" }
+    return "{place} {gap_list(more, sketch)}."
+  }
+
+  (amount, than) = if sum.missing() == 0 {
+    ("just as much", "as")
+  } else {
+    ("that much more", "than")
+  }
+
+  "There’s {amount} behind {gap_list(more, sketch)} {than} behind {gap_list(less, sketch)}."
+}
+
+fn gap_list(gaps: [Int], sketch: Sketch) -> Text {
+  gaps.map(gap => "the {sketch.gap_name(gap)}").join(" and ")
+}

@@ -35,3 +35,36 @@
 }
 
 .measurements li { display: flex; justify-content: space-between; gap: 1rem; margin: 0; padding: 0.1rem 0 }
+
+.notebook .footnote { color: var(--pencil); font-size: 0.85rem; font-style: italic }
+
+.wardrobes {
+  li { display: flex; align-items: center; gap: 0.6rem; min-height: 1.7rem; margin: 0 }
+  .wardrobe-depth { margin-left: auto; color: var(--pencil); font-style: italic }
+  .is-cleared .wardrobe-room { color: var(--pencil); text-decoration: line-through }
+  .is-certain span { color: var(--red-ink); font-weight: 700 }
+}
+
+.sum {
+  margin: 0;
+  animation: appear 0.8s;
+
+  & + & { margin-top: 0.7rem; padding-top: 0.5rem; border-top: 1px dashed var(--rule) }
+  small { display: block; margin-top: 0.2rem; color: var(--pencil); line-height: 1.3 }
+  &.short strong { color: var(--red-ink) }
+}
+
+.bar {
+  display: flex;
+  font-size: 0.88rem;
+  font-weight: 700;
+  text-align: center;
+
+  span { flex-basis: 0; outline: 1px solid; outline-offset: -1px }
+  .bar-tape { outline-color: #a87d0d; background: var(--tape); color: #2a2105 }
+
+  .bar-missing {
+    background: repeating-linear-gradient(135deg, #fbe9df 0 4px, #eebdb1 4px 6px);
+    color: var(--red-ink);
+  }
+}
