@@ -1,3 +1,4 @@
+import widgets/dialog
 import ./choosing
 import ./notebook { Notebook }
 import ./sheet { Sheet, TapeGauge }
@@ -15,5 +16,6 @@ view Page() {
       </section>
       <Notebook/>
     </main>
+    <dialog.ConfirmDialog/>
   </div>
 }

@@ -1,6 +1,8 @@
-// Choosing a measurement: first a room, and then where to pull the tape from there.
+// Choosing what to do: a room and then where to pull the tape from there, or a wardrobe to move.
+import widgets/dialog
 import ./rules/tape { Run, all_runs }
 import ./visit
+import ./words
 
 pub var room: Int? = none
 
@@ -26,4 +28,15 @@ pub fn measure(run: Run) {
 pub fn clear() {
   @room = none
   @preview = none
+}
+
+pub action offer_to_move(gap: Int) {
+  skip if running
+
+  clear()
+  question = "Move the {visit.game.sketch().gap_name(gap)}?"
+  detail = "{words.chances(gap, visit.found)} You only get to move one."
+  if await dialog.confirm(question, detail: detail, accept: "Move it", decline: "Not yet") {
+    visit.move_wardrobe(gap)
+  }
 }

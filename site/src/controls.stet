@@ -1,11 +1,13 @@
 // The parts of the sketch that can be pressed.
 import ./choosing
+import ./drawing/fixtures { Furniture, placement, upright }
 import ./drawing/layout { Layout, foot }
 import ./drawing/rooms { Block }
 import ./drawing/shapes { Point, point_on }
 import ./drawing/tapes { EndWalls, Tape, course }
 import ./rules/tape { Run }
 import ./visit
+import ./words
 
 // SVG has no button of its own.
 view Pressable(label: Str, on.press, children: view(), ...g) {
@@ -33,6 +35,29 @@ pub view RoomButtons(placed: Layout) {
     >
       <Block area={placed.room_floor(index)}/>
     </Pressable>
+  }
+}
+
+pub view Fixtures(placed: Layout) {
+  for index, gap in placed.sketch.gaps key index {
+    <g transform={placement(placed, gap)}>
+      if gap.front == :wardrobe and visit.game.moved is none {
+        verdict = words.verdict(index, visit.found)
+        <Pressable
+          class="wardrobe is-{verdict.name}"
+          label={placed.sketch.gap_name(index)}
+          on.press={choosing.offer_to_move(index)}
+        >
+          <Furniture front={gap.front}/>
+          <g class="tag" transform="translate(0 9) {upright(gap)}">
+            <circle r="8"/>
+            <text>{verdict.sign}</text>
+          </g>
+        </Pressable>
+      } else {
+        <g class.moved={visit.game.moved == index}><Furniture front={gap.front}/></g>
+      }
+    </g>
   }
 }
 

@@ -1,6 +1,7 @@
 // The notebook beside the sketch: what to do next, and what has been found so far.
 import icons { Icon }
 import ./choosing
+import ./ending { Ending }
 import ./reckoning { Sums, Wardrobes }
 import ./visit
 
@@ -16,13 +17,21 @@ pub view Notebook() {
 }
 
 view Prompt() {
-  if visit.game.can_measure() {
+  if visit.game.moved is not none {
+    <Ending/>
+  } else if visit.found.suspects is [only] {
+    <h3>"Only one wardrobe is left"</h3>
+    <p>"The room has to be behind the {visit.game.sketch().gap_name(only)}. Go and move it."</p>
+  } else if visit.game.can_measure() {
     <h3>"Pick a room to measure from"</h3>
     <p>
       "Measure between the same two walls by two different routes. If one comes up short, something is taking up the difference."
     </p>
   } else {
     <h3>"The tape has run out"</h3>
+    <p>
+      "{visit.found.suspects.size} wardrobes could still hide the room. Follow your hunch, and move one."
+    </p>
   }
 }
 

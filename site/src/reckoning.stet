@@ -1,4 +1,5 @@
 // The notebook's sums, and what they say about each wardrobe.
+import ./choosing
 import ./rules/sketch { nook_takes_least, nook_takes_most, room_takes }
 import ./rules/sums { Way, find_sums }
 import ./visit
@@ -52,6 +53,16 @@ pub view Wardrobes() {
               :certain => ", a room!"
             }
           </span>
+          if visit.game.moved is none {
+            <button
+              class="small"
+              class.primary={verdict == :certain}
+              aria-label="Move the {@sketch.gap_name(index)}"
+              on.click={choosing.offer_to_move(index)}
+            >
+              "Move"
+            </button>
+          }
         </li>
       }
     </ul>

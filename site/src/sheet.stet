@@ -1,9 +1,9 @@
 // The sheet of paper that the sketch is drawn on.
 import extra/zoomable { Zoomable }
-import ./drawing/fixtures { Furniture, Patterns, Voids, placement }
+import ./drawing/fixtures { Patterns, SecretRoom, Voids }
 import ./drawing/layout { Layout }
 import ./drawing/rooms { RoomNames, Rooms }
-import ./controls { Handles, Preview, RoomButtons }
+import ./controls { Fixtures, Handles, Preview, RoomButtons }
 import ./drawing/tapes { Tapes }
 import ./visit
 
@@ -50,12 +50,13 @@ view Drawing(target: Layout) {
     <Patterns/>
     <Rooms placed={@placed} found={visit.found}/>
     <Voids placed={@placed} found={visit.found}/>
+    if visit.real is some(real) {
+      <SecretRoom placed={@placed} found={visit.found} secret={real.secret}/>
+    }
     <RoomButtons placed={@placed}/>
     <Preview placed={@placed}/>
     <Tapes placed={@placed} readings={visit.game.readings}/>
-    for index, gap in @placed.sketch.gaps key index {
-      <g transform={placement(@placed, gap)}><Furniture front={gap.front}/></g>
-    }
+    <Fixtures placed={@placed}/>
     <RoomNames placed={@placed} found={visit.found}/>
     <Handles placed={@placed}/>
   </svg>

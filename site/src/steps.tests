@@ -23,3 +23,14 @@ pub fn drawn_size(tab: BrowserTab, room: Str) -> (F64, F64) {
   floor = ".floor[data-room='{room}']"
   (feet(tab, floor, "width"), feet(tab, floor, "height"))
 }
+
+pub fn move_wardrobe(tab: BrowserTab, room: Str) {
+  tab.click("{room} wardrobe")
+  tab.click("Move it")
+  wait(2s)
+}
+
+pub fn prove_nursery(tab: BrowserTab) {
+  measure(tab, "Hall", "Hall, west to east")
+  measure(tab, "Nursery", "Bedroom to Nursery")
+}

@@ -6,10 +6,14 @@ import ./rules/tape { Run }
 pub var house = House.cottage
 pub var game = House.cottage.deal(1)
 
-pub live found = @game.findings()
-pub live placed = Layout(@game.sketch(), @game.drawing())
+// Once a wardrobe has been moved, the page shows the real plan in place of the sketch.
+pub live real = @game.revealed()
+pub live found = @real?.in_full() else @game.findings()
+pub live placed = Layout(@game.sketch(), @real?.at else @game.drawing())
 
 // A length that's known already isn't worth any tape, so it's left alone.
 pub fn measure(run: Run) {
   if @found.known_inside(run.span) is none { _ = @game.measure(run) }
 }
+
+pub fn move_wardrobe(gap: Int) { _ = @game.move_wardrobe(gap) }

@@ -22,11 +22,23 @@ pub fn taken(gap: Gap, found: Findings) -> Text {
 // A bound this large comes from the stand-in for "no limit", and not from any measurement.
 fn is_unlimited(feet: Int) -> Bool { feet > far / 2 }
 
-pub type Verdict = suspect | cleared | certain
+pub table Verdict | sign: Str {
+  suspect         | "?"
+  cleared         | "×"
+  certain         | "!"
+}
 
 pub fn verdict(gap: Int, found: Findings) -> Verdict {
   if not found.suspects.has(gap) { return :cleared }
   if found.is_certain() { :certain } else { :suspect }
+}
+
+pub fn chances(gap: Int, found: Findings) -> Text {
+  match verdict(gap, found) {
+    :certain => "By your measurements, the room has to be behind it."
+    :suspect => "It’s one of {found.suspects.size} that could still hide the room."
+    :cleared => "By your measurements, the room can’t be behind it."
+  }
 }
 
 // What's known about the space behind a wardrobe.

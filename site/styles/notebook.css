@@ -68,3 +68,11 @@
     color: var(--red-ink);
   }
 }
+
+.wardrobes button { height: 1.5rem; min-height: 0; padding-block: 0 }
+.wardrobes button:not(.primary) { border: 1px solid var(--rule); background: none }
+.wardrobes button:not(.primary):hover { border-color: var(--oak) }
+
+@media (pointer: coarse) {
+  .wardrobes button { height: 2.1rem; margin-block: 0.15rem }
+}

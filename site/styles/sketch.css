@@ -56,6 +56,29 @@
 .embers { stroke: #f08a3c; stroke-width: 3.5; stroke-linecap: round }
 .cupboard-doors { fill: #c9d3c066; stroke: #5f7259 }
 
+.wardrobe {
+  &:hover .carcass, &:focus-visible .carcass { stroke: var(--red-ink); stroke-width: 4 }
+  &.is-cleared { opacity: 0.4; transition: opacity 0.9s }
+  &.is-certain { animation: beckon 1.1s infinite alternate }
+  &.is-certain circle { fill: var(--tape) }
+}
+
+.tag circle { fill: var(--paper); stroke: #3f2512 }
+.tag text { fill: var(--red-ink); font-size: 13px; font-weight: 700 }
+.moved { translate: 16px 9px; rotate: 18deg }
+
+.secret-room {
+  font-size: 13px;
+  font-style: italic;
+  animation: appear 1.2s;
+
+  rect { fill: #ffd977; filter: drop-shadow(0 0 9px #ffb52e) }
+}
+
+@keyframes beckon {
+  to { filter: drop-shadow(0 0 7px #ff9d00) }
+}
+
 @keyframes appear {
   from { opacity: 0 }
 }

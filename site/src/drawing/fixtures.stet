@@ -17,6 +17,9 @@ pub fn placement(placed: Layout, gap: Gap) -> Text {
   "translate({placed.room_floor(gap.room).middle_of(gap.side).pair()}) rotate({degrees(gap.side)})"
 }
 
+// Undoes a placement's turn, for something that has to be read.
+pub fn upright(gap: Gap) -> Text { "rotate({-degrees(gap.side)})" }
+
 pub view Patterns() {
   <defs>
     <pattern id="bricks" width="14" height="12" patternUnits="userSpaceOnUse">
@@ -55,6 +58,19 @@ pub view Voids(placed: Layout, found: Findings) {
       }
     </g>
   }
+}
+
+pub view SecretRoom(placed: Layout, found: Findings, secret: Int) {
+  gap = placed.sketch.gaps.get(secret) else return
+  space = placed.floor(gap.walls)
+
+  <g class="secret-room">
+    <Block area={space}/>
+    <g transform="translate({space.middle().pair()})">
+      <text y="-7">"Secret room"</text>
+      <text y="9" class="room-size">{words.room_size(gap.walls, found)}</text>
+    </g>
+  </g>
 }
 
 pub view Furniture(front: Front) {

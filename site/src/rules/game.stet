@@ -6,6 +6,8 @@ import ./plan { Plan }
 import ./sketch { Sketch }
 import ./tape { Reading, Run, all_runs }
 
+pub type Outcome = proved | lucky | missed
+
 pub type Game {
   plan: Plan,
   pub readonly allowance: Size,
@@ -64,6 +66,16 @@ pub fn Game.findings(self) -> Findings {
   claim result.suspects.has(@plan.secret) and result.bounds.admits(@plan.at)
 
   deduce(@plan.sketch, @readings)
+}
+
+pub fn Game.outcome(self) -> Outcome? {
+  // Whoever moves the only suspect that's left finds the room.
+  claim if @moved is some(gap) and @findings().suspects == [gap] { result == Outcome.proved }
+  claim (result == Outcome.missed) == (@moved is some(gap) and gap != @plan.secret)
+
+  gap = try @moved
+  if gap != @plan.secret { return Outcome.missed }
+  if @findings().is_certain() { Outcome.proved } else { Outcome.lucky }
 }
 
 // Where to draw each wall.

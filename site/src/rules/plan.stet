@@ -1,5 +1,7 @@
 // The one real floor plan, which every measurement is taken from.
-import ./lengths { Positions, far, is_house_sized, obeys }
+import ./bounds { Bounds }
+import ./findings { Findings }
+import ./lengths { Positions, Span, exactly, far, is_house_sized, mark_count, obeys }
 import ./sketch { Sketch, nook_takes_most }
 
 // `secret` is the position in the sketch's gaps of the missing room.
@@ -32,4 +34,11 @@ pub fn Plan.checked(sketch: Sketch, at: Positions, secret: Int) -> Plan? {
   }
 
   Plan { sketch, at, secret }
+}
+
+// What someone knows once they've seen the whole plan.
+pub fn Plan.in_full(self) -> Findings {
+  spans = List.filled_by(mark_count, mark => Span { from: 0, to: mark })
+  lengths = spans.map(span => exactly(span, span.length(@at)))
+  Findings { bounds: Bounds().narrowed(lengths), suspects: [@secret] }
 }

@@ -1,0 +1,40 @@
+import test_tabs { css, open_tab }
+import ./steps { drawn_size, measure, move_wardrobe, prove_nursery }
+
+with test_tabs
+
+test "moving the last suspect finds the room, and shows the real plan" {
+  tab = open_tab("/")
+  prove_nursery(tab)
+  expect tab.is_visible("The room has to be behind the Nursery wardrobe. Go and move it.")
+  expect tab.texts(css(".tag")) == ["×", "×", "!"]
+  move_wardrobe(tab, "Nursery")
+  expect tab.is_visible("You knew where it was after 2 measurements.")
+  expect tab.texts(css(".room-name .room-size"))
+    == ["15 × 15", "22 × 15", "46 × 9", "12 × 15", "14 × 12", "22 × 15"]
+  expect tab.texts(css(".secret-room .room-size")) == ["8 × 15"]
+  expect drawn_size(tab, "Bedroom") == (14.0, 12.0)
+  expect tab.count(css(".sketch [role=button], .wardrobes button")) == 0
+}
+
+test "a right guess is only a hunch" {
+  tab = open_tab("/")
+  move_wardrobe(tab, "Nursery")
+  expect tab.is_visible("It could have been behind any of 3 wardrobes.")
+}
+
+test "a wrong guess says where the room was" {
+  tab = open_tab("/")
+  move_wardrobe(tab, "Parlor")
+  expect tab.is_visible("The room was behind the Nursery wardrobe all along.")
+}
+
+test "moving a cleared wardrobe gets a warning, and can be called off" {
+  tab = open_tab("/")
+  measure(tab, "Bedroom", "Bedroom, north to south")
+  measure(tab, "Nursery", "Nursery, north to south")
+  tab.click("Move the Bedroom wardrobe")
+  expect tab.has_text(css("dialog"), "the room can’t be behind it")
+  tab.click("Not yet")
+  expect tab.texts(css(".tag")) == ["?", "×", "?"] and tab.count(css(".secret-room")) == 0
+}
