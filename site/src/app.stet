@@ -1,5 +1,6 @@
 import widgets/dialog
 import ./choosing
+import ./ending { Discovery }
 import ./notebook { Notebook }
 import ./sheet { Sheet, TapeGauge }
 import ./visit
@@ -16,6 +17,7 @@ view Page() {
       </section>
       <Notebook/>
     </main>
+    if visit.is_looking { <Discovery/> }
     <dialog.ConfirmDialog/>
   </div>
 }

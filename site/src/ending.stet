@@ -1,9 +1,12 @@
 // How a game came out.
+import widgets/dialog
+import ./drawing/scene { Scene }
+import ./stories
 import ./visit
 
 pub view Ending() {
   outcome = visit.game.outcome() else return
-  real = visit.game.revealed() else return
+  real = visit.real else return
 
   match outcome {
     :proved => {
@@ -21,4 +24,20 @@ pub view Ending() {
       <p>"The room was behind the {real.sketch.gap_name(real.secret)} all along."</p>
     }
   }
+}
+
+pub view Discovery() {
+  gap = visit.game.moved else return
+  real = visit.game.revealed() else return
+  behind = stories.behind(real, gap)
+  story = stories.story(visit.house, behind)
+
+  <dialog.Dialog class="discovery" aria-label="Behind the wardrobe" on.close={visit.stop_looking()}>
+    <Scene house={visit.house} behind={behind}/>
+    <div class="story">
+      <h2>{story.title}</h2>
+      <p>{story.text}</p>
+      <button class="primary" on.click={visit.stop_looking()}>"See the real plan"</button>
+    </div>
+  </dialog.Dialog>
 }

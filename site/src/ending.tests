@@ -38,3 +38,17 @@ test "moving a cleared wardrobe gets a warning, and can be called off" {
   tab.click("Not yet")
   expect tab.texts(css(".tag")) == ["?", "×", "?"] and tab.count(css(".secret-room")) == 0
 }
+
+test "each wardrobe shows what's really behind it" {
+  (room, title) = each(
+    ("Parlor", "A bricked-up chimney"),
+    ("Bedroom", "A forgotten cupboard"),
+    ("Nursery", "The birthday present"),
+  )
+  tab = open_tab("/")
+  tab.click("Move the {room} wardrobe")
+  tab.click("Move it")
+  expect tab.texts(css("dialog h2")) == [title] and tab.count(css(".secret-room")) == 0
+  tab.press("escape")
+  expect tab.count(css(".secret-room")) == 1
+}

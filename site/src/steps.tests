@@ -27,6 +27,8 @@ pub fn drawn_size(tab: BrowserTab, room: Str) -> (F64, F64) {
 pub fn move_wardrobe(tab: BrowserTab, room: Str) {
   tab.click("{room} wardrobe")
   tab.click("Move it")
+  wait(4s)
+  tab.click("See the real plan")
   wait(2s)
 }
 
