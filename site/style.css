@@ -3,6 +3,7 @@
 @import "./styles/sketch.css";
 @import "./styles/tape.css";
 @import "./styles/notebook.css";
+@import "./styles/dialogs.css";
 @import "./styles/scene.css";
 
 @palette { color: #9c2f26; gray: warm }

@@ -36,7 +36,9 @@ pub action offer_to_move(gap: Int) {
   clear()
   question = "Move the {visit.game.sketch().gap_name(gap)}?"
   detail = "{words.chances(gap, visit.found)} You only get to move one."
-  if await dialog.confirm(question, detail: detail, accept: "Move it", decline: "Not yet") {
-    visit.move_wardrobe(gap)
-  }
+  deal = visit.deal
+  is_agreed = await dialog.confirm(question, detail: detail, accept: "Move it", decline: "Not yet")
+
+  // Another tab may have started the house again while the question was open.
+  if is_agreed and visit.deal == deal { visit.move_wardrobe(gap) }
 }

@@ -24,6 +24,17 @@ pub view Ending() {
       <p>"The room was behind the {real.sketch.gap_name(real.secret)} all along."</p>
     }
   }
+  <div class="row">
+    if visit.house.next() is some(next) {
+      <button class.primary={outcome != :missed} on.click={visit.enter(next)}>
+        "On to {next.title}"
+      </button>
+    }
+    <button class.primary={outcome == :missed} on.click={visit.deal_again()}>"Play again"</button>
+  </div>
+  <p class="footnote">
+    "Playing again keeps the family’s sketch, and hides the room afresh in a new plan."
+  </p>
 }
 
 pub view Discovery() {

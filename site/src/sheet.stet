@@ -25,7 +25,6 @@ pub view Sheet() {
 
 view Drawing(target: Layout) {
   var placed = target
-  live paper = @placed.paper()
 
   task stretch {
     restart on target.at
@@ -43,10 +42,7 @@ view Drawing(target: Layout) {
     @placed = target
   }
 
-  <svg
-    class="sketch"
-    viewBox="{@paper.across.start} {@paper.down.start} {@paper.across.size()} {@paper.down.size()}"
-  >
+  <svg class="sketch" viewBox={@placed.view_box()}>
     <Patterns/>
     <Rooms placed={@placed} found={visit.found}/>
     <Voids placed={@placed} found={visit.found}/>

@@ -1,13 +1,22 @@
-// The game that's being played.
+// The game that's being played. Each move is saved, and the game follows from what's saved.
+import storage
 import ./drawing/layout { Layout }
+import ./rules/diary { Diary, Notes }
 import ./rules/houses { House }
 import ./rules/tape { Run }
 
-pub var house = House.cottage
-pub var game = House.cottage.deal(1)
+live saved = storage.slot("missing-room", Diary {})
+pub live diary = @saved.value
+
+pub var house: House = @saved.value.last_house
 
 // Whether the player is looking behind the wardrobe.
 pub var is_looking = false
+
+live notes = @diary.notes(@house)
+pub live deal = @notes.deal
+live dealt = @house.deal(@deal)
+pub live game = @notes.replay(@dealt)
 
 // When they've had their look, the page shows the real plan in place of the sketch.
 pub live real = if @is_looking { none } else { @game.revealed() }
@@ -16,9 +25,27 @@ pub live placed = Layout(@game.sketch(), @real?.at else @game.drawing())
 
 // A length that's known already isn't worth any tape, so it's left alone.
 pub fn measure(run: Run) {
-  if @found.known_inside(run.span) is none { _ = @game.measure(run) }
+  var played = copy @game
+  if @found.known_inside(run.span) is none and played.measure(run) {
+    save(@notes.recording(played))
+  }
 }
 
-pub fn move_wardrobe(gap: Int) { @is_looking = @game.move_wardrobe(gap) }
+pub fn move_wardrobe(gap: Int) {
+  var played = copy @game
+  if not played.move_wardrobe(gap) { return }
+  @is_looking = true
+  save(@notes.recording(played))
+}
 
 pub fn stop_looking() { @is_looking = false }
+
+pub fn deal_again() { save(@notes.dealt_again()) }
+
+pub fn enter(next: House) {
+  @house = next
+  @is_looking = false
+  @saved.change(it => it.last_house = next)
+}
+
+fn save(changed: Notes) { @saved.change(it => it.write(changed)) }

@@ -25,6 +25,9 @@ body {
 
   h1 { margin: 0 auto 0 0; font-size: 1.6rem; font-weight: 400; color: inherit }
 
+  button { border: 1px solid #f7f0df40; background: none; color: inherit }
+  button:hover { background: #f7f0df1f }
+
   .missing {
     padding: 0 0.3em;
     border: 1px dashed var(--brass);
@@ -79,6 +82,7 @@ main {
 @media (max-width: 56rem) {
   .desk { height: auto; padding: 0.5rem }
   .masthead h1 { font-size: 1.15rem }
+  .masthead button span { display: none }
   main { grid-template: auto / minmax(0, 1fr); gap: 0.5rem }
   .drawing-board > header { padding: 0.6rem 0.75rem 0 }
   .drawing-board h2 { font-size: 1.3rem }

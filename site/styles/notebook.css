@@ -76,3 +76,6 @@
 @media (pointer: coarse) {
   .wardrobes button { height: 2.1rem; margin-block: 0.15rem }
 }
+
+.next-step .row { margin-top: 0.7rem }
+.next-step .row button:not(.primary) { border: 1px solid #d8c38a; background: #fffdf6 }

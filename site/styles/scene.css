@@ -1,6 +1,4 @@
 /* The view behind the wardrobe. Each part rests where its animation ends. */
-dialog { background: #fdf9ee; color: var(--ink) }
-
 dialog.discovery {
   width: min(44rem, 94vw, 110dvh);
   max-width: none;
@@ -8,7 +6,6 @@ dialog.discovery {
   border: 0;
 
   .story { margin: 0; padding: 1rem 1.5rem 1.4rem; text-align: center; animation: appear 0.8s 2s backwards }
-  h2 { margin: 0; font-size: 1.7rem; font-style: italic; font-weight: 400 }
   p { max-width: 32rem; margin: 0.4rem auto 1rem; font-size: 1.1rem }
 }
 

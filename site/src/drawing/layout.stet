@@ -65,7 +65,10 @@ fn Layout.extent(self) -> Area {
   whole
 }
 
-pub fn Layout.paper(self) -> Area { @extent().grown(margin) }
+pub fn Layout.view_box(self) -> Text {
+  paper = @extent().grown(margin)
+  "{paper.across.start} {paper.down.start} {paper.across.size()} {paper.down.size()}"
+}
 
 pub fn Layout.doorways(self, line: Sightline) -> List<Area> {
   line.rooms[1..].map(room => {

@@ -94,3 +94,9 @@ test "wherever the room is, the tape is enough in at least a fifth of the plans"
     expect solved >= 6
   }
 }
+
+test "no two runs in a house have the same title, since a game is saved by its titles" {
+  drawn = draft_of(each(House.all)).sketch()
+  titles = all_runs(drawn).map(run => run.title(drawn))
+  expect Set.of(titles).size == titles.size
+}

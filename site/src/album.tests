@@ -1,0 +1,27 @@
+import test_tabs { css, open_tab }
+import ./steps { measure, move_wardrobe, prove_nursery }
+
+with test_tabs
+
+test "the album keeps each house's progress, and the page reopens at the last one" {
+  tab = open_tab("/")
+  prove_nursery(tab)
+  move_wardrobe(tab, "Nursery")
+  tab.click("On to Tallow Farm")
+  measure(tab, "Hall", "Hall, west to east")
+  tab.reload()
+  expect tab.texts(css("h2")) == ["Tallow Farm"]
+  tab.click("Houses")
+  expect tab.texts(css(".house small"))[..3] == ["Proved with 2 of 5", "Under way", "5 wardrobes"]
+  expect tab.count(css(".house .treasure")) == 1
+}
+
+test "leaving a large house for a small one puts the tape away" {
+  tab = open_tab("/")
+  tab.click("Houses")
+  tab.click(css(".house b", text: "Great Wyvern"))
+  tab.click("Porch")
+  tab.click("Houses")
+  tab.click(css(".house b", text: "Wren Cottage"))
+  expect tab.count(css(".handle")) == 0 and tab.count(css(".floor")) == 6
+}

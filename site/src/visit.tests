@@ -1,0 +1,53 @@
+import test_tabs { css, open_tab, wait }
+import ./steps { drawn_size, prove_nursery }
+
+with test_tabs
+
+test "reloading gives no tape back, and no second wardrobe" {
+  tab = open_tab("/")
+  steps.measure(tab, "Hall", "Hall, west to east")
+  tab.reload()
+  expect tab.is_visible("4 measurements left") and drawn_size(tab, "Hall").0 == 46.0
+  steps.move_wardrobe(tab, "Parlor")
+  tab.reload()
+  expect tab.is_visible("The wrong wardrobe")
+}
+
+test "playing again starts from the very same sketch, of a different plan" {
+  tab = open_tab("/")
+  rooms = ["Parlor", "Kitchen", "Hall", "Dairy", "Bedroom", "Nursery"]
+  first = rooms.map(room => drawn_size(tab, room))
+  steps.move_wardrobe(tab, "Parlor")
+  tab.click("Play again")
+  wait(2s)
+  expect rooms.map(room => drawn_size(tab, room)) == first
+  prove_nursery(tab)
+  expect tab.texts(css(".reading")) == ["51", "51"]
+  expect tab.texts(css(".is-cleared span")) == ["Nursery", "plain wall, no room"]
+}
+
+test "two tabs share one tape" {
+  (one, other) = (open_tab("/"), open_tab("/"))
+  other.click("Nursery")
+  steps.measure(one, "Hall", "Hall, west to east")
+  other.click("Bedroom to Nursery")
+  wait(2s)
+  for tab in [one, other] { expect tab.texts(css(".reading")) == ["46", "37"] }
+}
+
+test "a question that was left open doesn't move a wardrobe in another tab's new game" {
+  (one, other) = (open_tab("/"), open_tab("/"))
+  other.click("Move the Nursery wardrobe")
+  steps.move_wardrobe(one, "Parlor")
+  one.click("Play again")
+  wait(1s)
+  other.click("Move it")
+  expect other.texts(css(".tag")) == ["?", "?", "?"]
+}
+
+test "the game goes on when nothing can be saved" {
+  tab = open_tab("/")
+  tab.set_storage_full(true)
+  prove_nursery(tab)
+  expect tab.texts(css(".reading")) == ["46", "37"]
+}

@@ -1,0 +1,31 @@
+dialog {
+  background: #fdf9ee;
+  color: var(--ink);
+
+  > header { display: flex; align-items: center; justify-content: space-between; gap: 1rem }
+  h2 { margin: 0; font-size: 1.5rem; font-style: italic; font-weight: 400 }
+}
+
+dialog.album { width: min(60rem, 94vw); max-width: none }
+
+.houses { display: grid; grid-template-columns: repeat(4, minmax(0, 1fr)); gap: 0.9rem }
+
+.house {
+  display: grid;
+  align-content: start;
+  gap: 0;
+  padding: 0.5rem;
+  border: 1px solid var(--rule);
+  background: var(--paper);
+  text-align: center;
+
+  svg { width: 100%; height: auto; aspect-ratio: 12 / 7; margin-bottom: 0.4rem }
+  small { color: var(--pencil); font-size: 0.9rem }
+  &:hover, &[aria-current] { border-color: var(--red-ink); box-shadow: 0 2px 8px #0003 }
+}
+
+.thumbnail { fill: #fdf9ee; stroke: var(--pencil); stroke-width: 7 }
+
+@media (max-width: 40rem) {
+  .houses { grid-template-columns: repeat(2, minmax(0, 1fr)); gap: 0.5rem }
+}
