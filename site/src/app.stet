@@ -3,16 +3,21 @@ import widgets/dialog
 import ./album { Album }
 import ./choosing
 import ./ending { Discovery }
+import ./help { Help }
 import ./notebook { Notebook }
 import ./sheet { Sheet, TapeGauge }
 import ./visit
 
 view Page() {
   var shows_album = false
+  var shows_help = false
 
   <div class="desk light" on.keydown.escape={choosing.clear()}>
     <header class="masthead">
       <h1>"The Room That’s " <span class="missing">"Missing"</span></h1>
+      <button aria-label="How to play" on.click={@shows_help = true}>
+        <Icon name={icons.book_open}/><span>"How to play"</span>
+      </button>
       <button aria-label="Houses" on.click={@shows_album = true}>
         <Icon name={icons.house}/><span>"Houses"</span>
       </button>
@@ -26,6 +31,7 @@ view Page() {
     </main>
     if visit.is_looking { <Discovery/> }
     if @shows_album { <Album on.close={@shows_album = false}/> }
+    if @shows_help { <Help on.close={@shows_help = false}/> }
     <dialog.ConfirmDialog/>
   </div>
 }

@@ -48,7 +48,7 @@ test "trying a run out costs nothing, and Escape puts the tape away" {
   tab = open_tab("/")
   tab.press_in("Hall", "enter")
   tab.hover("Hall to Dairy")
-  expect tab.count(css(".preview")) == 1 and tab.count(css(".reading")) == 0
+  expect tab.count(css(".preview")) == 1 and tab.count(css(".sketch .reading")) == 0
   tab.press("escape")
   expect tab.count(css(".preview, .handle")) == 0 and tab.is_visible("5 measurements left")
 }
@@ -79,4 +79,12 @@ test "with reduced motion, the sketch fits at once" {
   tab.click("Hall")
   tab.click("Hall, west to east")
   expect drawn_size(tab, "Hall").0 == 46.0
+}
+
+test "the help opens and closes" {
+  tab = open_tab("/")
+  tab.click("How to play")
+  expect tab.is_visible("How to find a missing room")
+  tab.click("Back to the house")
+  expect not tab.is_visible("How to find a missing room")
 }

@@ -1,5 +1,6 @@
 // Choosing what to do: a room and then where to pull the tape from there, or a wardrobe to move.
 import widgets/dialog
+import ./rules/surveyor { advise }
 import ./rules/tape { Run, all_runs }
 import ./visit
 import ./words
@@ -13,7 +14,17 @@ pub var preview: Run? = none
 pub live runs =
   all_runs(visit.game.sketch()).filter(run => @room == run.first_room() or @room == run.last_room())
 
+var wants_hint = false
+pub live hint = if @wants_hint { advise(visit.game.sketch(), visit.found) } else { none }
+
+pub fn ask_for_hint() {
+  @wants_hint = true
+  @preview = @hint?.run
+  @room = @preview?.first_room()
+}
+
 pub fn toggle_room(picked: Int) {
+  @wants_hint = false
   @room = if @room == picked or not visit.game.can_measure() { none } else { picked }
   @preview = none
 }
@@ -26,6 +37,7 @@ pub fn measure(run: Run) {
 }
 
 pub fn clear() {
+  @wants_hint = false
   @room = none
   @preview = none
 }

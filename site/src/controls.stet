@@ -83,6 +83,7 @@ pub view Handles(placed: Layout) {
     spot = handle_spot(placed, run)
     <Pressable
       class="handle"
+      class.hinted={choosing.hint?.run == run}
       label="Pull the tape: {run.title(placed.sketch)}"
       transform="translate({spot.pair()}) rotate({if run.axis == :across { 0 } else { 90 }})"
       on.press={choosing.measure(run)}

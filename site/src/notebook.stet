@@ -2,7 +2,10 @@
 import icons { Icon }
 import ./choosing
 import ./ending { Ending }
+import ./help { Example }
 import ./reckoning { Sums, Wardrobes }
+import ./rules/sketch { Sketch }
+import ./rules/surveyor { Advice }
 import ./visit
 
 pub view Notebook() {
@@ -23,16 +26,37 @@ view Prompt() {
     <h3>"Only one wardrobe is left"</h3>
     <p>"The room has to be behind the {visit.game.sketch().gap_name(only)}. Go and move it."</p>
   } else if visit.game.can_measure() {
-    <h3>"Pick a room to measure from"</h3>
-    <p>
-      "Measure between the same two walls by two different routes. If one comes up short, something is taking up the difference."
-    </p>
+    <Invitation/>
   } else {
     <h3>"The tape has run out"</h3>
     <p>
       "{visit.found.suspects.size} wardrobes could still hide the room. Follow your hunch, and move one."
     </p>
   }
+}
+
+view Invitation() {
+  if visit.game.readings.is_empty() {
+    <h3>"One of these wardrobes hides a room"</h3>
+    <p>
+      "The family’s sketch has the proportions all wrong, but you’ve brought a tape. Measure one stretch of the house by two routes, and see whether they agree."
+    </p>
+    <Example/>
+    <p><b>"Pick a room on the sketch to begin."</b></p>
+  } else {
+    <h3>"Pick a room to measure from"</h3>
+    <p>"Compare a run that ends at a wardrobe with one that goes past it."</p>
+  }
+  <div class="row">
+    <button on.click={choosing.ask_for_hint()}>
+      <Icon name={icons.lightbulb}/>"Give me a hint"
+    </button>
+  </div>
+}
+
+fn hint_text(advice: Advice, sketch: Sketch) -> Text {
+  helpers = if advice.count == 1 { "It" } else { "With {advice.count - 1} more after it, that" }
+  "Try “{advice.run.title(sketch)}”. {helpers} would test the {sketch.gap_name(advice.wardrobe)}."
 }
 
 view RunChoices(room: Int) {
@@ -42,10 +66,13 @@ view RunChoices(room: Int) {
     <h3>"From the {@sketch.rooms[room].name}"</h3>
     <button class="ghost small" on.click={choosing.clear()}>"Cancel"</button>
   </header>
+  if choosing.hint is some(advice) { <p class="hint">{hint_text(advice, @sketch)}</p> }
   <div class="choices">
     for run in choosing.runs key run.title(@sketch) {
       known = visit.found.known_inside(run.span)
       <button
+        class.hinted={choosing.hint?.run == run}
+        autofocus={choosing.hint?.run == run}
         disabled={known is not none}
         on.click={choosing.measure(run)}
         on.pointerenter={if known is none { choosing.try_out(run) }}

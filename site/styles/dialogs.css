@@ -29,3 +29,21 @@ dialog.album { width: min(60rem, 94vw); max-width: none }
 @media (max-width: 40rem) {
   .houses { grid-template-columns: repeat(2, minmax(0, 1fr)); gap: 0.5rem }
 }
+
+dialog.help {
+  width: min(36rem, 94vw);
+
+  h2 { outline: none }
+  li { line-height: 1.35 }
+}
+
+.example {
+  display: block;
+  width: 100%;
+  max-width: 22rem;
+  margin: 0.6rem auto;
+
+  text { text-anchor: middle; dominant-baseline: central }
+  .example-void { fill: #fbe9df; stroke: var(--red-ink); stroke-dasharray: 4 3 }
+  .example-note { fill: var(--red-ink); font-size: 14px; font-style: italic }
+}

@@ -31,7 +31,7 @@
 
   button { justify-content: start; height: auto; padding-block: 0.4rem; text-align: start; white-space: normal }
   button:enabled { border: 1px solid #d8c38a; background: #fffdf6; color: var(--ink) }
-  button:enabled:hover { background: var(--tape) }
+  button.hinted, button:enabled:hover { background: var(--tape) }
 }
 
 .measurements li { display: flex; justify-content: space-between; gap: 1rem; margin: 0; padding: 0.1rem 0 }

@@ -32,7 +32,8 @@
 
   circle { fill: var(--tape); stroke: var(--ink); stroke-width: 1.5; transition: scale 0.12s }
   path { fill: none; stroke: var(--ink); stroke-width: 2; stroke-linecap: round; stroke-linejoin: round }
-  &:hover circle { scale: 1.15 }
+  &.hinted { animation: beckon 0.7s infinite alternate }
+  &.hinted circle, &:hover circle { scale: 1.15 }
   &:focus-visible circle { stroke: var(--red-ink); stroke-width: 3.5 }
 }
 

@@ -1,0 +1,31 @@
+import test_tabs { css, open_tab }
+import ./rules/houses { House }
+
+with test_tabs
+
+test "a hint says what it's for, and costs no tape" {
+  tab = open_tab("/")
+  tab.click("Give me a hint")
+  expect tab.texts(css(".hint")) == [
+    "Try “Bedroom, north to south”. With 1 more after it, that would test the Bedroom wardrobe.",
+  ]
+  tab.click("Cancel")
+  expect tab.is_visible("5 measurements left") and tab.count(css(".hinted")) == 0
+}
+
+test "following the hints proves where the room is, in every house" {
+  set_time_limit(120s)
+  tab = open_tab("/")
+  for house in House.all {
+    while tab.is_visible("Give me a hint") {
+      tab.click("Give me a hint")
+      tab.click(css("button.hinted"))
+    }
+
+    tab.click(css(".is-certain button"))
+    tab.click("Move it")
+    tab.press("escape")
+    expect tab.is_visible("Found, and proved")
+    if house.next() is some(next) { tab.click("On to {next.title}") }
+  }
+}
