@@ -20,6 +20,7 @@ test "leaving a large house for a small one puts the tape away" {
   tab = open_tab("/")
   tab.click("Houses")
   tab.click(css(".house b", text: "Great Wyvern"))
+  expect tab.is_visible("Courtyard")
   tab.click("Porch")
   tab.click("Houses")
   tab.click(css(".house b", text: "Wren Cottage"))

@@ -2,7 +2,7 @@
 import extra/zoomable { Zoomable }
 import ./drawing/fixtures { Patterns, SecretRoom, Voids }
 import ./drawing/layout { Layout }
-import ./drawing/rooms { RoomNames, Rooms }
+import ./drawing/rooms { Courtyard, RoomNames, Rooms }
 import ./controls { Fixtures, Handles, Preview, RoomButtons }
 import ./drawing/tapes { Tapes }
 import ./visit
@@ -44,6 +44,7 @@ view Drawing(target: Layout) {
 
   <svg class="sketch" viewBox={@placed.view_box()}>
     <Patterns/>
+    <Courtyard placed={@placed}/>
     <Rooms placed={@placed} found={visit.found}/>
     <Voids placed={@placed} found={visit.found}/>
     if visit.real is some(real) {

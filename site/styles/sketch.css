@@ -18,6 +18,12 @@
 .tint-3 { fill: #e9efe8 }
 .tint-4 { fill: #f6ebe3 }
 
+.courtyard {
+  rect { fill: #d3e0b4 }
+  path { fill: #a5bf85; stroke: #5f7a48; stroke-linecap: round }
+  text { fill: #465c34; font-size: 16px; font-style: italic }
+}
+
 .room-name {
   fill: #4b463e;
   font-style: italic;

@@ -47,6 +47,18 @@ pub view Rooms(placed: Layout, found: Findings) {
   }
 }
 
+pub view Courtyard(placed: Layout) {
+  lawn = placed.floor(placed.sketch.courtyard else return)
+
+  <g class="courtyard">
+    <Block area={lawn}/>
+    <g transform="translate({lawn.middle().pair()})">
+      <path d="M-14 -22a11 11 0 0 1 19 -6a11 11 0 0 1 14 14a11 11 0 0 1 -7 18a11 11 0 0 1 -19 2a15 15 0 0 1 -7 -28zM0 -10l7 -8M0 -10l-9 -3M0 -10l3 9"/>
+      <text y="24">"Courtyard"</text>
+    </g>
+  </g>
+}
+
 pub view RoomNames(placed: Layout, found: Findings) {
   for index, room in placed.sketch.rooms key index {
     clear = placed.clear_floor(index)

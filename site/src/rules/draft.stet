@@ -13,8 +13,8 @@ pub fn fitted(letter: u8, name: Str, front: Front, side: Side) -> Entry {
   Entry { letter, name, fixture: (front, side) }
 }
 
-// Each room is a rectangle of its letter in `map`, where a dot is outdoors. Each word of `doorways`
-// spells the rooms along one sightline, from the west or the north.
+// Each room is a rectangle of its letter in `map`, where a dot is outdoors and ~ is a courtyard.
+// Each word of `doorways` spells the rooms along one sightline, from the west or the north.
 pub data Draft { map: Text, legend: List<Entry>, doorways: Text }
 
 // The lines of the map's grid that something lies between.
@@ -43,8 +43,9 @@ pub fn Draft.sketch(self) -> Sketch {
     sightlines.push(line_up(along, tiles, edit guess))
   }
 
+  courtyard = if @map.has('~') { some(walls_round(find_tile(@map, '~'), walls)) } else { none }
   guess.grow_by(mark_count - guess.size, 0)
-  Sketch { rooms, gaps, sightlines, neighbors: find_neighbors(tiles), guess }
+  Sketch { rooms, gaps, sightlines, neighbors: find_neighbors(tiles), courtyard, guess }
 }
 
 fn Draft.room_of(self, letter: u8) -> Int {

@@ -8,7 +8,8 @@ fn do_overlap(a: Span, b: Span, at: Positions) -> Bool {
 }
 
 fn expect_no_overlap(drawn: Sketch, at: Positions) {
-  spaces = drawn.rooms.map(room => room.walls) + drawn.gaps.map(gap => gap.walls)
+  var spaces = drawn.rooms.map(room => room.walls) + drawn.gaps.map(gap => gap.walls)
+  if drawn.courtyard is some(walls) { spaces.push(walls) }
   for index, a in spaces {
     for b in spaces[..index] {
       expect not (do_overlap(a.across, b.across, at) and do_overlap(a.down, b.down, at))

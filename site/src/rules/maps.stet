@@ -73,8 +73,8 @@ pub const inn = Draft {
   map: """
     TTTSSKKK..
     TTTSSKKK..
-    PPP...CCBB
-    PPP...CCBB
+    PPP~~~CCBB
+    PPP~~~CCBB
     RRGGGGGGBB
     RRGGGGGGAA
     RRMMMOOOAA
@@ -187,8 +187,8 @@ pub const manor = Draft {
     ..AAABBCCCDD
     EEEFFFFGGGDD
     EEEFFFFGGGHH
-    IIJJ...KKKHH
-    IIJJ...KKKHH
+    IIJJ~~~KKKHH
+    IIJJ~~~KKKHH
     IILLLLLLMMMM
     NNLLLLLLMMMM
     NNOOOPPP....

@@ -63,19 +63,21 @@ pub data Sketch {
   gaps: List<Gap>,
   sightlines: List<Sightline>,
   neighbors: List<Neighbors>,
-  guess: Positions,  // Where the family drew each wall, which can't be trusted.
+  courtyard: Walls?,  // It's open to the sky, so it's neither a room nor a void.
+  guess: Positions,   // Where the family drew each wall, which can't be trusted.
 }
 
 // What the sketch can be trusted for. None of it comes from the family's proportions.
 pub fn Sketch.limits(self) -> List<Limit> {
-  @rooms.flat_map(room_limits)
+  @rooms.flat_map(room => room_limits(room.walls))
+    + (@courtyard.map(room_limits) else [])
     + @gaps.map(gap_limit)
     + @neighbors.flat_map(pair => @neighbor_limits(pair))
     + @sightlines.flat_map(line => @doorway_limits(line))
 }
 
-fn room_limits(room: Room) -> List<Limit> {
-  Axis.all.map(axis => Limit { span: room.walls.along(axis), least: room_takes })
+fn room_limits(walls: Walls) -> List<Limit> {
+  Axis.all.map(axis => Limit { span: walls.along(axis), least: room_takes })
 }
 
 fn gap_limit(gap: Gap) -> Limit {
