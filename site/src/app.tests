@@ -23,10 +23,13 @@ test "the sketch stretches to each measurement" {
   expect tab.texts(css(".room-size[data-room=Dairy]")) == ["12 × ?"]
   expect tab.texts(css(".reading")) == ["46", "9", "59"]
   expect tab.texts(css(".measurements b")) == ["46 ft", "9 ft", "59 ft"]
-  expect tab.count(css(".inked")) == 6 and tab.is_visible("2 measurements left")
+  expect tab.is_visible("2 measurements left")
 
   // The last tape spans the whole house, whose middle is at the origin.
   expect tab.count(css(".tape-face[d^='M-295.0 '][d*='L295.0 ']")) == 1
+
+  // Those are the Hall's four walls and the Dairy's two, and both ends of each tape.
+  expect tab.count(css(".inked")) == 4 + 2 + 2 * 3
 }
 
 test "a room offers its own walls and its doorways, but no length that's known" {

@@ -85,7 +85,7 @@ pub view Handles(placed: Layout) {
       class="handle"
       class.hinted={choosing.hint?.run == run}
       label="Pull the tape: {run.title(placed.sketch)}"
-      transform="translate({spot.pair()}) rotate({if run.axis == :across { 0 } else { 90 }})"
+      transform="translate({spot.pair()}) scale({placed.label_scale()}) rotate({if run.axis == :across { 0 } else { 90 }})"
       on.press={choosing.measure(run)}
       on.pointerdown={event.stop_propagation()}
       on.pointerenter={choosing.try_out(run)}

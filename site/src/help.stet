@@ -1,6 +1,6 @@
 // How to play.
 import widgets/dialog
-import ./rules/sketch { nook_takes_least, nook_takes_most, room_takes }
+import ./rules/sketch { nook_takes_least, nook_takes_most, room_takes, smallest_room }
 
 pub view Help(on.close) {
   <dialog.Dialog class="help" aria-label="How to play" on.close={on.close()}>
@@ -9,7 +9,7 @@ pub view Help(on.close) {
     <ol>
       <li>
         <b>"Don’t trust the sketch. "</b>
-        "It shows which rooms adjoin, and a wall that’s drawn unbroken really is straight. Its proportions are guesses."
+        "It shows which rooms adjoin, and a wall that’s drawn unbroken really is straight. Every room is at least {smallest_room} ft each way, and the rest is guesswork."
       </li>
       <li>
         <b>"Pick a room, and pull the tape "</b>

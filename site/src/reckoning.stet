@@ -67,7 +67,7 @@ pub view Wardrobes() {
       }
     </ul>
     <p class="footnote">
-      "A chimney or cupboard takes {nook_takes_least}–{nook_takes_most} ft, and a room {room_takes} or more."
+      "Counting its wall, a chimney or cupboard takes {nook_takes_least}–{nook_takes_most} ft, and a room {room_takes} or more."
     </p>
   </section>
 }

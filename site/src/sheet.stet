@@ -2,7 +2,8 @@
 import extra/zoomable { Zoomable }
 import ./drawing/fixtures { Patterns, SecretRoom, Voids }
 import ./drawing/layout { Layout }
-import ./drawing/rooms { Courtyard, RoomNames, Rooms }
+import ./drawing/names { RoomNames }
+import ./drawing/rooms { Courtyard, Rooms }
 import ./controls { Fixtures, Handles, Preview, RoomButtons }
 import ./drawing/tapes { Tapes }
 import ./visit
@@ -45,7 +46,7 @@ view Drawing(target: Layout) {
   <svg class="sketch" viewBox={@placed.view_box()}>
     <Patterns/>
     <Courtyard placed={@placed}/>
-    <Rooms placed={@placed} found={visit.found}/>
+    <Rooms placed={@placed} found={visit.found} readings={visit.game.readings}/>
     <Voids placed={@placed} found={visit.found}/>
     if visit.real is some(real) {
       <SecretRoom placed={@placed} found={visit.found} secret={real.secret}/>
@@ -54,7 +55,7 @@ view Drawing(target: Layout) {
     <Preview placed={@placed}/>
     <Tapes placed={@placed} readings={visit.game.readings}/>
     <Fixtures placed={@placed}/>
-    <RoomNames placed={@placed} found={visit.found}/>
+    <RoomNames placed={@placed} found={visit.found} readings={visit.game.readings}/>
     <Handles placed={@placed}/>
   </svg>
 }

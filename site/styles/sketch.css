@@ -53,6 +53,8 @@
 .cupboard-void rect { fill: url(#shelves) }
 .wardrobe-void rect { fill: url(#hatching); stroke: var(--red-ink) }
 .wardrobe-void text { fill: var(--red-ink); font-size: 14px; stroke-width: 6 }
+.wardrobe-void.innocent rect { fill: #e9e1cf; stroke: var(--pencil); stroke-dasharray: 3 3 }
+.wardrobe-void.innocent text { fill: var(--ink); font-size: 12px; stroke: none }
 
 .carcass { fill: var(--oak); stroke: #3f2512; stroke-width: 1.2 }
 .joinery { fill: #99653a; stroke: #5b371b; stroke-width: 0.8 }

@@ -38,7 +38,7 @@ pub view Patterns() {
       patternTransform="rotate(45)"
     >
       <rect width="6" height="6" fill="#fbe9df"/>
-      <path d="M1 0v6" stroke="#b3342a" stroke-width="1.3"/>
+      <path d="M1 0v6" stroke="#d9776a"/>
     </pattern>
   </defs>
 }
@@ -49,10 +49,14 @@ pub view Voids(placed: Layout, found: Findings) {
     depth = space.along(gap.side.axis).size()
     if depth <= 0.0 { continue }
     turn = if gap.side.axis == :across { -90 } else { 0 }
-    <g class="void {gap.front.name}-void" data-gap={placed.sketch.gap_name(index)}>
+    <g
+      class="void {gap.front.name}-void"
+      class.innocent={not found.suspects.has(index)}
+      data-gap={placed.sketch.gap_name(index)}
+    >
       <Block area={space}/>
       if depth >= foot {
-        <text transform="translate({space.middle().pair()}) rotate({turn})">
+        <text transform="translate({space.middle().pair()}) rotate({turn}) scale({placed.label_scale()})">
           {words.taken(gap, found)}
         </text>
       }

@@ -24,7 +24,7 @@ pub fn Layout.new(sketch: Sketch, positions: Positions) -> Layout {
   placed
 }
 
-fn spaces(sketch: Sketch) -> List<Walls> {
+pub fn spaces(sketch: Sketch) -> List<Walls> {
   sketch.rooms.map(room => room.walls) + sketch.gaps.map(gap => gap.walls)
 }
 
@@ -63,6 +63,12 @@ fn Layout.extent(self) -> Area {
   var whole = parts[0]
   for part in parts { whole = whole.joined(part) }
   whole
+}
+
+// A large house is drawn smaller, so its labels and handles are enlarged to make up for that.
+pub fn Layout.label_scale(self) -> F64 {
+  whole = @extent()
+  max(whole.across.size() / (60.0 * foot), whole.down.size() / (45.0 * foot)).clamp(1.0, 1.4)
 }
 
 pub fn Layout.view_box(self) -> Text {

@@ -1,14 +1,11 @@
 // The walls, floors and doorways of a house.
 import ../rules/findings { Findings }
 import ../rules/sketch { Axis }
-import ../words
-import ./layout { Layout }
+import ../rules/tape { Reading }
+import ./layout { Layout, spaces }
 import ./shapes { Area }
 
 const tint_count = 5
-
-// Roughly how wide a letter of a room's name is, as a share of the font's size.
-const letter_width = 0.5
 
 pub view Block(area: Area, ...rect) {
   <rect
@@ -20,8 +17,7 @@ pub view Block(area: Area, ...rect) {
   />
 }
 
-// A wall is in pencil until a length that ends at it is known, and then it's inked.
-pub view Rooms(placed: Layout, found: Findings) {
+pub view Rooms(placed: Layout, found: Findings, readings: [Reading]) {
   // The masonry covers these strokes everywhere but round the outside of the house.
   for index, area in placed.footprints() key index {
     <path class="pencil" d={area.grown(0.8).freehand(index + 7)}/>
@@ -35,16 +31,31 @@ pub view Rooms(placed: Layout, found: Findings) {
     />
     <path class="pencil" d={placed.room_floor(index).freehand(index)}/>
   }
-  for room in placed.sketch.rooms key room.name {
-    for axis in Axis.all if found.known_inside(room.walls.along(axis)) is not none {
-      for index, area in placed.end_walls(room.walls, axis) key index {
-        <Block class="inked" area={area}/>
-      }
-    }
+  for index, area in inked_walls(placed, found, readings) key index {
+    <Block class="inked" area={area}/>
   }
   for line in placed.sketch.sightlines key line.mark {
     for index, area in placed.doorways(line) key index { <Block class="doorway" area={area}/> }
   }
+}
+
+// A wall is in pencil until a length that ends at it is known, and then it's inked.
+fn inked_walls(placed: Layout, found: Findings, readings: [Reading]) -> List<Area> {
+  var inked = List<Area>()
+  for walls in spaces(placed.sketch) {
+    for axis in Axis.all {
+      is_known = found.known_inside(walls.along(axis)) is not none
+      if is_known { inked += placed.end_walls(walls, axis) }
+    }
+  }
+
+  for reading in readings {
+    run = reading.run
+    inked.push(placed.end_walls(placed.sketch.rooms[run.first_room()].walls, run.axis)[0])
+    inked.push(placed.end_walls(placed.sketch.rooms[run.last_room()].walls, run.axis)[1])
+  }
+
+  inked
 }
 
 pub view Courtyard(placed: Layout) {
@@ -57,17 +68,4 @@ pub view Courtyard(placed: Layout) {
       <text y="24">"Courtyard"</text>
     </g>
   </g>
-}
-
-pub view RoomNames(placed: Layout, found: Findings) {
-  for index, room in placed.sketch.rooms key index {
-    clear = placed.clear_floor(index)
-    size = min(14.0, (clear.across.size() - 8.0) / (F64(room.name.size) * letter_width))
-    <g class="room-name" transform="translate({clear.middle().pair()})">
-      <text y="-7" font-size={size}>{room.name}</text>
-      <text y="9" class="room-size" data-room={room.name}>
-        {words.room_size(room.walls, found)}
-      </text>
-    </g>
-  }
 }

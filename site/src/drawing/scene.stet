@@ -20,9 +20,20 @@ pub view Scene(house: House, behind: Behind) {
   </svg>
 }
 
+table paint(house: House) -> Literal {
+  :cottage => "#b98346"
+  :farm    => "#8f9a62"
+  :inn     => "#7d8f8c"
+  :rectory => "#46588a"
+  :villa   => "#6f9fb0"
+  :grange  => "#a79c88"
+  :hall    => "#7a5a80"
+  :manor   => "#c08b7c"
+}
+
 pub view Interior(house: House) {
-  <rect width="480" height="280" fill="#7d5230"/>
-  <path d="M50 18H430V214H50z" fill="#b98346"/>
+  <rect width="480" height="280" fill={paint(house)}/>
+  <path d="M0 0H50V280H0zM430 0H480V280H430z" fill="#2c190c" opacity="0.4"/>
   <path d="M0 0H480L430 18H50z" fill="#4a2e1b"/>
   <path d="M0 280L50 214H430L480 280z" fill="#5e3a20"/>
   <path

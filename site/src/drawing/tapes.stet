@@ -68,7 +68,7 @@ pub view Tapes(placed: Layout, readings: [Reading]) {
   }
   for index, reading in readings key index {
     label = course(placed, reading.run, readings[..index]).label
-    <g class="reading" transform="translate({label.pair()})">
+    <g class="reading" transform="translate({label.pair()}) scale({placed.label_scale()})">
       <rect x="-13" y="-9" width="26" height="18" rx="4"/>
       <text>"{reading.feet}"</text>
     </g>
