@@ -20,7 +20,7 @@ pub data Diary { last_house: House = House.cottage, pages: List<Notes> = [] }
 Diary is Json
 
 pub fn Diary.notes(self, house: House) -> Notes {
-  @pages.first_where(notes => notes.house == house) else Notes { house }
+  @pages.first_where(notes => notes.house == house) else Notes { house, deal: house.first_deal }
 }
 
 pub fn Diary.write(edit self, notes: Notes) {

@@ -6,15 +6,16 @@ import ./game { Game }
 import ./maps
 import ./surveyor { survey }
 
-pub table House | title: Str        | allowance: Size {
-  cottage       | "Wren Cottage"    | 5
-  farm          | "Tallow Farm"     | 6
-  inn           | "The Mermaid Inn" | 6
-  rectory       | "The Old Rectory" | 7
-  villa         | "Gull House"      | 8
-  grange        | "Abbot’s Grange"  | 9
-  hall          | "Ravensmoor Hall" | 10
-  manor         | "Great Wyvern"    | 10
+// Each first deal is one that the most obvious sum doesn't settle.
+pub table House | title: Str        | allowance: Size | first_deal: u32 {
+  cottage       | "Wren Cottage"    | 5               | 1
+  farm          | "Tallow Farm"     | 6               | 2
+  inn           | "The Mermaid Inn" | 6               | 6
+  rectory       | "The Old Rectory" | 7               | 1
+  villa         | "Gull House"      | 8               | 2
+  grange        | "Abbot’s Grange"  | 9               | 1
+  hall          | "Ravensmoor Hall" | 10              | 4
+  manor         | "Great Wyvern"    | 10              | 3
 }
 
 pub table draft_of(house: House) -> Draft {

@@ -101,3 +101,9 @@ test "no two runs in a house have the same title, since a game is saved by its t
   titles = all_runs(drawn).map(run => run.title(drawn))
   expect Set.of(titles).size == titles.size
 }
+
+// A saved game is only a deal's number and some moves, so a change here would change its lengths.
+test "the first deals stay as they are" {
+  used = House.all.map(house => survey(house.deal(house.first_deal)).readings.size)
+  expect used == [4, 4, 6, 7, 8, 9, 9, 8]
+}
