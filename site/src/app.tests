@@ -91,3 +91,25 @@ test "the help opens and closes" {
   tab.click("Back to the house")
   expect not tab.is_visible("How to find a missing room")
 }
+
+test "a double click on the sketch is one press" {
+  tab = open_tab("/")
+  tab.double_click("Hall")
+  expect tab.is_visible("From the Hall") and tab.is_visible("5 measurements left")
+}
+
+test "a game can be played by touch, and fits a phone" {
+  tab = test_tabs.open_blank_tab()
+  tab.add_touch_screen()
+  tab.resize(360, 740)
+  tab.visit("/")
+  tab.tap("Hall")
+  tab.tap("Pull the tape: Hall to Dairy")
+  expect tab.texts(css(".reading")) == ["59"]
+  expect not tab.overflows_horizontally(css("html"))
+}
+
+test "random clicks and reloads break nothing" {
+  set_time_limit(120s)
+  open_tab("/").run_random_steps(120)
+}

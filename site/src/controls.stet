@@ -9,13 +9,14 @@ import ./rules/tape { Run }
 import ./visit
 import ./words
 
-// SVG has no button of its own.
+// SVG has no button of its own. The second half of a double click is ignored, since it may land on
+// a handle that has only just appeared, and waste the tape.
 view Pressable(label: Str, on.press, children: view(), ...g) {
   <g
     role="button"
     tabindex="0"
     aria-label={label}
-    on.click={on.press()}
+    on.click={if event.click_count <= 1 { on.press() }}
     on.keydown.enter.prevent={on.press()}
     on.keydown.space.prevent={on.press()}
     ...

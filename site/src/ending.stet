@@ -11,9 +11,7 @@ pub view Ending() {
   match outcome {
     :proved => {
       <h3>"Found, and proved"</h3>
-      <p>
-        "You knew where it was after {visit.game.readings.size.with_noun("measurement", "measurements")}."
-      </p>
+      <p>"It took you {visit.game.readings.size.with_noun("measurement", "measurements")}."</p>
     }
     :lucky => {
       <h3>"Found, on a hunch"</h3>

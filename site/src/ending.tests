@@ -9,7 +9,7 @@ test "moving the last suspect finds the room, and shows the real plan" {
   expect tab.is_visible("The room has to be behind the Nursery wardrobe. Go and move it.")
   expect tab.texts(css(".tag")) == ["×", "×", "!"]
   move_wardrobe(tab, "Nursery")
-  expect tab.is_visible("You knew where it was after 2 measurements.")
+  expect tab.is_visible("It took you 2 measurements.")
   expect tab.texts(css(".room-name .room-size"))
     == ["15 × 15", "22 × 15", "46 × 9", "12 × 15", "14 × 12", "22 × 15"]
   expect tab.texts(css(".secret-room .room-size")) == ["8 × 15"]
