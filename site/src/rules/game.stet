@@ -1,5 +1,5 @@
 // One visit to one house. The real plan is private to this file until a wardrobe has been moved.
-import ./findings { Findings, deduce, hides_room, honors }
+import ./findings { Findings, deduce, honors }
 import ./fit { fit }
 import ./lengths { Positions, obeys }
 import ./plan { Plan }
@@ -74,8 +74,9 @@ pub fn Game.outcome(self) -> Outcome? {
   claim (result == Outcome.missed) == (@moved is some(gap) and gap != @plan.secret)
 
   gap = try @moved
+  found = @findings()
   if gap != @plan.secret { return Outcome.missed }
-  if @findings().is_certain() { Outcome.proved } else { Outcome.lucky }
+  if found.is_certain() { Outcome.proved } else { Outcome.lucky }
 }
 
 // Where to draw each wall.
