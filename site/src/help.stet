@@ -9,7 +9,7 @@ pub view Help(on.close) {
     <ol>
       <li>
         <b>"Don’t trust the sketch. "</b>
-        "It shows which rooms adjoin, and a wall that’s drawn unbroken really is straight. Every room is at least {smallest_room} ft each way, and the rest is guesswork."
+        "It shows which rooms adjoin, and which lie along one wall. Every room is at least {smallest_room} ft each way, and the rest is guesswork."
       </li>
       <li>
         <b>"Pick a room, and pull the tape "</b>

@@ -9,7 +9,13 @@ import ./rules/surveyor { Advice }
 import ./visit
 
 pub view Notebook() {
-  <aside class="notebook" aria-label="Notebook" tabindex="-1">
+  task show_next_step {
+    restart on choosing.room, visit.game.moved, visit.house
+
+    Window.scroll("notebook", 0, 0)
+  }
+
+  <aside id="notebook" class="notebook" aria-label="Notebook" tabindex="-1">
     <section class="next-step">
       if choosing.room is some(room) { <RunChoices room={room}/> } else { <Prompt/> }
     </section>

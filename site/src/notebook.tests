@@ -1,4 +1,4 @@
-import test_tabs { css, open_tab }
+import test_tabs { css, open_tab, wait }
 import ./rules/houses { House }
 
 with test_tabs
@@ -28,4 +28,13 @@ test "following the hints proves where the room is, in every house" {
     expect tab.is_visible("Found, and proved")
     if house.next() is some(next) { tab.click("On to {next.title}") }
   }
+}
+
+test "picking a room brings its choices into sight on a phone" {
+  tab = open_tab("/")
+  tab.resize(390, 760)
+  tab.scroll_by(css(".notebook"), 0.0, 400.0)
+  tab.click("Hall")
+  wait(1s)
+  expect tab.bounding_box(css(".notebook")).y < tab.bounding_box("Cancel").y < 760.0
 }

@@ -89,3 +89,10 @@ main {
   .sheet { height: min(100vw, 56dvh) }
   .compass { left: 0.4rem; bottom: 0.3rem; width: 1.5rem }
 }
+
+/* On a phone that's tall enough, the sketch stays in sight while the notebook scrolls. */
+@media (max-width: 56rem) and (min-height: 38rem) {
+  .desk { height: 100dvh }
+  main { grid-template-rows: auto minmax(0, 1fr) }
+  .sheet { height: min(92vw, 44dvh) }
+}

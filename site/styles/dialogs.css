@@ -34,7 +34,7 @@ dialog.help {
   width: min(36rem, 94vw);
 
   h2 { outline: none }
-  li { line-height: 1.35 }
+  li { margin-bottom: 0.5rem; line-height: 1.35 }
 }
 
 .example {

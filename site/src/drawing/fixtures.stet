@@ -67,10 +67,11 @@ pub view Voids(placed: Layout, found: Findings) {
 pub view SecretRoom(placed: Layout, found: Findings, secret: Int) {
   gap = placed.sketch.gaps.get(secret) else return
   space = placed.floor(gap.walls)
+  scale = min(placed.label_scale(), space.across.size() / (8.0 * foot))
 
   <g class="secret-room">
     <Block area={space}/>
-    <g transform="translate({space.middle().pair()})">
+    <g transform="translate({space.middle().pair()}) scale({scale})">
       <text y="-7">"Secret room"</text>
       <text y="9" class="room-size">{words.room_size(gap.walls, found)}</text>
     </g>

@@ -200,7 +200,7 @@ pub const manor = Draft {
     fitted('C', "Music Room", :wardrobe, :east),
     fitted('D', "Chapel", :chimney, :east),
     fitted('E', "Nursery", :wardrobe, :south),
-    bare('F', "Long Gallery"),
+    bare('F', "Gallery"),
     bare('G', "Saloon"),
     fitted('H', "Boudoir", :wardrobe, :south),
     bare('I', "Kitchen"),
