@@ -13,6 +13,20 @@ test "the first sketch has the family's proportions, and gives no length away" {
   expect tab.count(css(".doorway")) == 6
 }
 
+test "each wardrobe stands at the middle of its own wall" {
+  tab = open_tab("/")
+  places = ["Parlor", "Bedroom", "Nursery"].map(room => {
+    tab.attribute(css("g:has(> [aria-label='{room} wardrobe'])"), "transform") else ""
+  })
+
+  // The map's outer walls are 48 ft apart, and making space for the chimney adds one more.
+  expect places == [
+    "translate(-240.0 -120.0) rotate(270)",
+    "translate(-155.0 175.0) rotate(180)",
+    "translate(120.0 120.0) rotate(90)",
+  ]
+}
+
 test "the sketch stretches to each measurement" {
   tab = open_tab("/")
   measure(tab, "Hall", "Hall, west to east")
@@ -52,6 +66,10 @@ test "trying a run out costs nothing, and Escape puts the tape away" {
   tab.press_in("Hall", "enter")
   tab.hover("Hall to Dairy")
   expect tab.count(css(".preview")) == 1 and tab.count(css(".sketch .reading")) == 0
+
+  // The run ends at the two outside walls of a house that's drawn 50 ft wide.
+  expect tab.count(css(".end-wall[x='240']")) == 1
+  expect tab.count(css(".end-wall[x='-250']")) == tab.count(css(".end-wall")) - 1
   tab.press("escape")
   expect tab.count(css(".preview, .handle")) == 0 and tab.is_visible("5 measurements left")
 }
@@ -64,6 +82,9 @@ test "nothing can be measured once the tape has run out" {
 
   expect tab.is_visible("The tape has run out") and tab.count(css(".room-button")) == 0
   expect tab.count(css(".gauge .spent")) == 5
+
+  // The Nursery's wardrobe hides more than the Parlor's, which clears the Parlor's.
+  expect tab.is_visible("2 wardrobes could still hide the room. Follow your hunch, and move one.")
 }
 
 test "a stretch that's interrupted by another measurement ends by honoring both" {

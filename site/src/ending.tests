@@ -36,6 +36,9 @@ test "moving a cleared wardrobe gets a warning, and can be called off" {
   tab.click("Move the Bedroom wardrobe")
   expect tab.has_text(css("dialog"), "the room can’t be behind it")
   tab.click("Not yet")
+  tab.click("Move the Parlor wardrobe")
+  expect tab.has_text(css("dialog"), "It’s one of 2 that could")
+  tab.press("escape")
   expect tab.texts(css(".tag")) == ["?", "×", "?"] and tab.count(css(".secret-room")) == 0
 }
 

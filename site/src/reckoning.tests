@@ -26,6 +26,8 @@ test "the sketch opens a void where a room's worth of feet is missing" {
   expect tab.texts(css(".sum p")) == ["9 ft is missing. It’s behind the Nursery wardrobe."]
   expect tab.texts(css(".wardrobe-depth"))
     == ["up to 5 ft, no room", "up to 5 ft, no room", "9 ft, a room!"]
+  bars = tab.bounding_boxes(css(".bar span"))
+  expect bars.map(bar => (46.0 * bar.width / bars[0].width).round()) == [46.0, 37.0, 9.0]
   expect drawn_size(tab, "Bedroom").0 + 1.0 + drawn_size(tab, "Nursery").0 == 37.0
   expect feet(tab, ".wardrobe-void[data-gap='Nursery wardrobe'] rect", "width") == 8.0
 }
