@@ -47,8 +47,8 @@ view Invitation() {
     <p>
       "The family’s sketch has the proportions all wrong, but you’ve brought a tape. Measure one stretch of the house by two routes, and see whether they agree."
     </p>
-    <Example/>
     <p><b>"Pick a room on the sketch to begin."</b></p>
+    <Example/>
   } else {
     <h3>"Pick a room to measure from"</h3>
     <p>"Compare a run that ends at a wardrobe with one that goes past it."</p>

@@ -87,6 +87,9 @@ main {
   .drawing-board > header { padding: 0.6rem 0.75rem 0 }
   .drawing-board h2 { font-size: 1.3rem }
   .sheet { height: min(100vw, 56dvh) }
+  .drawing-board > header { flex-direction: column; align-items: start }
+  .sheet .zoomable { overflow: visible }
+  .sheet .zoomable-buttons { inset: -3.5rem 0.5rem auto auto }
   .compass { left: 0.4rem; bottom: 0.3rem; width: 1.5rem }
 }
 
