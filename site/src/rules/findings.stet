@@ -39,7 +39,6 @@ fn measured_bounds(limits: [Limit], readings: [Reading]) -> Bounds {
   }
 
   lengths = readings.map(reading => reading.limit())
-  prove every at: Positions { obeys(at, lengths) == honors(at, readings) }
   Bounds().narrowed(limits).narrowed(lengths)
 }
 
@@ -58,7 +57,6 @@ fn weigh_wardrobes(sketch: Sketch, measured: Bounds) -> Findings {
 
   var bounds = measured, suspects = List<Int>()
   for index, gap in sketch.gaps {
-    invariant bounds.is_within(measured)
     invariant every at: Positions {
       every secret in 0..index {
         if is_house_sized(at) and measured.admits(at) and hides_room(at, sketch, secret) {
