@@ -51,3 +51,18 @@ test "the game goes on when nothing can be saved" {
   prove_nursery(tab)
   expect tab.texts(css(".reading")) == ["46", "37"]
 }
+
+// This is the very text that the first version of the page saved.
+test "an earlier version's save opens with the same readings and the same ending" {
+  tab = test_tabs.open_blank_tab()
+  cottage = `{"house":"cottage","deal":1,"runs":["Hall, west to east","Bedroom to Nursery"],"moved":3,"is_found":true,"fewest":2}`
+  farm =
+    `{"house":"farm","deal":3,"runs":["Parlor to Hall","Dairy, north to south"],"is_found":false}`
+  tab.store(:local, "missing-room", `{"last_house":"farm","pages":[` + "{cottage},{farm}]\}")
+  tab.visit("/")
+  expect tab.texts(css(".measurements li"))
+    == ["Parlor to Hall 62 ft", "Dairy, north to south 16 ft"]
+  tab.click("Houses")
+  tab.click(css(".house small", text: "Proved with 2 of 5"))
+  expect tab.texts(css(".reading")) == ["46", "37"] and tab.is_visible("Found, and proved")
+}
