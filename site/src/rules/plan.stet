@@ -2,7 +2,7 @@
 import ./bounds { Bounds }
 import ./findings { Findings }
 import ./lengths { Positions, Span, exactly, far, is_house_sized, mark_count, obeys }
-import ./sketch { Sketch, nook_takes_most }
+import ./sketch { Sketch, nook_takes_least, nook_takes_most }
 
 // `secret` is the position in the sketch's gaps of the missing room.
 pub type Plan { pub readonly sketch: Sketch, pub readonly at: Positions, pub readonly secret: Int }
@@ -10,10 +10,14 @@ pub type Plan { pub readonly sketch: Sketch, pub readonly at: Positions, pub rea
   claim is_house_sized(@at) and obeys(@at, @sketch.limits())
   // Exactly one void is large enough to be a room, and it's behind a wardrobe.
   claim 0 <= @secret < @sketch.gaps.size and @sketch.gaps[@secret].front == :wardrobe
-  claim every index, gap in @sketch.gaps { gap.walls.is_room_sized(@at) == (index == @secret) }
-  // None of the others is deeper than a chimney.
   claim every index, gap in @sketch.gaps {
-    index == @secret or gap.depth().length(@at) <= nook_takes_most
+    is_room = gap.walls.across.inside(@at) >= 8 and gap.walls.down.inside(@at) >= 8
+    is_room == (index == @secret)
+  }
+  // Each of the others takes 3 to 5 ft, as the help says, unless it's a wardrobe on a plain wall.
+  claim every index, gap in @sketch.gaps {
+    feet = gap.depth().length(@at)
+    index == @secret or 3 <= feet <= 5 or (feet == 0 and gap.front == :wardrobe)
   }
 
 // Returns none unless these positions keep the rules above.
@@ -30,7 +34,10 @@ pub fn Plan.checked(sketch: Sketch, at: Positions, secret: Int) -> Plan? {
   }
 
   for index, gap in sketch.gaps {
-    if index != secret and gap.depth().length(at) > nook_takes_most { return none }
+    feet = gap.depth().length(at)
+    is_plain_wall = feet == 0 and gap.front == :wardrobe
+    is_nook = nook_takes_least <= feet <= nook_takes_most
+    if index != secret and not is_plain_wall and not is_nook { return none }
   }
 
   Plan { sketch, at, secret }

@@ -21,3 +21,13 @@ test "a plan needs exactly one room-sized void, behind the wardrobe that it name
   expect not is_accepted([0, 9, 0], 1)
   expect not is_accepted([9, 0, 0], 0)
 }
+
+test "an innocent wardrobe hides nothing, or 3 to 5 ft" {
+  expect [0, 1, 2, 3, 4, 5, 6, 7, 8].filter(feet => is_accepted([9, 3, feet], 0)) == [0, 3, 4, 5]
+}
+
+test "a plan has to keep its sketch's limits" {
+  var at = lodge_plan().at
+  at[lodge().sightlines[0].mark] = at[lodge().rooms[0].walls.down.from]
+  expect Plan.checked(lodge(), at, 0) is none
+}
