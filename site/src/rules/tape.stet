@@ -10,7 +10,31 @@ pub data Reading { run: Run, feet: Int }
 
 pub fn Reading.limit(self) -> Limit { exactly(@run.span, @feet + wall_thickness) }
 
+// Whether a run starts at the west or north wall of its first room, and ends at the east or south
+// wall of its last. So it never takes in a void that's behind either of them.
+pub spec fn Run.ends_at_its_walls(self, sketch: Sketch) -> Bool {
+  if @rooms.is_empty() { return false }
+  first = sketch.rooms.get(@rooms[0]) else return false
+  last = sketch.rooms.get(@rooms[@rooms.size - 1]) else return false
+  match @axis {
+    :across => @span.from == first.walls.across.from and @span.to == last.walls.across.to
+    :down => @span.from == first.walls.down.from and @span.to == last.walls.down.to
+  }
+}
+
+// Whether a run stays in one room, or follows a row of doorways and skips none of them.
+pub spec fn Run.is_clear(self, sketch: Sketch) -> Bool {
+  mark = @sightline else return @rooms.size == 1
+  any line in sketch.sightlines {
+    line.mark == mark and line.axis == @axis and any start in 0..=line.rooms.size - @rooms.size {
+      @rooms == line.rooms[start..start + @rooms.size]
+    }
+  }
+}
+
 pub fn all_runs(sketch: Sketch) -> List<Run> {
+  claim every run in result { run.ends_at_its_walls(sketch) and run.is_clear(sketch) }
+
   var runs = List<Run>()
   for room in 0..sketch.rooms.size {
     for axis in Axis.all { runs.push(run_through(sketch, axis, [room], none)) }
