@@ -1,3 +1,4 @@
+import ./deals { real_plan }
 import ./lengths { Positions, Span }
 import ./sketch { Sketch }
 import ./sums { find_sums }
@@ -13,6 +14,45 @@ fn expect_no_overlap(drawn: Sketch, at: Positions) {
   for index, a in spaces {
     for b in spaces[..index] {
       expect not (do_overlap(a.across, b.across, at) and do_overlap(a.down, b.down, at))
+    }
+  }
+}
+
+// How many square feet are shut in by the house, and yet are in no room, gap or courtyard.
+fn stray_area(drawn: Sketch, at: Positions) -> Int {
+  var spaces = drawn.rooms.map(room => room.walls) + drawn.gaps.map(gap => gap.walls)
+  if drawn.courtyard is some(walls) { spaces.push(walls) }
+  xs = spaces.flat_map(walls => [at[walls.across.from], at[walls.across.to]]).sorted()
+  ys = spaces.flat_map(walls => [at[walls.down.from], at[walls.down.to]]).sorted()
+  var unexplained = Set<(Int, Int)>()
+  for x in xs[0] - 1..=xs[xs.size - 1] {
+    for y in ys[0] - 1..=ys[ys.size - 1] {
+      is_covered = spaces.any(
+        it => at[it.across.from] <= x < at[it.across.to] and at[it.down.from] <= y < at[it.down.to]
+      )
+      if not is_covered { unexplained.add((x, y)) }
+    }
+  }
+
+  var outdoors: List<(Int, Int)> = [(xs[0] - 1, ys[0] - 1)]
+  while outdoors.pop() is some((x, y)) {
+    if not unexplained.has((x, y)) { continue }
+    _ = unexplained.swap_remove((x, y))
+    outdoors += [(x - 1, y), (x + 1, y), (x, y - 1), (x, y + 1)]
+  }
+
+  unexplained.size
+}
+
+// A plan's claims count the voids in its list of gaps, and say nothing of one that's not listed.
+test "a plan has no void but its gaps" {
+  set_time_limit(120s)
+  house = each(House.all)
+  for seed in 0..10 {
+    real = real_plan(house.deal(seed))
+    expect stray_area(real.sketch, real.at) == 0
+    if real.sketch.courtyard is not none {
+      expect stray_area(Sketch { ..real.sketch, courtyard: none }, real.at) >= 9 * 9
     }
   }
 }
