@@ -1,11 +1,14 @@
 // All that follows from some limits: how short and how long each span could be.
 import ./lengths { Limit, Mark, Positions, Span, far, is_house_sized, mark_count, obeys }
 
-type Table = List<Positions> where it.size == mark_count
+pub type Table = List<Positions> where it.size == mark_count
 
 // Mark b is at most reach[a][b] feet beyond mark a.
 pub type Bounds { reach: Table }
   claim every a: Mark { @reach[a][a] == 0 }
+  claim every a: Mark {
+    every b: Mark { @reach[a][b] <= far }
+  }
   // No detour gives a tighter bound, which is why some house always fits.
   claim every a: Mark {
     every b: Mark {
@@ -87,6 +90,27 @@ pub fn Bounds.narrowed(self, limits: [Limit]) -> Bounds {
   bounds
 }
 
+// Like `narrowed`, but it's none if no house within the bounds keeps all the limits.
+pub fn Bounds.keeping(self, limits: [Limit]) -> Bounds? {
+  claim if result is some(bounds) { bounds.is_within(self) }
+  claim every at: Positions {
+    (result is some(bounds) and bounds.admits(at)) == (@admits(at) and obeys(at, limits))
+  }
+
+  narrowed = @narrowed(limits)
+  if limits.all(limit => narrowed.ensures(limit)) { narrowed } else { none }
+}
+
+// For each mark, the house in which every span that starts there is as long as it could be.
+pub fn Bounds.extremes(self) -> read Table {
+  claim every at in result { @admits(at) }
+  claim every span: Span {
+    result[span.from][span.to] - result[span.from][span.from] == @most(span)
+  }
+
+  @reach
+}
+
 // One house that's within the bounds.
 pub fn Bounds.example(self) -> Positions {
   claim @admits(result)
@@ -97,6 +121,11 @@ pub fn Bounds.example(self) -> Positions {
 // Bounds that allow whatever either of two others allows.
 pub fn Bounds.either(self, other: Bounds) -> Bounds {
   claim @is_within(result) and other.is_within(result)
+  claim every at: Positions {
+    if @admits(at) or other.admits(at) { result.admits(at) }
+  }
+
+  claim every span: Span { result.most(span) == max(@most(span), other.most(span)) }
   claim every outer: Bounds {
     if @is_within(outer) and other.is_within(outer) { result.is_within(outer) }
   }

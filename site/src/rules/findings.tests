@@ -1,5 +1,6 @@
 import ./game { Game }
-import ./lodge { lodge_plan, lodge_run, measured }
+import ./lodge { lodge, lodge_plan, lodge_positions, lodge_run, measured }
+import ./plan { Plan }
 
 fn depth_ranges(visit: Game) -> List<(Int, Int)> {
   bounds = visit.findings().bounds
@@ -27,4 +28,18 @@ test "a length is known only if it follows from the readings" {
   found = measured(lodge_plan(), ["Library, west to east", "Library to Study"]).findings()
   expect found.known_inside(lodge_run("Study, west to east").span) == 10
   expect found.known_inside(lodge_run("Hall, west to east").span) is none
+}
+
+test "a wardrobe that hides something hides at least 3 ft" {
+  real = Plan.checked(lodge(), lodge_positions(12, 10, 9, [3, 4, 9]), 2) else panic("it's sound")
+
+  // 7 ft is missing. If the chimney took 5, that would leave the wardrobe only 2.
+  visit = measured(real, ["Hall, west to east", "Library to Study"])
+  expect depth_ranges(visit)[..2] == [(3, 4), (3, 4)]
+}
+
+test "a wardrobe that has no space for a cupboard is on a plain wall" {
+  real = Plan.checked(lodge(), lodge_positions(12, 10, 9, [0, 5, 9]), 2) else panic("it's sound")
+  visit = measured(real, ["Hall, west to east", "Library to Study"])
+  expect depth_ranges(visit)[..2] == [(0, 0), (5, 5)]
 }

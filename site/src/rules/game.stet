@@ -1,7 +1,7 @@
 // One visit to one house. The real plan is private to this file until a wardrobe has been moved.
 import ./findings { Findings, deduce, honors }
 import ./fit { fit }
-import ./lengths { Positions, obeys }
+import ./lengths { Positions }
 import ./plan { Plan }
 import ./sketch { Sketch }
 import ./tape { Reading, Run, all_runs }
@@ -65,6 +65,9 @@ pub fn Game.findings(self) -> Findings {
   // The page never rules out the real room, or any real length.
   claim result.suspects.has(@plan.secret) and result.bounds.admits(@plan.at)
 
+  // It rules out just what the readings do, no more and no less.
+  claim result.is_sound(@plan.sketch, @readings) and result.is_complete(@plan.sketch, @readings)
+
   deduce(@plan.sketch, @readings)
 }
 
@@ -85,7 +88,7 @@ pub fn Game.drawing(self) -> Positions {
   claim honors(result, @readings)
 
   // However it stretches, rooms still adjoin and doorways still line up.
-  claim obeys(result, @plan.sketch.limits())
+  claim @plan.sketch.fits(result)
 
   fit(@plan.sketch, @findings().bounds)
 }

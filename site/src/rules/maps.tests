@@ -133,8 +133,7 @@ fn could_overlap(a: Walls, b: Walls, possible: Bounds) -> Bool {
     Limit { span: Span { from: a.along(axis).from, to: b.along(axis).to }, least: 1 },
     Limit { span: Span { from: b.along(axis).from, to: a.along(axis).to }, least: 1 },
   ])
-  narrowed = possible.narrowed(limits)
-  limits.all(limit => narrowed.ensures(limit))
+  possible.keeping(limits) is not none
 }
 
 // Bounds lose no house that keeps their limits, so this covers every plan and every drawing.

@@ -1,13 +1,13 @@
 // The one real floor plan, which every measurement is taken from.
 import ./bounds { Bounds }
 import ./findings { Findings }
-import ./lengths { Positions, Span, exactly, far, is_house_sized, mark_count, obeys }
+import ./lengths { Positions, Span, exactly, far, mark_count }
 import ./sketch { Sketch, nook_takes_least, nook_takes_most }
 
 // `secret` is the position in the sketch's gaps of the missing room.
 pub type Plan { pub readonly sketch: Sketch, pub readonly at: Positions, pub readonly secret: Int }
   // The sketch is right about which rooms adjoin, and which doorways line up.
-  claim is_house_sized(@at) and obeys(@at, @sketch.limits())
+  claim @sketch.fits(@at)
   // Exactly one void is large enough to be a room, and it's behind a wardrobe.
   claim 0 <= @secret < @sketch.gaps.size and @sketch.gaps[@secret].front == :wardrobe
   claim every index, gap in @sketch.gaps {
