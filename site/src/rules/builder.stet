@@ -8,6 +8,8 @@ import ./settle { Wish, settle }
 import ./sketch { Axis, Gap, Sketch, nook_takes_least, nook_takes_most, room_takes }
 
 pub fn build(sketch: Sketch, secret: Int, edit rng: Rng) -> Plan {
+  claim result.sketch == sketch and result.secret == secret
+
   var limits = sketch.limits(), sizes = List<Wish>()
   for index, gap in sketch.gaps {
     length = if index == secret { room_takes + rng.below(3) } else { nook_length(gap, edit rng) }

@@ -66,8 +66,15 @@ pub proof fn gives_real_depths(found: Findings, sketch: Sketch, readings: [Readi
 
 spec fn is_real_depth(feet: Int) -> Bool { feet == 0 or 3 <= feet <= 5 or feet >= 9 }
 
+// No suspect is listed twice, so the page can count them.
+pub spec fn are_in_order(suspects: [Int]) -> Bool {
+  every later in 0..suspects.size {
+    every earlier in 0..later { suspects[earlier] < suspects[later] }
+  }
+}
+
 pub fn deduce(sketch: Sketch, readings: [Reading]) -> Findings {
-  claim result.is_sound(sketch, readings)
+  claim result.is_sound(sketch, readings) and are_in_order(result.suspects)
   claim every at: Positions {
     every secret: Int {
       if is_possible(at, secret, sketch, readings) { result.is_complete(sketch, readings) }
@@ -118,7 +125,7 @@ spec fn are_borne_out(suspects: [Int], bounds: Bounds, sketch: Sketch, measured:
 
 // Tries the room behind each wardrobe in turn, and keeps whatever any of those cases allows.
 fn weigh_wardrobes(sketch: Sketch, measured: Bounds) -> Findings {
-  claim result.bounds.is_within(measured)
+  claim result.bounds.is_within(measured) and are_in_order(result.suspects)
 
   // No house that's still possible is ruled out.
   claim every at: Positions {
@@ -134,6 +141,7 @@ fn weigh_wardrobes(sketch: Sketch, measured: Bounds) -> Findings {
 
   var bounds = measured, suspects = List<Int>()
   for index, gap in sketch.gaps {
+    invariant are_in_order(suspects) and every suspect in suspects { suspect < index }
     invariant are_borne_out(suspects, bounds, sketch, measured)
     invariant every at: Positions {
       every secret in 0..index {

@@ -1,9 +1,9 @@
 // One visit to one house. The real plan is private to this file until a wardrobe has been moved.
-import ./findings { Findings, deduce, honors }
+import ./findings { Findings, are_in_order, deduce, honors, is_possible }
 import ./fit { fit }
 import ./lengths { Positions }
 import ./plan { Plan }
-import ./sketch { Sketch }
+import ./sketch { Front, Sketch }
 import ./tape { Reading, Run, all_runs }
 
 pub type Outcome = proved | lucky | missed
@@ -18,9 +18,21 @@ pub type Game {
   claim @readings.size <= @allowance
   // Every length is taken from the one real plan.
   claim every reading in @readings { reading.feet == reading.run.span.inside(@plan.at) }
+  // The tape has only lain along a wall or through doorways, and only a wardrobe can be moved.
+  claim every reading in @readings {
+    reading.run.is_clear(@plan.sketch) and reading.run.ends_at_its_walls(@plan.sketch)
+  }
+  claim if @moved is some(gap) { @plan.sketch.gaps.get(gap)?.front == Front.wardrobe }
 
 pub fn Game.new(plan: Plan, allowance: Size) -> Game {
+  claim identical(result.plan, plan) and result.allowance == allowance
+  claim result.readings.is_empty() and result.moved is none
+
   Game { plan, allowance, readings: [], moved: none }
+}
+
+pub spec fn Game.is_same_deal(self, other: Game) -> Bool {
+  identical(@plan, other.plan) and @allowance == other.allowance
 }
 
 pub fn Game.sketch(self) -> read Sketch { @plan.sketch }
@@ -61,20 +73,40 @@ pub fn Game.revealed(self) -> Plan? {
   if @moved is none { none } else { @plan }
 }
 
+// Whether a house with its room behind another wardrobe could have given the same readings.
+pub spec fn Game.leaves_doubt(self) -> Bool {
+  any at: Positions {
+    any secret: Int {
+      secret != @plan.secret and is_possible(at, secret, @plan.sketch, @readings)
+    }
+  }
+}
+
 pub fn Game.findings(self) -> Findings {
   // The page never rules out the real room, or any real length.
   claim result.suspects.has(@plan.secret) and result.bounds.admits(@plan.at)
 
   // It rules out just what the readings do, no more and no less.
   claim result.is_sound(@plan.sketch, @readings) and result.is_complete(@plan.sketch, @readings)
+  claim are_in_order(result.suspects)
 
-  deduce(@plan.sketch, @readings)
+  // It's certain just when the readings leave the room nowhere else to be.
+  claim result.is_certain() == not @leaves_doubt()
+
+  found = deduce(@plan.sketch, @readings)
+  prove is_possible(@plan.at, @plan.secret, @plan.sketch, @readings)
+  prove if found.suspects.size > 1 { found.suspects[0] != found.suspects[1] }
+  found
 }
 
 pub fn Game.outcome(self) -> Outcome? {
   // Whoever moves the only suspect that's left finds the room.
   claim if @moved is some(gap) and @findings().suspects == [gap] { result == Outcome.proved }
   claim (result == Outcome.missed) == (@moved is some(gap) and gap != @plan.secret)
+
+  // A right guess is never called a proof, nor a proof a guess.
+  claim (result == Outcome.proved) == (@moved == @plan.secret and not @leaves_doubt())
+  claim (result == Outcome.lucky) == (@moved == @plan.secret and @leaves_doubt())
 
   gap = try @moved
   found = @findings()

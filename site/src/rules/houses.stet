@@ -35,6 +35,12 @@ pub fn House.next(self) -> House? { House.all.get(Int(self) + 1) }
 
 // A new game, in which the tape is enough to find the room without guessing.
 pub fn House.deal(self, seed: Int) -> Game {
+  claim result.sketch() == draft_of(self).sketch() and result.allowance == @allowance
+  claim result.readings.is_empty() and result.moved is none
+
+  // Following the hints leaves no doubt. This holds because any other plan is thrown away.
+  claim not survey(result).leaves_doubt()
+
   sketch = draft_of(self).sketch()
   var rng = random.stream(seed, Int(self))
 

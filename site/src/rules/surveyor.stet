@@ -77,6 +77,9 @@ fn go_round(sketch: Sketch, links: [Link<Piece>], wardrobe: Int) -> Advice? {
 
 // Follows her own advice for as long as the tape lasts.
 pub fn survey(take visit: Game) -> Game {
+  // She has the same house and the same tape as the player, and doesn't look behind a wardrobe.
+  claim result.is_same_deal(old visit) and result.moved == (old visit).moved
+
   while advise(visit.sketch(), visit.findings()) is some(advice) {
     if not visit.measure(advice.run) { break }
   }
