@@ -1,8 +1,9 @@
 // What's saved. A game is kept as the moves that were made, and is played again when it's loaded,
 // so nothing that's saved can break a rule.
 import json { Json }
-import ./game { Game }
+import ./game { Game, Outcome }
 import ./houses { House }
+import ./sketch { Sketch }
 import ./tape { all_runs }
 
 pub data Notes {
@@ -20,17 +21,62 @@ pub data Diary { last_house: House = House.cottage, pages: List<Notes> = [] }
 Diary is Json
 
 pub fn Diary.notes(self, house: House) -> Notes {
+  claim result.house == house
+
   @pages.first_where(notes => notes.house == house) else Notes { house, deal: house.first_deal }
 }
 
 pub fn Diary.write(edit self, notes: Notes) {
+  claim @notes(notes.house) == notes and @last_house == old @last_house
+  claim every house: House {
+    house == notes.house or @notes(house) == (old self).notes(house)
+  }
+
   @pages.retain(other => other.house != notes.house)
   @pages.push(notes)
 }
 
+// Whether these notes have each of a game's moves, in order, and no others.
+pub spec fn Notes.records(self, played: Game) -> Bool {
+  @moved == played.moved
+    and @runs.size == played.readings.size
+    and every index, title in @runs { title == played.readings[index].run.title(played.sketch()) }
+}
+
+// A run is saved by its title, so no two may share one. houses.tests checks that of every house.
+pub spec fn has_distinct_titles(sketch: Sketch) -> Bool {
+  every one in all_runs(sketch) {
+    every other in all_runs(sketch) { one == other or one.title(sketch) != other.title(sketch) }
+  }
+}
+
 pub fn Notes.replay(self, take dealt: Game) -> Game {
+  // Whatever was saved, it can't change the plan or lengthen the tape.
+  claim result.is_same_deal(old dealt)
+
+  // The game that comes back is the one that was recorded.
+  spec is_fresh = (old dealt).readings.is_empty() and (old dealt).moved is none
+  claim every played: Game {
+    if is_fresh
+        and @records(played)
+        and played.is_same_deal(old dealt)
+        and has_distinct_titles(played.sketch()) {
+      result == played
+    }
+  }
+
   runs = all_runs(dealt.sketch())
-  for title in @runs {
+  for index, title in @runs {
+    invariant dealt.is_same_deal(old dealt) and dealt.moved == (old dealt).moved
+    invariant every played: Game {
+      if is_fresh
+          and @records(played)
+          and played.is_same_deal(old dealt)
+          and has_distinct_titles(played.sketch()) {
+        dealt.readings == played.readings[..index]
+      }
+    }
+
     run = runs.first_where(other => other.title(dealt.sketch()) == title) else continue
     _ = dealt.measure(run)
   }
@@ -40,6 +86,18 @@ pub fn Notes.replay(self, take dealt: Game) -> Game {
 }
 
 pub fn Notes.recording(self, played: Game) -> Notes {
+  claim result.records(played) and result.house == @house and result.deal == @deal
+  claim result.is_found == (@is_found or played.outcome() is some(:proved | :lucky))
+
+  // Only a proof sets a record, and a longer one doesn't replace it.
+  spec is_best = played.readings.size < (@fewest else Int.max_value())
+  claim result.fewest
+    == if played.outcome() == Outcome.proved and is_best {
+      some(played.readings.size)
+    } else {
+      @fewest
+    }
+
   outcome = played.outcome()
   used = played.readings.size
   Notes {
@@ -52,5 +110,9 @@ pub fn Notes.recording(self, played: Game) -> Notes {
 }
 
 pub fn Notes.dealt_again(self) -> Notes {
+  // A plan that has been seen isn't played again with a fresh tape, and the album loses nothing.
+  claim result.deal != @deal and result.runs.is_empty() and result.moved is none
+  claim result.house == @house and result.is_found == @is_found and result.fewest == @fewest
+
   Notes { ..self, deal: @deal +% 1, runs: [], moved: none }
 }

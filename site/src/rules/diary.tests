@@ -1,3 +1,4 @@
+import random
 import ./lodge { lodge_plan, measured }
 
 fn finished(titles: [Str], gap: Int) -> Game {
@@ -22,4 +23,24 @@ test "moves that break the rules are left out of a replay" {
   runs: List<Text> = ["Attic to Cellar", "Library to Study", "Library to Hall"]
   played = Notes { house: :cottage, runs, moved: 99 }.replay(Game(lodge_plan(), 1))
   expect played.readings.map(reading => reading.feet) == [23] and played.moved is none
+}
+
+test "a game that goes through JSON comes back the same, in any house" (
+  house: House,
+  deal: u32,
+  used: u8,
+  choice: u8,
+) {
+  set_time_limit(120s)
+  dealt = house.deal(deal)
+  var played = copy dealt, rng = random.new(deal), diary = Diary {}
+  for run in rng.sample(all_runs(dealt.sketch()), Int(used) % (house.allowance + 1)) {
+    expect played.measure(run)
+  }
+
+  // Some of these aren't wardrobes, which leaves the game under way.
+  _ = played.move_wardrobe(choice % 16)
+  diary.write(Notes { house, deal }.recording(played))
+  loaded = json.decode<Diary>(json.encode(diary)).notes(house)
+  expect loaded.deal == deal and loaded.replay(dealt) == played
 }

@@ -22,6 +22,7 @@ pub type Game {
   claim every reading in @readings {
     reading.run.is_clear(@plan.sketch) and reading.run.ends_at_its_walls(@plan.sketch)
   }
+  claim every reading in @readings { all_runs(@plan.sketch).has(reading.run) }
   claim if @moved is some(gap) { @plan.sketch.gaps.get(gap)?.front == Front.wardrobe }
 
 pub fn Game.new(plan: Plan, allowance: Size) -> Game {
