@@ -27,20 +27,18 @@ pub live placed = Layout(@game.sketch(), @real?.at else @game.drawing())
 pub fn measure(run: Run) {
   var played = copy @game
   if @found.known_inside(run.span) is none and played.measure(run) {
-    save(@notes.recording(played))
+    _ = save(@notes.recording(played))
   }
 }
 
 pub fn move_wardrobe(gap: Int) {
   var played = copy @game
-  if not played.move_wardrobe(gap) { return }
-  @is_looking = true
-  save(@notes.recording(played))
+  if played.move_wardrobe(gap) { @is_looking = save(@notes.recording(played)) }
 }
 
 pub fn stop_looking() { @is_looking = false }
 
-pub fn deal_again() { save(@notes.dealt_again()) }
+pub fn deal_again() { _ = save(@notes.dealt_again()) }
 
 pub fn enter(next: House) {
   @house = next
@@ -48,4 +46,8 @@ pub fn enter(next: House) {
   @saved.change(it => it.last_house = next)
 }
 
-fn save(changed: Notes) { @saved.change(it => it.write(changed)) }
+// Returns false if another tab has played on and this one hadn't heard. It then shows that game.
+fn save(changed: Notes) -> Bool {
+  seen = copy @notes
+  @saved.change(it => it.write(changed, seen))
+}

@@ -1,4 +1,4 @@
-import test_tabs { css, open_tab, wait }
+import test_tabs { BrowserTab, css, open_tab, wait }
 import ./steps { drawn_size, prove_nursery }
 
 with test_tabs
@@ -65,4 +65,40 @@ test "an earlier version's save opens with the same readings and the same ending
   tab.click("Houses")
   tab.click(css(".house small", text: "Proved with 2 of 5"))
   expect tab.texts(css(".reading")) == ["46", "37"] and tab.is_visible("Found, and proved")
+}
+
+// A tab that was frozen, or in the back/forward cache, misses what other tabs save.
+fn save_unheard(tab: BrowserTab, notes: Str) {
+  tab.store(:local, "missing-room", "\{\"pages\":[{notes}]\}", is_heard: false)
+}
+
+test "a tab that missed another's measurement doesn't give that tape back" {
+  tab = open_tab("/")
+  save_unheard(tab, `{"house":"cottage","runs":["Hall, west to east"]}`)
+  steps.measure(tab, "Nursery", "Bedroom to Nursery")
+  tab.reload()
+  expect tab.texts(css(".reading")) == ["46"]
+}
+
+test "a tab that missed the ending can't measure, or move a second wardrobe" {
+  tab = open_tab("/")
+  save_unheard(tab, `{"house":"cottage","moved":0}`)
+  if each(true, false) {
+    steps.measure(tab, "Hall", "Hall, west to east")
+  } else {
+    tab.click("Move the Nursery wardrobe")
+    tab.click("Move it")
+  }
+
+  expect tab.is_visible("The wrong wardrobe") and tab.count(css("dialog[open]")) == 0
+  tab.reload()
+  expect tab.is_visible("The wrong wardrobe") and tab.count(css(".reading")) == 0
+}
+
+test "a tab that missed a new deal doesn't start that deal again" {
+  tab = open_tab("/")
+  steps.move_wardrobe(tab, "Parlor")
+  save_unheard(tab, `{"house":"cottage","deal":2,"runs":["Hall, west to east"]}`)
+  tab.click("Play again")
+  expect tab.texts(css(".reading")) == ["51"]
 }

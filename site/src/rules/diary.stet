@@ -26,14 +26,21 @@ pub fn Diary.notes(self, house: House) -> Notes {
   @pages.first_where(notes => notes.house == house) else Notes { house, deal: house.first_deal }
 }
 
-pub fn Diary.write(edit self, notes: Notes) {
-  claim @notes(notes.house) == notes and @last_house == old @last_house
+// `seen` is what the change was made from. If a house's notes have changed since then, this returns
+// false, since writing over them could give back tape, or a wardrobe that has been moved.
+pub fn Diary.write(edit self, notes: Notes, seen: Notes) -> Bool {
+  claim result == ((old self).notes(notes.house) == seen)
+  claim if result { @notes(notes.house) == notes } else { identical(self, old self) }
   claim every house: House {
     house == notes.house or @notes(house) == (old self).notes(house)
   }
 
+  claim @last_house == old @last_house
+
+  if @notes(notes.house) != seen { return false }
   @pages.retain(other => other.house != notes.house)
   @pages.push(notes)
+  true
 }
 
 // Whether these notes have each of a game's moves, in order, and no others.

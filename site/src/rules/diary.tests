@@ -40,7 +40,7 @@ test "a game that goes through JSON comes back the same, in any house" (
 
   // Some of these aren't wardrobes, which leaves the game under way.
   _ = played.move_wardrobe(choice % 16)
-  diary.write(Notes { house, deal }.recording(played))
+  expect diary.write(Notes { house, deal }.recording(played), diary.notes(house))
   loaded = json.decode<Diary>(json.encode(diary)).notes(house)
   expect loaded.deal == deal and loaded.replay(dealt) == played
 }
