@@ -5,8 +5,20 @@ import ./choosing
 import ./ending { Discovery }
 import ./help { Help }
 import ./notebook { Notebook }
+import ./rules/builder
+import ./rules/game { Game }
+import ./rules/houses { House }
 import ./sheet { Sheet, TapeGauge }
 import ./visit
+
+// The page learns about the real plan only from the moves that are saved. Nothing else on it tries
+// a move on a copy of the game, or builds the plan again from its deal's number.
+claim never uses builder.build except [House.deal]
+claim never uses Game.measure except [visit.measure, visit.saved_game, House.deal]
+claim never uses Game.move_wardrobe except [visit.move_wardrobe, visit.saved_game]
+
+// The one move can't be taken back, so the player is always asked first.
+claim before visit.move_wardrobe(_) { dialog.confirm returned true }
 
 view Page() {
   var shows_album = false

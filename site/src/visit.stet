@@ -2,6 +2,7 @@
 import storage
 import ./drawing/layout { Layout }
 import ./rules/diary { Diary, Notes }
+import ./rules/game { Game }
 import ./rules/houses { House }
 import ./rules/tape { Run }
 
@@ -16,12 +17,15 @@ pub var is_looking = false
 live notes = @diary.notes(@house)
 pub live deal = @notes.deal
 live dealt = @house.deal(@deal)
-pub live game = @notes.replay(@dealt)
+pub live game = saved_game()
 
 // When they've had their look, the page shows the real plan in place of the sketch.
 pub live real = if @is_looking { none } else { @game.revealed() }
 pub live found = @real?.in_full() else @game.findings()
 pub live placed = Layout(@game.sketch(), @real?.at else @game.drawing())
+
+// This is a function so that the claims in app.stet can name it.
+pub fn saved_game() -> Game { @notes.replay(@dealt) }
 
 // A length that's known already isn't worth any tape, so it's left alone.
 pub fn measure(run: Run) {
