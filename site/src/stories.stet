@@ -8,6 +8,11 @@ pub type Behind = wall | shelves | flue | room
 pub data Story { title: Text, text: Text }
 
 pub fn behind(real: Plan, gap: Int) -> Behind {
+  claim (result == :room) == (gap == real.secret)
+  claim every index, hidden in real.sketch.gaps {
+    if index == gap { (result == :wall) == (hidden.depth().length(real.at) == 0) }
+  }
+
   if gap == real.secret { return :room }
   feet = real.sketch.gaps[gap].depth().length(real.at)
   if feet == 0 { return :wall }

@@ -29,6 +29,9 @@ pub table Verdict | sign: Str {
 }
 
 pub fn verdict(gap: Int, found: Findings) -> Verdict {
+  claim (result == :cleared) == not found.suspects.has(gap)
+  claim (result == :certain) == (found.suspects == [gap])
+
   if not found.suspects.has(gap) { return :cleared }
   if found.is_certain() { :certain } else { :suspect }
 }

@@ -2,6 +2,7 @@ import ./deals { real_plan }
 import ./lengths { Positions, Span }
 import ./sketch { Sketch }
 import ./sums { find_sums }
+import ./surveyor { advise }
 import ./tape { all_runs }
 
 fn do_overlap(a: Span, b: Span, at: Positions) -> Bool {
@@ -116,6 +117,23 @@ test "whatever is measured, no spaces overlap and each sum's gaps hold what it m
   for sum in find_sums(drawn, visit.readings) {
     expect sum.missing()
       == sum.shorter.gaps.sum(gap => depths[gap]) - sum.longer.gaps.sum(gap => depths[gap])
+  }
+}
+
+test "after any readings that leave doubt, there's a hint, and its length isn't known yet" (
+  house: House,
+  seed: u32,
+) {
+  set_time_limit(120s)
+  var visit = house.deal(seed), rng = random.new(seed)
+  drawn = draft_of(house).sketch()
+  for run in rng.sample(all_runs(drawn), rng.below(house.allowance)) { expect visit.measure(run) }
+  found = visit.findings()
+  advice = advise(drawn, found)
+  expect (advice is none) == found.is_certain()
+  if advice is some(hint) {
+    expect found.suspects.has(hint.wardrobe) and found.known_inside(hint.run.span) is none
+    expect visit.measure(hint.run)
   }
 }
 

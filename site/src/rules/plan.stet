@@ -1,7 +1,7 @@
 // The one real floor plan, which every measurement is taken from.
 import ./bounds { Bounds }
 import ./findings { Findings }
-import ./lengths { Positions, Span, exactly, far, mark_count }
+import ./lengths { Mark, Positions, Span, exactly, far, mark_count, obeys }
 import ./sketch { Sketch, nook_takes_least, nook_takes_most }
 
 // `secret` is the position in the sketch's gaps of the missing room.
@@ -45,7 +45,19 @@ pub fn Plan.checked(sketch: Sketch, at: Positions, secret: Int) -> Plan? {
 
 // What someone knows once they've seen the whole plan.
 pub fn Plan.in_full(self) -> Findings {
+  claim result.suspects == [@secret]
+  claim every span: Span { result.bounds.most(span) == @at[span.to] - @at[span.from] }
+
   spans = List.filled_by(mark_count, mark => Span { from: 0, to: mark })
   lengths = spans.map(span => exactly(span, span.length(@at)))
-  Findings { bounds: Bounds().narrowed(lengths), suspects: [@secret] }
+  prove obeys(@at, lengths)
+  bounds = Bounds().narrowed(lengths)
+  prove bounds.admits(@at)
+  prove every mark: Mark { bounds.ensures(lengths[mark]) }
+  prove every mark: Mark {
+    bounds.most(Span { from: 0, to: mark }) == @at[mark] - @at[0]
+      and bounds.least(Span { from: 0, to: mark }) == @at[mark] - @at[0]
+  }
+
+  Findings { bounds, suspects: [@secret] }
 }
