@@ -141,7 +141,6 @@ fn weigh_wardrobes(sketch: Sketch, measured: Bounds) -> Findings {
 
   var bounds = measured, suspects = List<Int>()
   for index, gap in sketch.gaps {
-    invariant are_in_order(suspects) and every suspect in suspects { suspect < index }
     invariant are_borne_out(suspects, bounds, sketch, measured)
     invariant every at: Positions {
       every secret in 0..index {

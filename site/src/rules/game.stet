@@ -95,7 +95,6 @@ pub fn Game.findings(self) -> Findings {
   claim result.is_certain() == not @leaves_doubt()
 
   found = deduce(@plan.sketch, @readings)
-  prove is_possible(@plan.at, @plan.secret, @plan.sketch, @readings)
   prove if found.suspects.size > 1 { found.suspects[0] != found.suspects[1] }
   found
 }

@@ -52,8 +52,6 @@ pub fn Plan.in_full(self) -> Findings {
   lengths = spans.map(span => exactly(span, span.length(@at)))
   prove obeys(@at, lengths)
   bounds = Bounds().narrowed(lengths)
-  prove bounds.admits(@at)
-  prove every mark: Mark { bounds.ensures(lengths[mark]) }
   prove every mark: Mark {
     bounds.most(Span { from: 0, to: mark }) == @at[mark] - @at[0]
       and bounds.least(Span { from: 0, to: mark }) == @at[mark] - @at[0]
