@@ -6,36 +6,57 @@ Pick a room on the family's sketch, and pull the tape along a wall or through li
 
 It's written in Stet, whose pages are experimental. It has only been tried in Chromium.
 
-    stet run --watch    # serves it, with Node 22.15 or later
-    stet prove          # proves the claims
-    stet test           # runs the tests, some of them in Chromium
+    stet run --watch       # serves it, with Node 22.15 or later
+    stet prove             # proves the claims
+    stet test              # runs the tests, some of them in Chromium
+    stet test --scripts    # also runs site/test/two_plans.py, with Python 3.10 or later
 
 ## The rules it keeps
 
-These are proved of the code in `site/src/rules`, for every call that returns.
+### Proved
 
-- **Every measurement is a whole number of feet from one real plan,** including any walls that it passes through. The plan doesn't change during a game. Which two walls each run ends at is only tested.
-- **Exactly one void is large enough to be a room,** which is 8 ft each way, and it's behind a wardrobe. Each plan is checked for this as it's built, and what's proved is that no plan that breaks it gets past the check. That the builder's plans do pass is only tested. A courtyard is outdoors, and isn't counted as a void.
-- **The sketch honors every measurement taken.** It also keeps the limits that make rooms adjoin and doorways line up. Working out those limits from a house's map is only tested.
+These are proved of the code in `site/src/rules`, for every call that returns. They start from a house's sketch, which is its list of rooms, walls and doorways, and stop at the figures that the page is given. Reading a sketch from a map, and drawing the figures, are only tested.
+
+A house is *possible* if it gives the readings so far and is as the help describes: its rooms are at least 8 ft each way, one wardrobe hides 9 ft or more, each other wardrobe hides nothing or 3 to 5 ft, and each chimney or cupboard takes 3 to 5 ft. Also, rooms that adjoin share 3 ft of wall, doorways line up and keep clear of corners, and it's at most 500 ft across. `is_possible` in `findings.stet` has the exact words.
+
+- **Every measurement is a whole number of feet from one real plan.** It runs from the far wall of its first room to the far wall of its last, in one room or along one row of doorways, and includes the walls between. The plan doesn't change during a game.
+- **The sketch honors every measurement taken.** However it stretches, rooms still adjoin and doorways still line up.
 - **The sketch never borrows from what's unknown.** Two houses with the same family sketch and the same readings get the same drawing and the same deductions, whatever their real plans are.
-- **The deductions never rule out the real room,** and a length that they call known is the real one. Moving the only suspect that's left finds the room. That they rule out as much as they should is only tested.
+- **The deductions rule out just what the readings do.** A wardrobe is a suspect if and only if it hides the room in some possible house, so the real room is never ruled out. Each range takes in every possible house, and each of its ends is met in one, so no wardrobe's range ends at 1 or 2 ft. A length that they call known is the real one.
+- **A guess is never called a proof.** The ending is "proved" just when the wardrobe is the right one and no possible house has the room elsewhere. Otherwise the right one is a hunch, and any other is a miss. The lengths that are then revealed are the real ones.
 - **The tape is limited,** and after one wardrobe has been moved, nothing more can be measured or moved.
+- **A saved game replays as the game that was recorded,** provided that its deal gives the same plan and no two runs share a title. Those two are only tested. Nothing that's saved can lengthen the tape. Saving one house leaves the others alone, and is refused if that house's notes have changed since they were read.
 
-These are only tested.
+Claims in `app.stet` cover the whole page, and rest on Stet's experimental model of pages.
 
-- What's on the screen matches those figures: walls, tapes, labels, sums and endings. A stretch takes about a second to reach the newest measurement.
-- No two spaces overlap, and each sum's missing feet really are where it says.
-- Saving, reloading, and two tabs at once.
-- The tape is enough. Before a plan is used, it's checked by playing it with the hints, which know only what the player knows. Hints can't win back tape that has been wasted.
+- **No view can peek by measuring or revealing on a copy of the game,** or by calling the builder. Only dealing, replaying the saved moves and the player's own two moves may do those. That those two do nothing with the copy but save it is only tested.
+- **A wardrobe is moved only after the player has said yes.**
+
+### Checked on every deal
+
+A plan that fails the first check is a panic, and one that fails the second is thrown away. What's proved is that no game is dealt that breaks either. That a deal always finds such a plan is only tested.
+
+- **Exactly one void is large enough to be a room,** which is 8 ft each way, and it's behind a wardrobe. Every other void takes 3 to 5 ft. This counts the gaps that the sketch lists. A courtyard is outdoors, and isn't counted as a void.
+- **The tape is enough.** Following the hints from the start leaves only one place for the room, and they know only what the player knows. Hints can't win back tape that has been wasted.
+
+### Only tested
+
+- Each sketch has the walls, neighbors, fixtures and runs of its map, and no two of its runs share a title. No two spaces can overlap in any plan or drawing. These tests cover all eight maps.
+- A plan shuts in no void but its listed gaps, and each sum's missing feet really are where it says.
+- What's on the screen matches the figures. Floors, doorways, tapes, voids, labels and sums are read back in every house, and inked walls and the endings' words in the cottage. A stretch takes about a second to reach the newest measurement.
+- The page gives nothing else away. In each house, two deals that measure the same have the same HTML, through hints, previews and confirmations, until a wardrobe is moved.
+- While there's doubt there's a hint, and it's never for a length that's known.
+- Saving, reloading, and two tabs at once. If a tab has missed another's moves, its next move is dropped, and it shows the newer game. A browser has no lock on its storage, so of two saves within a few milliseconds, one could be lost.
+- Each deal keeps its plan. A saved game is only a deal's number and its moves, so a change to the maps, the builder, the deductions or the hints could change a player's readings. `deals.tests` pins the first hundred deals of every house, and four others.
 
 ## Choices
 
 - The tape is limited by the number of measurements, and not by their length, since being refused a long run would give its length away.
 - Every wall is 1 ft thick. A void's figure counts the wall that closes it off, so 9 missing feet make a room 8 ft deep.
-- Where missing feet could be behind either of two things, the sketch shares them out and labels each with its range.
+- Where missing feet could be behind either of two things, the sketch shares them out and labels each with its range. So a void may be drawn at a depth between two that it could have, such as 2 ft.
 
 ## The code
 
-In `site/src`, `rules/` has no vars or views. Start at `game.stet`. `bounds.stet` keeps the least and the most that each length could be, `findings.stet` deduces from that, and `fit.stet` picks the drawing. The houses are maps in letters, in `maps.stet`. `drawing/` turns all that into SVG, `visit.stet` and `choosing.stet` hold the state, and the rest are the page's views and words.
+In `site/src`, `rules/` has no vars or views. Start at `game.stet`. `bounds.stet` keeps the least and the most that each length could be, `findings.stet` deduces from that, with `slivers.stet` to rule out voids of 1 or 2 ft, and `fit.stet` picks the drawing. The houses are maps in letters, in `maps.stet`. `drawing/` turns all that into SVG, `visit.stet` and `choosing.stet` hold the state, and the rest are the page's views and words.
 
 The page uses Stet's look, icons, dialogs and zoomable frame. It leaves out `data_table`, since the notebook has only short lists with nothing to sort or filter. It leaves out toasts and tooltips, since findings should stay in the notebook and be readable by touch, and `shortcuts`, since the only one is Escape.
