@@ -1,4 +1,6 @@
+import ./diary { Notes }
 import ./game { Game }
+import ./houses { House }
 import ./lodge { lodge, lodge_plan, lodge_positions, measured }
 import ./plan { Plan }
 
@@ -28,4 +30,16 @@ test "a house with its room elsewhere is drawn the same while it measures the sa
   other = Plan.checked(lodge(), lodge_positions(20, 11, 15, [0, 5, 11]), 2) else panic("it's sound")
   titles = ["Hall, west to east", "Kitchen, west to east", "Study, north to south"]
   expect measured(other, titles).drawing() == measured(lodge_plan(), titles).drawing()
+}
+
+// In the cottage, the gaps are behind the Parlor, the Kitchen, the Bedroom and the Nursery.
+test "feet that are too few for a wardrobe's void go to the chimney that shares them" {
+  (deal, depths) = each((20, [0, 4, 0, 9]), (17, [0, 5, 9, 0]))
+  runs: List<Text> = [
+    "Bedroom, north to south",
+    "Nursery, north to south",
+    "Bedroom to Nursery",
+    "Parlor to Kitchen",
+  ]
+  expect drawn_gaps(Notes { house: :cottage, runs }.replay(House.cottage.deal(deal))) == depths
 }
