@@ -4,6 +4,7 @@ import ./fit { fit }
 import ./lengths { Positions }
 import ./plan { Plan }
 import ./sketch { Front, Sketch }
+import ./slivers { has_no_sliver }
 import ./tape { Reading, Run, all_runs }
 
 pub type Outcome = proved | lucky | missed
@@ -121,6 +122,9 @@ pub fn Game.drawing(self) -> Positions {
 
   // However it stretches, rooms still adjoin and doorways still line up.
   claim @plan.sketch.fits(result)
+
+  // No missing feet vanish into a thick wall, or into a void that's too shallow to be one.
+  claim has_no_sliver(result, @plan.sketch.gaps)
 
   fit(@plan.sketch, @findings().bounds)
 }
