@@ -20,7 +20,7 @@ These are proved of the code in `site/src/rules`, for every call that returns. T
 A house is *possible* if it gives the readings so far and is as the help describes: its rooms are at least 8 ft each way, one wardrobe hides 9 ft or more, each other wardrobe hides nothing or 3 to 5 ft, and each chimney or cupboard takes 3 to 5 ft. Also, rooms that adjoin share 3 ft of wall, doorways line up and keep clear of corners, and it's at most 500 ft across. `is_possible` in `findings.stet` has the exact words.
 
 - **Every measurement is a whole number of feet from one real plan.** It runs from the far wall of its first room to the far wall of its last, in one room or along one row of doorways, and includes the walls between. The plan doesn't change during a game.
-- **The sketch honors every measurement taken.** However it stretches, rooms still adjoin and doorways still line up.
+- **The sketch honors every measurement taken.** However it stretches, rooms still adjoin, doorways still line up, and no void takes 1 or 2 ft.
 - **The sketch never borrows from what's unknown.** Two houses with the same family sketch and the same readings get the same drawing and the same deductions, whatever their real plans are.
 - **The deductions rule out just what the readings do.** A wardrobe is a suspect if and only if it hides the room in some possible house, so the real room is never ruled out. Each range takes in every possible house, and each of its ends is met in one, so no wardrobe's range ends at 1 or 2 ft. A length that they call known is the real one.
 - **A guess is never called a proof.** The ending is "proved" just when the wardrobe is the right one and no possible house has the room elsewhere. Otherwise the right one is a hunch, and any other is a miss. The lengths that are then revealed are the real ones.
@@ -53,7 +53,7 @@ A plan that fails the first check is a panic, and one that fails the second is t
 
 - The tape is limited by the number of measurements, and not by their length, since being refused a long run would give its length away.
 - Every wall is 1 ft thick. A void's figure counts the wall that closes it off, so 9 missing feet make a room 8 ft deep.
-- Where missing feet could be behind either of two things, the sketch shares them out and labels each with its range. So a void may be drawn at a depth between two that it could have, such as 2 ft.
+- Where missing feet could be behind either of two things, the sketch shares them out and labels each with its range. So a suspect's void may be drawn at 6 to 8 ft, which is between a nook and a room, and now and then as large as a room. Only its label is a finding.
 
 ## The code
 

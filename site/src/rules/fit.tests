@@ -34,7 +34,7 @@ test "a house with its room elsewhere is drawn the same while it measures the sa
 
 // In the cottage, the gaps are behind the Parlor, the Kitchen, the Bedroom and the Nursery.
 test "feet that are too few for a wardrobe's void go to the chimney that shares them" {
-  (deal, depths) = each((20, [0, 4, 0, 9]), (17, [0, 5, 9, 0]))
+  (deal, depths) = each((20, [0, 4, 0, 9]), (17, [0, 5, 10, 0]))
   runs: List<Text> = [
     "Bedroom, north to south",
     "Nursery, north to south",
