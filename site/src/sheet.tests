@@ -257,3 +257,20 @@ test "every house's real plan is drawn in full, with one void that's a room" {
 fn size_of(walls: Walls, real: Plan) -> Text {
   "{walls.across.inside(real.at)} × {walls.down.inside(real.at)}"
 }
+
+test "a reading at a doorway isn't covered by one from the wall beside it" {
+  set_time_limit(120s)
+  runs: List<Text> = [
+    "Nursery, north to south",
+    "Laundry to Pantry",
+    "Library to Hall",
+    "Dining Room to Hall",
+    "Study, north to south",
+    "Pantry, north to south",
+    "Pantry, west to east",
+  ]
+  tab = open_saved(Notes { house: :rectory, deal: 37, runs })
+  boxes = tab.bounding_boxes(css(".sketch .reading rect"))
+  (doorway, wall) = (boxes[1], boxes[5])
+  expect (doorway.x - wall.x).abs() >= wall.width or (doorway.y - wall.y).abs() >= wall.height
+}
