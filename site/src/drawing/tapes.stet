@@ -2,12 +2,14 @@
 import ../rules/tape { Reading, Run }
 import ./layout { Layout, foot, wall }
 import ./rooms { Block }
-import ./shapes { Band, Point, point_on }
+import ./shapes { Area, Band, Point, around, point_on }
 
 // How far from the middle of a doorway each of the tapes that share it lies.
 const lanes = [0.0, -8.0, 8.0, -4.0, 4.0]
 
 const from_wall = 1.4 * foot
+
+const label_shape = Area { across: around(0.0, 26.0), down: around(0.0, 18.0) }
 
 // `label` is where the tape's reading goes.
 pub data Course { start: Point, end: Point, label: Point }
@@ -62,15 +64,28 @@ pub view Tape(laid: Course) {
   </g>
 }
 
+// The paper that each reading's label covers.
+fn labels(placed: Layout, readings: [Reading]) -> List<Area> {
+  List.filled_by(readings.size, index => {
+    label_at(course(placed, readings[index].run, readings[..index]).label, placed.label_scale())
+  })
+}
+
+fn label_at(middle: Point, scale: F64) -> Area {
+  Area {
+    across: around(middle.x, label_shape.across.size() * scale),
+    down: around(middle.y, label_shape.down.size() * scale),
+  }
+}
+
 pub view Tapes(placed: Layout, readings: [Reading]) {
   for index, reading in readings key index {
     <Tape laid={course(placed, reading.run, readings[..index])}/>
   }
-  for index, reading in readings key index {
-    label = course(placed, reading.run, readings[..index]).label
-    <g class="reading" transform="translate({label.pair()}) scale({placed.label_scale()})">
-      <rect x="-13" y="-9" width="26" height="18" rx="4"/>
-      <text>"{reading.feet}"</text>
+  for index, label in labels(placed, readings) key index {
+    <g class="reading" transform="translate({label.middle().pair()}) scale({placed.label_scale()})">
+      <Block area={label_shape} rx="4"/>
+      <text>"{readings[index].feet}"</text>
     </g>
   }
 }

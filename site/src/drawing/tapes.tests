@@ -1,0 +1,38 @@
+import random
+import ../rules/game { Game }
+import ../rules/houses { House }
+import ../rules/tape { all_runs }
+
+// Spends the tape as a player could, on runs through one room before any others.
+fn crowded(take played: Game, seed: Int) -> Game {
+  var rng = random.new(seed), runs = all_runs(played.sketch())
+  room = rng.below(played.sketch().rooms.size)
+  rng.shuffle(edit runs)
+  for run in runs.sorted_by(run => not run.rooms.has(room)) {
+    if not played.can_measure() { break }
+    if played.findings().known_inside(run.span) is none { expect played.measure(run) }
+  }
+
+  played
+}
+
+fn are_apart(a: Band, b: Band) -> Bool { a.end <= b.start or b.end <= a.start }
+
+test "however crowded a room is, each reading is on its own tape and clear of the others" (
+  house: House,
+  seed: u32,
+) {
+  set_time_limit(120s)
+  played = crowded(house.deal(seed), seed)
+  placed = Layout(played.sketch(), played.drawing())
+  areas = labels(placed, played.readings)
+  expect areas.size == played.readings.size
+  for index, area in areas {
+    laid = course(placed, played.readings[index].run, played.readings[..index])
+    expect laid.start.x - 0.01 <= area.middle().x <= laid.end.x + 0.01
+    expect laid.start.y - 0.01 <= area.middle().y <= laid.end.y + 0.01
+    for other in areas[..index] {
+      expect are_apart(area.across, other.across) or are_apart(area.down, other.down)
+    }
+  }
+}
