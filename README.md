@@ -43,7 +43,7 @@ A plan that fails the first check is a panic, and one that fails the second is t
 
 - Each sketch has the walls, neighbors, fixtures and runs of its map, and no two of its runs share a title. No two spaces can overlap in any plan or drawing. These tests cover all eight maps.
 - A plan shuts in no void but its listed gaps, and each sum's missing feet really are where it says.
-- What's on the screen matches the figures. Floors, doorways, tapes, voids, labels and sums are read back in every house, and inked walls and the endings' words in the cottage. A stretch takes about a second to reach the newest measurement.
+- What's on the screen matches the figures. Floors, doorways, tapes, voids, labels and sums are read back in every house, and inked walls and the endings' words in the cottage. No reading's label covers another's. A stretch takes about a second to reach the newest measurement.
 - The page gives nothing else away. In each house, two deals that measure the same have the same HTML, through hints, previews and confirmations, until a wardrobe is moved.
 - While there's doubt there's a hint, and it's never for a length that's known.
 - Saving, reloading, and two tabs at once. If a tab has missed another's moves, its next move is dropped, and it shows the newer game. A browser has no lock on its storage, so of two saves within a few milliseconds, one could be lost.

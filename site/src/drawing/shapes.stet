@@ -21,6 +21,12 @@ pub fn Band.joined(self, other: Band) -> Band {
   Band { start: min(@start, other.start), end: max(@end, other.end) }
 }
 
+pub fn Band.overlaps(self, other: Band) -> Bool { @start < other.end and other.start < @end }
+
+pub fn Point.along(self, axis: Axis) -> F64 {
+  if axis == :across { @x } else { @y }
+}
+
 pub fn point_on(axis: Axis, along: F64, beside: F64) -> Point {
   if axis == :across { Point { x: along, y: beside } } else { Point { x: beside, y: along } }
 }
@@ -45,6 +51,10 @@ pub fn Area.grown(self, margin: F64) -> Area {
 
 pub fn Area.joined(self, other: Area) -> Area {
   Area { across: @across.joined(other.across), down: @down.joined(other.down) }
+}
+
+pub fn Area.overlaps(self, other: Area) -> Bool {
+  @across.overlaps(other.across) and @down.overlaps(other.down)
 }
 
 pub fn Area.middle_of(self, side: Side) -> Point {

@@ -1,4 +1,5 @@
 // The tape, where it has been laid and where it could be.
+import ../rules/sketch { Axis }
 import ../rules/tape { Reading, Run }
 import ./layout { Layout, foot, wall }
 import ./rooms { Block }
@@ -64,11 +65,37 @@ pub view Tape(laid: Course) {
   </g>
 }
 
-// The paper that each reading's label covers.
+// The paper that each reading's label covers. A label slides along its tape as far as it has to, to
+// keep clear of the others. Tapes in one room have the least space to slide, so they choose first.
 fn labels(placed: Layout, readings: [Reading]) -> List<Area> {
-  List.filled_by(readings.size, index => {
-    label_at(course(placed, readings[index].run, readings[..index]).label, placed.label_scale())
-  })
+  var taken = List<(Int, Area)>()
+  scale = placed.label_scale()
+  indexes = List.filled_by(readings.size, index => index)
+  for index in indexes.sorted_by(index => readings[index].run.rooms.size) {
+    run = readings[index].run
+    laid = course(placed, run, readings[..index])
+    areas = laid.spots(run.axis).map(middle => label_at(middle, scale))
+    clear = areas.first_where(area => not taken.any(((_, other)) => other.overlaps(area)))
+    taken.push((index, clear else label_at(laid.label, scale)))
+  }
+
+  taken.sorted_by(((index, _)) => index).map(((_, area)) => area)
+}
+
+// Places for a label all along the tape, starting with its own and working outward.
+fn Course.spots(self, axis: Axis) -> List<Point> {
+  (start, end) = (@start.along(axis), @end.along(axis))
+  (best, beside) = (@label.along(axis), @label.along(axis.other()))
+  var spots = List<Point>(), slide = 0.0
+  while slide <= end - start {
+    for along in [best + slide, best - slide] {
+      if start <= along <= end { spots.push(point_on(axis, along, beside)) }
+    }
+
+    slide += foot / 2.0
+  }
+
+  spots
 }
 
 fn label_at(middle: Point, scale: F64) -> Area {

@@ -18,11 +18,7 @@ fn crowded(take played: Game, seed: Int) -> Game {
 
 fn are_apart(a: Band, b: Band) -> Bool { a.end <= b.start or b.end <= a.start }
 
-test "however crowded a room is, each reading is on its own tape and clear of the others" (
-  house: House,
-  seed: u32,
-) {
-  set_time_limit(120s)
+fn expect_readable(house: House, seed: Int) {
   played = crowded(house.deal(seed), seed)
   placed = Layout(played.sketch(), played.drawing())
   areas = labels(placed, played.readings)
@@ -35,4 +31,16 @@ test "however crowded a room is, each reading is on its own tape and clear of th
       expect are_apart(area.across, other.across) or are_apart(area.down, other.down)
     }
   }
+}
+
+test "however crowded a room is, each reading is on its own tape and clear of the others" (
+  house: House,
+  seed: u32,
+) {
+  set_time_limit(120s)
+  expect_readable(house, seed)
+}
+
+test "readings at the doorways leave space for one that's taken later along a short wall" {
+  expect_readable(:manor, 226)
 }
