@@ -1,5 +1,6 @@
 import test_tabs { css, open_tab, wait }
 import ./rules/houses { House }
+import ./steps { measure }
 
 with test_tabs
 
@@ -11,6 +12,20 @@ test "a hint says what it's for, and costs no tape" {
   ]
   tab.click("Cancel")
   expect tab.is_visible("5 measurements left") and tab.count(css(".hinted")) == 0
+}
+
+test "a hint doesn't count on more tape than is left" {
+  set_time_limit(120s)
+  tab = open_tab("/")
+  measure(tab, "Dairy", "Dairy, north to south")
+  measure(tab, "Bedroom", "Bedroom, north to south")
+  measure(tab, "Kitchen", "Kitchen to Nursery")
+  measure(tab, "Kitchen", "Kitchen to Hall")
+  tab.click("Give me a hint")
+  expect tab.is_visible("1 measurement left")
+  expect tab.texts(css(".hint")) == [
+    "Testing the Nursery wardrobe would take 2 measurements, and you have only 1. “Bedroom to Nursery” would be the first, but you may have to follow a hunch.",
+  ]
 }
 
 test "following the hints proves where the room is, in every house" {
