@@ -1,6 +1,11 @@
+import random
 import test_tabs { css, open_tab, wait }
+import ./rules/diary { Notes }
+import ./rules/game { Game }
 import ./rules/houses { House }
-import ./steps { measure }
+import ./rules/surveyor { advise }
+import ./rules/tape { all_runs }
+import ./steps { measure, open_saved }
 
 with test_tabs
 
@@ -26,6 +31,28 @@ test "a hint doesn't count on more tape than is left" {
   expect tab.texts(css(".hint")) == [
     "Testing the Nursery wardrobe would take 2 measurements, and you have only 1. “Bedroom to Nursery” would be the first, but you may have to follow a hunch.",
   ]
+}
+
+// A game that has been measured at random, has one measurement left, and has a hint that takes so
+// many.
+fn late_game(dealt: Game, hint_takes: Int) -> Game {
+  var rng = random.new(1)
+  for _ in 0..200 {
+    var played = copy dealt
+    for run in rng.sample(all_runs(dealt.sketch()), dealt.allowance - 1) { _ = played.measure(run) }
+    if advise(played.sketch(), played.findings())?.count == hint_takes { return played }
+  }
+
+  panic("no such game turned up")
+}
+
+test "in every house, a hint promises a test just when the tape can finish it" {
+  set_time_limit(120s)
+  (house, count) = (each(House.all), each(1, 2))
+  tab = open_saved(Notes { house, deal: 20 }.recording(late_game(house.deal(20), count)))
+  tab.click("Give me a hint")
+  expect tab.has_text(css(".hint"), "would test") == (count == 1)
+  expect tab.has_text(css(".hint"), "you have only 1.") == (count == 2)
 }
 
 test "following the hints proves where the room is, in every house" {

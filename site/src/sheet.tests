@@ -1,9 +1,8 @@
 // Measures the SVG of every house with a ruler, and compares that with the real plan.
-import json
 import random
-import test_tabs { BrowserTab, css, open_blank_tab }
+import test_tabs { BrowserTab, css }
 import ./rules/deals { real_plan }
-import ./rules/diary { Diary, Notes }
+import ./rules/diary { Notes }
 import ./rules/findings { Findings }
 import ./rules/game { Game }
 import ./rules/houses { House }
@@ -12,6 +11,7 @@ import ./rules/sketch { Axis, Gap, Walls }
 import ./rules/sums { find_sums }
 import ./rules/surveyor { survey }
 import ./rules/tape { all_runs }
+import ./steps { open_saved }
 
 with test_tabs
 
@@ -63,13 +63,6 @@ fn nth(class: Str, index: Int) -> Text {
 
 fn floors_of(tab: BrowserTab, real: Plan) -> List<Rect> {
   real.sketch.rooms.map(room => rect(tab, ".floor[data-room='{room.name}']"))
-}
-
-fn open_saved(notes: Notes) -> BrowserTab {
-  tab = open_blank_tab()
-  tab.store(:local, "missing-room", json.encode(Diary { last_house: notes.house, pages: [notes] }))
-  tab.visit("/")
-  tab
 }
 
 fn expect_tapes(tab: BrowserTab, played: Game, real: Plan, floors: [Rect]) {

@@ -5,7 +5,9 @@
 //     Parlor  15 × 15   its wardrobe hides 4 ft     Kitchen 22 × 15   its chimney takes 4 ft
 //     Hall    46 × 9                                Dairy   12 × 15
 //     Bedroom 14 × 12   its wardrobe hides 3 ft     Nursery 22 × 15   its wardrobe hides 9 ft
-import test_tabs { BrowserTab, css, wait }
+import json
+import test_tabs { BrowserTab, css, open_blank_tab, wait }
+import ./rules/diary { Diary, Notes }
 
 pub fn measure(tab: BrowserTab, room: Str, run: Str) {
   tab.click(room)
@@ -35,4 +37,11 @@ pub fn move_wardrobe(tab: BrowserTab, room: Str) {
 pub fn prove_nursery(tab: BrowserTab) {
   measure(tab, "Hall", "Hall, west to east")
   measure(tab, "Nursery", "Bedroom to Nursery")
+}
+
+pub fn open_saved(notes: Notes) -> BrowserTab {
+  tab = open_blank_tab()
+  tab.store(:local, "missing-room", json.encode(Diary { last_house: notes.house, pages: [notes] }))
+  tab.visit("/")
+  tab
 }
