@@ -60,9 +60,14 @@ view Invitation() {
   </div>
 }
 
-fn hint_text(advice: Advice, sketch: Sketch) -> Text {
+fn hint_text(advice: Advice, sketch: Sketch, left: Int) -> Text {
+  (run, wardrobe) = (advice.run.title(sketch), sketch.gap_name(advice.wardrobe))
+  if advice.count > left {
+    return "Testing the {wardrobe} would take {advice.count} measurements, and you have only {left}. “{run}” would be the first, but you may have to follow a hunch."
+  }
+
   helpers = if advice.count == 1 { "It" } else { "With {advice.count - 1} more after it, that" }
-  "Try “{advice.run.title(sketch)}”. {helpers} would test the {sketch.gap_name(advice.wardrobe)}."
+  "Try “{run}”. {helpers} would test the {wardrobe}."
 }
 
 view RunChoices(room: Int) {
@@ -72,7 +77,9 @@ view RunChoices(room: Int) {
     <h3>"From the {@sketch.rooms[room].name}"</h3>
     <button class="ghost small" on.click={choosing.clear()}>"Cancel"</button>
   </header>
-  if choosing.hint is some(advice) { <p class="hint">{hint_text(advice, @sketch)}</p> }
+  if choosing.hint is some(advice) {
+    <p class="hint">{hint_text(advice, @sketch, visit.game.measurements_left())}</p>
+  }
   <div class="choices">
     for run in choosing.runs key run.title(@sketch) {
       known = visit.found.known_inside(run.span)

@@ -1,7 +1,6 @@
 import random
 import test_tabs { css, open_tab, wait }
 import ./rules/diary { Notes }
-import ./rules/game { Game }
 import ./rules/houses { House }
 import ./rules/surveyor { advise }
 import ./rules/tape { all_runs }
@@ -33,14 +32,21 @@ test "a hint doesn't count on more tape than is left" {
   ]
 }
 
-// A game that has been measured at random, has one measurement left, and has a hint that takes so
+// A game that's down to its last measurement, by a mix of hints and whims, and whose hint takes so
 // many.
-fn late_game(dealt: Game, hint_takes: Int) -> Game {
+fn late_game(house: House, hint_takes: Int) -> Notes {
   var rng = random.new(1)
-  for _ in 0..200 {
-    var played = copy dealt
-    for run in rng.sample(all_runs(dealt.sketch()), dealt.allowance - 1) { _ = played.measure(run) }
-    if advise(played.sketch(), played.findings())?.count == hint_takes { return played }
+  for deal in 0..200 {
+    var played = house.deal(deal)
+    while advise(played.sketch(), played.findings()) is some(advice) {
+      if played.measurements_left() == 1 {
+        if advice.count == hint_takes { return Notes { house, deal: u32(deal) }.recording(played) }
+        break
+      }
+
+      whim = rng.choice(all_runs(played.sketch())) else panic("a house has runs")
+      expect played.measure(if rng.chance(0.5) { advice.run } else { whim })
+    }
   }
 
   panic("no such game turned up")
@@ -49,7 +55,7 @@ fn late_game(dealt: Game, hint_takes: Int) -> Game {
 test "in every house, a hint promises a test just when the tape can finish it" {
   set_time_limit(120s)
   (house, count) = (each(House.all), each(1, 2))
-  tab = open_saved(Notes { house, deal: 20 }.recording(late_game(house.deal(20), count)))
+  tab = open_saved(late_game(house, count))
   tab.click("Give me a hint")
   expect tab.has_text(css(".hint"), "would test") == (count == 1)
   expect tab.has_text(css(".hint"), "you have only 1.") == (count == 2)
