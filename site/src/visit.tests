@@ -45,6 +45,29 @@ test "a question that was left open doesn't move a wardrobe in another tab's new
   expect other.texts(css(".tag")) == ["?", "?", "?"]
 }
 
+test "a tab with a room picked shows the ending when another tab moves a wardrobe" {
+  (one, other) = (open_tab("/"), open_tab("/"))
+  other.click("Hall")
+  steps.move_wardrobe(one, "Parlor")
+  expect other.is_visible("The wrong wardrobe")
+}
+
+test "a hint is put away when another tab has followed it" {
+  (one, other) = (open_tab("/"), open_tab("/"))
+  other.click("Give me a hint")
+  steps.measure(one, "Bedroom", "Bedroom, north to south")
+  expect other.is_visible("Pick a room to measure from")
+}
+
+test "a look behind one game's wardrobe doesn't come back in another tab's next game" {
+  (one, other) = (open_tab("/"), open_tab("/"))
+  other.click("Move the Parlor wardrobe")
+  other.click("Move it")
+  one.click("Play again")
+  steps.move_wardrobe(one, "Parlor")
+  expect other.count(css("dialog[open]")) == 0
+}
+
 test "the game goes on when nothing can be saved" {
   tab = open_tab("/")
   tab.set_storage_full(true)
