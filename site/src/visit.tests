@@ -68,6 +68,54 @@ test "a look behind one game's wardrobe doesn't come back in another tab's next 
   expect other.count(css("dialog[open]")) == 0
 }
 
+type Pause = on_room | on_preview | on_hint | on_discovery
+type Move = measure_hinted | use_up_tape | move_wardrobe | play_again
+
+test "wherever a tab has paused and whatever another does, it offers only what can be done" {
+  set_time_limit(120s)
+  (pause, move) = (each(Pause.all), each(Move.all))
+  (one, other) = (open_tab("/"), open_tab("/"))
+  match pause {
+    :on_room => other.click("Hall")
+    :on_preview => {
+      other.click("Bedroom")
+      other.focus("Bedroom, north to south")
+    }
+    :on_hint => other.click("Give me a hint")
+    :on_discovery => {
+      other.click("Move the Parlor wardrobe")
+      other.click("Move it")
+      one.click("Play again")
+    }
+  }
+
+  rooms: List<Str> = match move {
+    :measure_hinted => ["Bedroom"]
+    :use_up_tape => ["Parlor", "Hall", "Dairy", "Bedroom", "Nursery"]
+    else => []
+  }
+
+  for room in rooms {
+    one.click(room)
+    one.click("{room}, north to south")
+  }
+
+  if rooms.is_empty() {
+    one.click("Move the Parlor wardrobe")
+    one.click("Move it")
+    one.press("escape")
+  }
+
+  if move == :play_again { one.click("Play again") }
+  wait(100ms)
+  expect other.count(css("dialog[open], .preview")) == 0
+  expect other.count(css(".hint")) == other.count(css("button.hinted"))
+  if move is :use_up_tape | :move_wardrobe {
+    expect other.texts(css(".next-step")) == one.texts(css(".next-step"))
+    expect other.count(css(".handle")) == 0
+  }
+}
+
 test "the game goes on when nothing can be saved" {
   tab = open_tab("/")
   tab.set_storage_full(true)
