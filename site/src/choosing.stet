@@ -17,6 +17,14 @@ pub live runs =
 var wants_hint = false
 pub live hint = if @wants_hint { advise(visit.game.sketch(), visit.found) } else { none }
 
+// Another tab may play on while a choice is open. The room stays picked while there's tape for it.
+task drop_stale_choice {
+  restart on visit.deal, visit.game.readings.size, visit.game.moved
+
+  @preview = none
+  if @wants_hint or not visit.game.can_measure() { clear() }
+}
+
 pub fn ask_for_hint() {
   @wants_hint = true
   @preview = @hint?.run

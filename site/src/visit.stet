@@ -11,13 +11,14 @@ pub live diary = @saved.value
 
 pub var house: House = @saved.value.last_house
 
-// Whether the player is looking behind the wardrobe.
-pub var is_looking = false
-
 live notes = @diary.notes(@house)
 pub live deal = @notes.deal
 live dealt = @house.deal(@deal)
 pub live game = saved_game()
+
+// The deal whose wardrobe the player is looking behind. Another tab may start the next meanwhile.
+var looked_into: u32? = none
+pub live is_looking = @looked_into == @deal
 
 // When they've had their look, the page shows the real plan in place of the sketch.
 pub live real = if @is_looking { none } else { @game.revealed() }
@@ -37,16 +38,16 @@ pub fn measure(run: Run) {
 
 pub fn move_wardrobe(gap: Int) {
   var played = copy @game
-  if played.move_wardrobe(gap) { @is_looking = save(@notes.recording(played)) }
+  if played.move_wardrobe(gap) and save(@notes.recording(played)) { @looked_into = @deal }
 }
 
-pub fn stop_looking() { @is_looking = false }
+pub fn stop_looking() { @looked_into = none }
 
 pub fn deal_again() { _ = save(@notes.dealt_again()) }
 
 pub fn enter(next: House) {
   @house = next
-  @is_looking = false
+  @looked_into = none
   @saved.change(it => it.last_house = next)
 }
 
