@@ -119,6 +119,15 @@ test "a double click on the sketch is one press" {
   expect tab.is_visible("From the Hall") and tab.is_visible("5 measurements left")
 }
 
+test "holding Enter on a room picks it once" {
+  tab = open_tab("/")
+  tab.focus("Hall")
+  tab.key_down("enter")
+  tab.key_repeat("enter")
+  tab.key_up("enter")
+  expect tab.is_visible("From the Hall")
+}
+
 test "a game can be played by touch, and fits a phone" {
   tab = test_tabs.open_blank_tab()
   tab.add_touch_screen()
