@@ -128,6 +128,29 @@ test "holding Enter on a room picks it once" {
   expect tab.is_visible("From the Hall")
 }
 
+test "holding a key on any control of the sketch does just what one press does" {
+  set_time_limit(120s)
+  key = each("enter", "space")
+  (before, control) = each(
+    ("Dairy", "Hall"),
+    ("Hall", "Hall"),
+    ("Hall", "Pull the tape: Hall to Dairy"),
+    ("Hall", "Parlor wardrobe"),
+    ("Parlor wardrobe", "Not yet"),
+  )
+  (pressed, held) = (open_tab("/", browser: "one"), open_tab("/", browser: "other"))
+  for tab in [pressed, held] {
+    tab.press_in(before, "enter")
+    tab.focus(control)
+  }
+
+  pressed.press(key)
+  held.key_down(key)
+  for _ in 0..3 { held.key_repeat(key) }
+  held.key_up(key)
+  expect held.screen() == pressed.screen()
+}
+
 test "a game can be played by touch, and fits a phone" {
   tab = test_tabs.open_blank_tab()
   tab.add_touch_screen()
