@@ -145,6 +145,7 @@ test "holding a key on any control of the sketch does just what one press does" 
   }
 
   pressed.press(key)
+  expect pressed.screen() != held.screen()
   held.key_down(key)
   for _ in 0..3 { held.key_repeat(key) }
   held.key_up(key)

@@ -11,14 +11,23 @@ import ./words
 
 // SVG has no button of its own. The second half of a double click is ignored, since it may land on
 // a handle that has only just appeared, and waste the tape.
+//
+// As on a real button, a key that's held presses once: Enter as it goes down, and Space as it comes
+// up. Otherwise letting go of Space would answer the dialog that it had just opened.
 view Pressable(label: Str, on.press, children: view(), ...g) {
+  var is_space_down = false
+
   <g
     role="button"
     tabindex="0"
     aria-label={label}
     on.click={if event.click_count <= 1 { on.press() }}
-    on.keydown.enter.prevent={on.press()}
-    on.keydown.space.prevent={on.press()}
+    on.keydown.enter.prevent={if not event.repeat { on.press() }}
+    on.keydown.space.prevent={@is_space_down = true}
+    on.keyup.space={
+      if @is_space_down { on.press() }
+      @is_space_down = false
+    }
     ...
   >
     children()
