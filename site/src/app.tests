@@ -113,6 +113,18 @@ test "the help opens and closes" {
   expect not tab.is_visible("How to find a missing room")
 }
 
+test "no dialog's heading runs into what's below it" {
+  set_time_limit(120s)
+  tab = open_tab("/")
+  opener = each("Move the Parlor wardrobe", "Move it", "How to play", "Houses")
+  if opener == "Move it" { tab.click("Move the Parlor wardrobe") }
+  tab.click(opener)
+  wait(1s)
+  heading = tab.bounding_box(css("dialog[open] h2"))
+  below = tab.bounding_boxes(css("dialog[open] p, dialog[open] .example, dialog[open] .houses"))
+  expect heading.y + heading.height <= below[0].y
+}
+
 test "a double click on the sketch is one press" {
   tab = open_tab("/")
   tab.double_click("Hall")
