@@ -3,8 +3,10 @@ dialog {
   color: var(--ink);
 
   > header { display: flex; align-items: center; justify-content: space-between; gap: 1rem }
-  h2 { margin: 0; font-size: 1.5rem; font-style: italic; font-weight: 400 }
+  h2 { font-size: 1.5rem; font-style: italic; font-weight: 400 }
 }
+
+dialog:is(.album, .help, .discovery) h2 { margin: 0 }
 
 dialog.album { width: min(60rem, 94vw); max-width: none }
 
