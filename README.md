@@ -11,6 +11,11 @@ It's written in Stet, whose pages are experimental. It has only been tried in Ch
     stet test              # runs the tests, some of them in Chromium
     stet test --scripts    # also runs site/test/two_plans.py, with Python 3.10 or later
 
+## Open questions for the owner
+
+- **May a real plan join two rooms that the sketch keeps apart?** In about 1 deal of 170 in The Mermaid Inn, the Snug reaches 1 to 3 ft over the Buttery, first in deal 75. The rectory's map would let its Parlor meet its Laundry too, though none of its first 3,000 deals does. No reading or deduction is wrong for it. Ruling it out would change those deals, and so the readings of any game that's saved on one.
+- **Should the help give all the rules that the notebook uses?** It leaves out that neighbors share 3 ft of wall, and that doorways keep clear of corners. So the notebook can know a little more than a player who works from the help.
+
 ## The rules it keeps
 
 ### Proved
@@ -20,7 +25,7 @@ These are proved of the code in `site/src/rules`, for every call that returns. T
 A house is *possible* if it gives the readings so far and is as the help describes: its rooms are at least 8 ft each way, one wardrobe hides 9 ft or more, each other wardrobe hides nothing or 3 to 5 ft, and each chimney or cupboard takes 3 to 5 ft. Also, rooms that adjoin share 3 ft of wall, doorways line up and keep clear of corners, and it's at most 500 ft across. `is_possible` in `findings.stet` has the exact words.
 
 - **Every measurement is a whole number of feet from one real plan.** It runs from the far wall of its first room to the far wall of its last, in one room or along one row of doorways, and includes the walls between. The plan doesn't change during a game.
-- **The sketch honors every measurement taken.** However it stretches, rooms still adjoin, doorways still line up, and no void takes 1 or 2 ft.
+- **The sketch honors every measurement taken.** However it stretches, neighbors stay side by side, though a void may open between them. Doorways still line up, and no void takes 1 or 2 ft. Nothing says that other rooms stay apart.
 - **The sketch never borrows from what's unknown.** Two houses with the same family sketch and the same readings get the same drawing and the same deductions, whatever their real plans are.
 - **The deductions rule out just what the readings do.** A wardrobe is a suspect if and only if it hides the room in some possible house, so the real room is never ruled out. Each range takes in every possible house, and each of its ends is met in one, so no wardrobe's range ends at 1 or 2 ft. A length that they call known is the real one.
 - **A guess is never called a proof.** The ending is "proved" just when the wardrobe is the right one and no possible house has the room elsewhere. Otherwise the right one is a hunch, and any other is a miss. The lengths that are then revealed are the real ones.
@@ -30,14 +35,14 @@ A house is *possible* if it gives the readings so far and is as the help describ
 Claims in `app.stet` cover the whole page, and rest on Stet's experimental model of pages.
 
 - **No view can peek by measuring or revealing on a copy of the game,** or by calling the builder. Only dealing, replaying the saved moves and the player's own two moves may do those. That those two do nothing with the copy but save it is only tested.
-- **A wardrobe is moved only after the player has said yes.**
+- **A wardrobe is moved only after the player has said yes.** That it's the one they were asked about is only tested.
 
 ### Checked on every deal
 
 A plan that fails the first check is a panic, and one that fails the second is thrown away. What's proved is that no game is dealt that breaks either. That a deal always finds such a plan is only tested.
 
 - **Exactly one void is large enough to be a room,** which is 8 ft each way, and it's behind a wardrobe. Every other void takes 3 to 5 ft. This counts the gaps that the sketch lists. A courtyard is outdoors, and isn't counted as a void.
-- **The tape is enough.** Following the hints from the start leaves only one place for the room, and they know only what the player knows. Hints can't win back tape that has been wasted.
+- **The tape is enough.** Following the hints from the start leaves only one place for the room, and they know only what the player knows. That the page gives the very hints that were checked is only tested. Hints can't win back tape that has been wasted.
 
 ### Only tested
 

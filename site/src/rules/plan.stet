@@ -6,7 +6,7 @@ import ./sketch { Sketch, nook_takes_least, nook_takes_most }
 
 // `secret` is the position in the sketch's gaps of the missing room.
 pub type Plan { pub readonly sketch: Sketch, pub readonly at: Positions, pub readonly secret: Int }
-  // The sketch is right about which rooms adjoin, and which doorways line up.
+  // The sketch's neighbors adjoin, and its doorways line up. Other rooms may meet as well.
   claim @sketch.fits(@at)
   // Exactly one void is large enough to be a room, and it's behind a wardrobe.
   claim 0 <= @secret < @sketch.gaps.size and @sketch.gaps[@secret].front == :wardrobe
