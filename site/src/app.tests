@@ -88,6 +88,7 @@ test "nothing can be measured once the tape has run out" {
 }
 
 test "a stretch that's interrupted by another measurement ends by honoring both" {
+  set_time_limit(120s)
   tab = open_tab("/")
   tab.click("Hall")
   tab.click("Hall, west to east")

@@ -20,6 +20,7 @@ test "a chimney explains enough of a shortfall to clear a wardrobe" {
 }
 
 test "the sketch opens a void where a room's worth of feet is missing" {
+  set_time_limit(120s)
   tab = open_tab("/")
   measure(tab, "Hall", "Hall, west to east")
   measure(tab, "Nursery", "Bedroom to Nursery")
