@@ -10,6 +10,7 @@ It's written in Stet, whose pages are experimental. It has only been tried in Ch
     stet prove             # proves the claims
     stet test              # runs the tests, some of them in Chromium
     stet test --scripts    # also runs site/test/two_plans.py, with Python 3.10 or later
+    slow/two_plans.sh      # runs that in all eight houses, and not just four
 
 ## Open questions for the owner
 

@@ -3,6 +3,8 @@
 
 Each house is played in two browsers at once, on deals that hide the room behind different
 wardrobes. This is a script because a page test can't read the whole of a page's HTML.
+
+All eight houses take over a minute, so it plays the first four unless it's given --all.
 """
 import difflib
 import functools
@@ -212,7 +214,7 @@ def main():
     with tempfile.TemporaryDirectory(ignore_cleanup_errors=True) as profile:
         chromium = Chromium(profile)
         try:
-            for house, one, other, runs in PAIRS:
+            for house, one, other, runs in PAIRS if "--all" in sys.argv else PAIRS[:4]:
                 twins = Twins([Tab(chromium, url, house, deal) for deal in (one, other)], house)
                 play(twins, runs.split("; "))
                 print(f"{house}: the same for {twins.steps} steps")
