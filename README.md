@@ -12,12 +12,20 @@ It's written in Stet, whose pages are experimental. It has only been tried in Ch
     stet test --scripts    # also runs site/test/two_plans.py, with Python 3.10 or later
     slow/two_plans.sh      # runs that in all eight houses, and not just four
 
-## Open questions for the owner
-
-- **May a real plan join two rooms that the sketch keeps apart?** In about 1 deal of 170 in The Mermaid Inn, the Snug reaches 1 to 3 ft over the Buttery, first in deal 75. The rectory's map would let its Parlor meet its Laundry too, though none of its first 3,000 deals does. No reading or deduction is wrong for it. Ruling it out would change those deals, and so the readings of any game that's saved on one.
-- **Should the help give all the rules that the notebook uses?** It leaves out that neighbors share 3 ft of wall, and that doorways keep clear of corners. So the notebook can know a little more than a player who works from the help.
-
 ## The rules it keeps
+
+These must always hold:
+
+- All that the notebook deduces follows from the sketch, the player's measurements and the help.
+- The wardrobe that moves is the one that the player said yes to.
+- Every deal keeps its plan, and every saved game and verdict stays as it is. That includes the eight deals of Ravensmoor Hall that once changed, which stay as they now are.
+
+The owner allows these:
+
+- A real plan may join two rooms that the sketch keeps apart, as in The Mermaid Inn's deal 75. The help must say so.
+- Where missing feet could be behind either of two things, the sketch shares them out. So a suspect's void may be drawn at 6 to 8 ft, or as large as a room, with the true range on its label.
+- Two saves in the same moment may keep just one move, since a browser has no lock on its storage.
+- Hints needn't rescue wasted tape.
 
 ### Proved
 
@@ -43,7 +51,7 @@ Claims in `app.stet` cover the whole page, and rest on Stet's experimental model
 A plan that fails the first check is a panic, and one that fails the second is thrown away. What's proved is that no game is dealt that breaks either. That a deal always finds such a plan is only tested.
 
 - **Exactly one void is large enough to be a room,** which is 8 ft each way, and it's behind a wardrobe. Every other void takes 3 to 5 ft. This counts the gaps that the sketch lists. A courtyard is outdoors, and isn't counted as a void.
-- **The tape is enough.** Following the hints from the start leaves only one place for the room, and they know only what the player knows. That the page gives the very hints that were checked is only tested. Hints can't win back tape that has been wasted.
+- **The tape is enough.** Following the hints from the start leaves only one place for the room, and they know only what the player knows. That the page gives the very hints that were checked is only tested.
 
 ### Only tested
 
@@ -52,14 +60,13 @@ A plan that fails the first check is a panic, and one that fails the second is t
 - What's on the screen matches the figures. Floors, doorways, tapes, voids, labels and sums are read back in every house, and inked walls and the endings' words in the cottage. No reading's label covers another's. A stretch takes about a second to reach the newest measurement.
 - The page gives nothing else away. In each house, two deals that measure the same have the same HTML, through hints, previews and confirmations, until a wardrobe is moved.
 - While there's doubt there's a hint, and it's never for a length that's known. It says so when there's too little tape to finish its sum.
-- Saving, reloading, and two tabs at once. If a tab has missed another's moves, its next move is dropped, and it shows the newer game. A hint or a choice that another tab has overtaken is put away. A browser has no lock on its storage, so of two saves within a few milliseconds, one could be lost.
+- Saving, reloading, and two tabs at once. If a tab has missed another's moves, its next move is dropped, and it shows the newer game. A hint or a choice that another tab has overtaken is put away.
 - Each deal keeps its plan. A saved game is only a deal's number and its moves, so a change to the maps, the builder, the deductions or the hints could change a player's readings. `deals.tests` pins the first hundred deals of every house, and four others.
 
 ## Choices
 
 - The tape is limited by the number of measurements, and not by their length, since being refused a long run would give its length away.
 - Every wall is 1 ft thick. A void's figure counts the wall that closes it off, so 9 missing feet make a room 8 ft deep.
-- Where missing feet could be behind either of two things, the sketch shares them out and labels each with its range. So a suspect's void may be drawn at 6 to 8 ft, which is between a nook and a room, and now and then as large as a room. Only its label is a finding.
 
 ## The code
 
