@@ -50,3 +50,9 @@ test "each house's first hundred deals stay as they are, and so do a few far one
 test "each house opens with the same deal" {
   expect House.all.map(house => house.first_deal) == [1, 2, 6, 1, 2, 1, 4, 3]
 }
+
+// These are the ones that a change to the deductions once gave new plans.
+test "eight later deals of Ravensmoor Hall stay as they are" {
+  expect fingerprint(:hall, [763, 881, 966, 1_417, 1_897, 3_209, 3_211, 3_572])
+    == "d9b919ba2bf9608a"
+}
