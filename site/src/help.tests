@@ -1,5 +1,10 @@
-import test_tabs { BrowserTab, css }
+import random
+import test_tabs { BrowserTab, css, open_tab }
+import ./pencil { Rules, Working }
 import ./rules/diary { Notes }
+import ./rules/game { Game }
+import ./rules/houses { House }
+import ./rules/tape { all_runs }
 import ./steps { open_saved }
 
 with test_tabs
@@ -32,4 +37,35 @@ test "the help gives what clears the rectory's Kitchen wardrobe, once the Nurser
   help = read_help(tab)
   expect help.contains("share at least 3 ft of wall, even if a void opens between them")
   expect help.contains("A void is no part of its room")
+}
+
+fn expect_same_findings(played: Game, working: Working, rules: Rules) {
+  (sketch, found) = (played.sketch(), played.findings())
+  var suspects = List<Int>(), cases = List<Working>()
+  for wardrobe in sketch.wardrobes() {
+    possible = working.cases(sketch.gaps, sketch.gaps[wardrobe], rules)
+    if not possible.is_empty() { suspects.push(wardrobe) }
+    cases += possible
+  }
+
+  expect found.suspects == suspects
+  for span in sketch.gaps.map(gap => gap.depth()) + all_runs(sketch).map(run => run.span) {
+    expect cases.map(case => case.range(span).0).min() == found.bounds.least(span)
+    expect cases.map(case => case.range(span).1).max() == found.bounds.most(span)
+  }
+}
+
+test "a player with a pencil and the help gets the notebook's suspects and ranges" {
+  set_time_limit(300s)
+  house = each(House.all)
+  rules = Rules(read_help(open_tab("/")))
+  for deal in 0..2 {
+    var played = house.deal(deal), rng = random.new(deal)
+    var working = Working(rules, played.sketch(), played.drawing())
+    for run in rng.sample(all_runs(played.sketch()), house.allowance) {
+      expect played.measure(run)
+      working.note(played.readings[played.readings.size - 1], rules)
+      expect_same_findings(played, working, rules)
+    }
+  }
 }
