@@ -22,7 +22,7 @@ These must always hold:
 
 The owner allows these:
 
-- A real plan may join two rooms that the sketch keeps apart, as in The Mermaid Inn's deal 75. The help must say so.
+- A real plan may join two rooms that the sketch keeps apart, as in The Mermaid Inn's deal 75. The help says so.
 - Where missing feet could be behind either of two things, the sketch shares them out. So a suspect's void may be drawn at 6 to 8 ft, or as large as a room, with the true range on its label.
 - Two saves in the same moment may keep just one move, since a browser has no lock on its storage.
 - Hints needn't rescue wasted tape.
@@ -31,7 +31,7 @@ The owner allows these:
 
 These are proved of the code in `site/src/rules`, for every call that returns. They start from a house's sketch, which is its list of rooms, walls and doorways, and stop at the figures that the page is given. Reading a sketch from a map, and drawing the figures, are only tested.
 
-A house is *possible* if it gives the readings so far and is as the help describes: its rooms are at least 8 ft each way, one wardrobe hides 9 ft or more, each other wardrobe hides nothing or 3 to 5 ft, and each chimney or cupboard takes 3 to 5 ft. Also, rooms that adjoin share 3 ft of wall, doorways line up and keep clear of corners, and it's at most 500 ft across. `is_possible` in `findings.stet` has the exact words.
+A house is *possible* if it gives the readings so far and is as the help describes. Counting from the middle of one wall to the middle of another, each room and any courtyard takes at least 9 ft each way, one wardrobe hides 9 ft or more, each other wardrobe hides nothing or 3 to 5 ft, and each chimney or cupboard takes 3 to 5 ft. Rooms that adjoin share 3 ft of wall, doorways line up with their middles at least 3 ft from the wall on each hand, and the house takes at most 500 ft each way. `is_possible` in `findings.stet` has the exact words. That the help says the same is only tested.
 
 - **Every measurement is a whole number of feet from one real plan.** It runs from the far wall of its first room to the far wall of its last, in one room or along one row of doorways, and includes the walls between. The plan doesn't change during a game.
 - **The sketch honors every measurement taken.** However it stretches, neighbors stay side by side, though a void may open between them. Doorways still line up, and no void takes 1 or 2 ft. Nothing says that other rooms stay apart.
@@ -56,6 +56,7 @@ A plan that fails the first check is a panic, and one that fails the second is t
 ### Only tested
 
 - Each sketch has the walls, neighbors, fixtures and runs of its map, and no two of its runs share a title. No two spaces can overlap in any plan or drawing. These tests cover all eight maps.
+- The help gives every rule that the notebook uses. A slow model reads its figures out of the help's words, and gets the notebook's suspects and ranges in random games in every house.
 - A plan shuts in no void but its listed gaps, and each sum's missing feet really are where it says.
 - What's on the screen matches the figures. Floors, doorways, tapes, voids, labels and sums are read back in every house, and inked walls and the endings' words in the cottage. No reading's label covers another's. A stretch takes about a second to reach the newest measurement.
 - The page gives nothing else away. In each house, two deals that measure the same have the same HTML, through hints, previews and confirmations, until a wardrobe is moved.

@@ -1,6 +1,11 @@
 // How to play.
 import widgets/dialog
-import ./rules/sketch { nook_takes_least, nook_takes_most, room_takes, smallest_room }
+import ./rules/lengths { far, wall_thickness }
+import ./rules/sketch {
+  doorway_clearance, least_shared_wall, nook_takes_least, nook_takes_most, room_takes,
+  smallest_room,
+}
+import ./words { longest_shown }
 
 pub view Help(on.close) {
   <dialog.Dialog class="help" aria-label="How to play" on.close={on.close()}>
@@ -9,7 +14,7 @@ pub view Help(on.close) {
     <ol>
       <li>
         <b>"Don’t trust the sketch. "</b>
-        "It shows which rooms adjoin, and which lie along one wall. Every room is at least {smallest_room} ft each way, and the rest is guesswork."
+        "It shows which rooms adjoin, and which lie along one wall. Every room is at least {smallest_room} ft each way, and more rules are below."
       </li>
       <li>
         <b>"Pick a room, and pull the tape "</b>
@@ -24,8 +29,47 @@ pub view Help(on.close) {
         "Just one of them hides {room_takes} ft or more. There’s enough tape to be sure which, if you spend it well."
       </li>
     </ol>
+    <NotebookRules/>
     <button class="primary" on.click={on.close()}>"Back to the house"</button>
   </dialog.Dialog>
+}
+
+// This has to give all that `is_possible` in findings.stet asks of a house.
+view NotebookRules() {
+  <h3>"The rules that the notebook uses"</h3>
+  <p>
+    "These lengths are whole feet, from the middle of one wall to the middle of another. The tape stops at the faces of the walls, so add {wall_thickness} ft to a reading."
+  </p>
+  <ul>
+    <li>
+      <b>"Rooms. "</b>
+      "A room takes at least {room_takes} ft each way, which is {smallest_room} ft inside."
+    </li>
+    <li>
+      <b>"Walls. "</b>
+      "A wall that’s unbroken on the sketch is straight. Walls that only look in line needn’t be."
+    </li>
+    <li>
+      <b>"Voids. "</b>
+      "A void is no part of its room. It lies between the room and the straight wall behind, and is as broad as the room. Behind a fireplace or a cupboard, it takes {nook_takes_least} to {nook_takes_most} ft. One wardrobe hides {room_takes} ft or more, and each of the others hides nothing or {nook_takes_least} to {nook_takes_most} ft. So a wardrobe with space for less than {room_takes} ft hides at most {nook_takes_most}."
+    </li>
+    <li>
+      <b>"Neighbors. "</b>
+      "Rooms that adjoin on the sketch, before you’ve stretched it, share at least {least_shared_wall} ft of wall, even if a void opens between them. Count that from middle to middle of the walls at its ends, and leave out any void there. Rooms that only meet at a corner don’t adjoin. The real plan may also join two rooms that the sketch keeps apart."
+    </li>
+    <li>
+      <b>"Doorways. "</b>
+      "A doorway’s middle is at least {doorway_clearance} ft from the wall on each hand, counted to that wall’s middle. So it needs {2 * doorway_clearance} ft of each room that it joins. Doorways that the tape can run through in one pull have their middles exactly in line."
+    </li>
+    <li>
+      <b>"The courtyard. "</b>
+      "A courtyard takes at least {room_takes} ft each way, which is {smallest_room} ft inside, not counting any void beside it."
+    </li>
+    <li>
+      <b>"The house. "</b>
+      "The whole house takes at most {far} ft each way, between its outermost walls, with its voids. Where a void could be more than {longest_shown} ft, the notebook gives no upper limit."
+    </li>
+  </ul>
 }
 
 pub view Example() {

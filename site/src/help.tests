@@ -1,5 +1,5 @@
 import random
-import test_tabs { BrowserTab, css, open_tab }
+import test_tabs { BrowserTab, css, open_tab, wait }
 import ./pencil { Rules, Working }
 import ./rules/diary { Notes }
 import ./rules/game { Game }
@@ -37,6 +37,36 @@ test "the help gives what clears the rectory's Kitchen wardrobe, once the Nurser
   help = read_help(tab)
   expect help.contains("share at least 3 ft of wall, even if a void opens between them")
   expect help.contains("A void is no part of its room")
+}
+
+test "the rules follow the four steps, and say what the sketch can't be trusted for" {
+  tab = open_tab("/")
+  help = read_help(tab)
+  expect tab.count(css(".help ol li")) == 4 and not help.contains("guesswork")
+  expect tab.texts(css(".help ol + h3")) == ["The rules that the notebook uses"]
+  expect help.contains("The real plan may also join two rooms that the sketch keeps apart.")
+}
+
+test "on a small phone, the help opens at its top and scrolls only downward" {
+  set_time_limit(120s)
+  tab = open_tab("/")
+  tab.resize(360, 640)
+
+  // It's opened again after it has been read to the end.
+  for _ in 0..2 {
+    tab.click("How to play")
+    wait(1s)
+    (help, heading) = (tab.bounding_box(css(".help")), tab.bounding_box(css(".help h2")))
+    expect 0.0 <= help.x and help.x + help.width <= 360.0
+    expect 0.0 <= help.y <= heading.y and help.y + help.height <= 640.0
+    expect not tab.overflows_horizontally(css(".help"))
+    expect not tab.bounding_box("Back to the house").overlaps(help)
+    tab.scroll_by(css(".help"), 0.0, 5000.0)
+    wait(1s)
+    last = tab.bounding_box("Back to the house")
+    expect last.y + last.height <= help.y + help.height
+    tab.click("Back to the house")
+  }
 }
 
 fn expect_same_findings(played: Game, working: Working, rules: Rules) {

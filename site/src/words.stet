@@ -19,8 +19,10 @@ pub fn taken(gap: Gap, found: Findings) -> Text {
   if least == 0 { "up to {most} ft" } else { "{least}–{most} ft" }
 }
 
-// A bound this large comes from the stand-in for "no limit", and not from any measurement.
-fn is_unlimited(feet: Int) -> Bool { feet > far / 2 }
+// A larger bound comes from the stand-in for "no limit", and not from any measurement.
+pub const longest_shown = far / 2
+
+fn is_unlimited(feet: Int) -> Bool { feet > longest_shown }
 
 pub table Verdict | sign: Str {
   suspect         | "?"

@@ -36,6 +36,8 @@ dialog.help {
   width: min(36rem, 94vw);
 
   h2 { outline: none }
+  h3 { font-size: 1.2rem; font-style: italic; font-weight: 400 }
+  p { line-height: 1.35 }
   li { margin-bottom: 0.5rem; line-height: 1.35 }
 }
 

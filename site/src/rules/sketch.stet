@@ -12,10 +12,10 @@ pub const nook_takes_least = 3
 pub const nook_takes_most = 5
 
 // The middle of a doorway is at least this far from the middle of the walls on either hand.
-const doorway_clearance = 3
+pub const doorway_clearance = 3
 
 // Rooms that adjoin share at least this much wall.
-const least_shared_wall = 3
+pub const least_shared_wall = 3
 
 pub type Axis = across | down
 
