@@ -1,4 +1,4 @@
-import test_tabs { BoundingBox, BrowserTab, css }
+import test_tabs { BoundingBox, BrowserTab, css, wait }
 import ./rules/diary { Notes }
 import ./rules/houses { House }
 import ./steps { open_saved }
@@ -54,4 +54,93 @@ test "in Great Wyvern, fully zoomed in, Tab shows each room, wardrobe and handle
     tab.press("tab")
     expect is_focus_in_frame(tab) and sketch_box(tab) == whole
   }
+}
+
+// Presses a key that should take the focus to this one of the sketch's controls.
+fn expect_shown(tab: BrowserTab, key: Str, control: Int) {
+  (frame, before) = (tab.bounding_box(css(".sheet")), sketch_box(tab))
+  was = tab.bounding_boxes(css(".sketch [tabindex]"))[control]
+  tab.press(key)
+  expect is_focus_in_frame(tab) and is_same_zoom(sketch_box(tab), before)
+  expect (sketch_box(tab) == before) == has_middle_of(frame, was)
+}
+
+test "in any house, window and zoom, Tab moves the sketch just when it has to" {
+  set_time_limit(300s)
+  house = each(House.all)
+
+  // The sketch fits its frame by its height in the first window, and by its width in the last.
+  (width, height) = [(1600, 600), (1280, 800), (360, 640), (900, 1200)][Int(house) / 2]
+  tab = open_zoomed(house, width, height, 1 + Int(house) % 2)
+  tab.press_in(css(".room-button:nth-child(3 of .room-button)"), "enter")
+  tab.focus(css(".zoomable-frame"))
+  count = tab.count(css(".sketch [tabindex]"))
+  for control in 0..count { expect_shown(tab, "tab", control) }
+  for control in reverse 0..count - 1 { expect_shown(tab, "shift+tab", control) }
+}
+
+test "a room that gets the focus during a stretch is in the frame when that ends" {
+  set_time_limit(120s)
+  tab = open_zoomed(:farm, 1280, 800, 1)
+  tab.press_in("Hall", "enter")
+
+  // This stretch carries the Dairy out past the top of the frame.
+  tab.press_in("Pull the tape: Hall, north to south", "enter")
+  tab.press("tab")
+  expect tab.is_focused("Dairy") and is_focus_in_frame(tab)
+  wait(2s)
+  expect is_focus_in_frame(tab)
+}
+
+test "in a window so short that the page scrolls, the focus is in the window too" {
+  set_time_limit(120s)
+  tab = open_zoomed(:cottage, 640, 360, 2)
+  window = BoundingBox { x: 0.0, y: 0.0, width: 640.0, height: 360.0 }
+  for _ in 0..6 + 3 {
+    tab.press("tab")
+    expect is_focus_in_frame(tab) and has_middle_of(window, tab.bounding_box(css(":focus")))
+  }
+}
+
+// Otherwise the next drag would begin with a jump.
+test "Tab pans no further than a drag could" {
+  set_time_limit(120s)
+  tab = open_zoomed(:cottage, 1280, 800, 1)
+  tab.press("tab")
+  (frame, sketch) = (tab.bounding_box(css(".sheet")), sketch_box(tab))
+  expect tab.is_focused("Parlor")
+  expect sketch.x.round() == frame.x.round() and sketch.y.round() == frame.y.round()
+}
+
+test "a mouse or a finger doesn't move the sketch to the room that it presses" {
+  set_time_limit(120s)
+  tab = test_tabs.open_blank_tab()
+  tab.add_touch_screen()
+  tab.resize(1280, 800)
+  tab.visit("/")
+  tab.press_in("Zoom in", "enter")
+  before = sketch_box(tab)
+  expect not has_middle_of(tab.bounding_box(css(".sheet")), tab.bounding_box("Nursery"))
+
+  // This point is in the Nursery's north half.
+  if each(true, false) {
+    tab.point_at(css(".sheet"), 500.0, 600.0)
+    tab.pointer_down()
+    tab.pointer_up()
+  } else {
+    tab.finger_down(css(".sheet"), 500.0, 600.0)
+    tab.finger_up()
+  }
+
+  wait(1s)
+  expect tab.is_visible("From the Nursery") and sketch_box(tab) == before
+}
+
+test "another house opens with all of its sketch showing" {
+  set_time_limit(120s)
+  tab = open_zoomed(:manor, 1280, 800, 2)
+  tab.press("tab")
+  tab.click("Houses")
+  tab.click(css(".house b", text: "Wren Cottage"))
+  expect sketch_box(tab).width <= tab.bounding_box(css(".sheet")).width
 }
