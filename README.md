@@ -60,6 +60,7 @@ A plan that fails the first check is a panic, and one that fails the second is t
 - A plan shuts in no void but its listed gaps, and each sum's missing feet really are where it says.
 - What's on the screen matches the figures. Floors, doorways, tapes, voids, labels and sums are read back in every house, and inked walls and the endings' words in the cottage. No reading's label covers another's. A stretch takes about a second to reach the newest measurement.
 - The page gives nothing else away. In each house, two deals that measure the same have the same HTML, through hints, previews and confirmations, until a wardrobe is moved.
+- When the keyboard gives the focus to a room, a wardrobe or a handle whose middle is outside the frame, the sketch pans to it at the same zoom, and again if a stretch ends with it outside. Otherwise the focus moves nothing, and nor does a press by mouse or finger.
 - While there's doubt there's a hint, and it's never for a length that's known. It says so when there's too little tape to finish its sum.
 - Saving, reloading, and two tabs at once. If a tab has missed another's moves, its next move is dropped, and it shows the newer game. A hint or a choice that another tab has overtaken is put away.
 - Each deal keeps its plan. A saved game is only a deal's number and its moves, so a change to the maps, the builder, the deductions or the hints could change a player's readings. `deals.tests` pins the first hundred deals of every house, four others, and Ravensmoor Hall's eight.

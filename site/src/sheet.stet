@@ -1,5 +1,8 @@
 // The sheet of paper that the sketch is drawn on.
-import extra/zoomable { Zoomable }
+import page
+import extra/gestures { Motion }
+import extra/zoomable { Zoom, Zoomable }
+import extra/zoomable/zoom { Extent }
 import ./drawing/fixtures { Patterns, SecretRoom, Voids }
 import ./drawing/layout { Layout }
 import ./drawing/names { RoomNames }
@@ -9,12 +12,11 @@ import ./drawing/tapes { Tapes }
 import ./visit
 
 const stretch_ms = 1100.0
+const most_zoom = 4.0
 
 pub view Sheet() {
-  <div class="sheet">
-    <Zoomable label="Sketch of {visit.house.title}" fills={true} most={4.0} key={visit.house}>
-      <Drawing target={visit.placed}/>
-    </Zoomable>
+  <div id="sheet" class="sheet">
+    <Frame key={visit.house}/>
     <svg class="compass" viewBox="-20 -34 40 56" role="img" aria-label="North is up">
       <circle r="12"/>
       <path d="M0 -19L5 0L0 19L-5 0ZM-17 0H17"/>
@@ -24,7 +26,40 @@ pub view Sheet() {
   </div>
 }
 
-view Drawing(target: Layout) {
+view Frame() {
+  var zoom = Zoom()
+
+  // A control that was pressed with a mouse or a finger has the focus, but isn't `:focus-visible`.
+  fn show_focus() {
+    control = page.rect(".sketch :focus-visible") else return
+    frame = page.rect(".sheet") else return
+    sketch = page.rect(".sketch") else return
+    (x, y) = (frame.width / 2.0, frame.height / 2.0)
+    dx = frame.x + x - (control.x + control.width / 2.0)
+    dy = frame.y + y - (control.y + control.height / 2.0)
+    if dx.abs() <= x and dy.abs() <= y { return }
+
+    // This drags the control to the middle of the frame, or as near as the sketch's edges allow.
+    across = Extent(frame.width, sketch.width / @zoom.scale)
+    down = Extent(frame.height, sketch.height / @zoom.scale)
+    @zoom.follow(Motion { x, y, dx, dy }, across, down, most_zoom)
+
+    // In a short window, the browser scrolls the page to where the control used to be.
+    Window.scroll_into_view("sheet")
+  }
+
+  <Zoomable
+    label="Sketch of {visit.house.title}"
+    zoom={edit @zoom}
+    fills={true}
+    most={most_zoom}
+    on.focusin={show_focus()}
+  >
+    <Drawing target={visit.placed} on.stretched={show_focus()}/>
+  </Zoomable>
+}
+
+view Drawing(target: Layout, on.stretched) {
   var placed = target
 
   task stretch {
@@ -41,6 +76,8 @@ view Drawing(target: Layout) {
     }
 
     @placed = target
+    await next_draw()
+    await on.stretched()
   }
 
   <svg class="sketch" viewBox={@placed.view_box()}>
