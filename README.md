@@ -63,6 +63,7 @@ A plan that fails the first check is a panic, and one that fails the second is t
 - When the keyboard gives the focus to a room, a wardrobe or a handle whose middle is outside the frame, the sketch pans to it at the same zoom, and again if a stretch ends with it outside. Otherwise the focus moves nothing, and nor does a press by mouse or finger.
 - While there's doubt there's a hint, and it's never for a length that's known. It says so when there's too little tape to finish its sum.
 - Saving, reloading, and two tabs at once. If a tab has missed another's moves, its next move is dropped, and it shows the newer game. A hint or a choice that another tab has overtaken is put away.
+- A page that opens on a save that it can't read starts afresh, and says so until that's dismissed or something has been saved, which may be a move or a change of house. A page that's already open keeps its games, and saves them again with its next move.
 - Each deal keeps its plan. A saved game is only a deal's number and its moves, so a change to the maps, the builder, the deductions or the hints could change a player's readings. `deals.tests` pins the first hundred deals of every house, four others, and Ravensmoor Hall's eight.
 
 ## Choices
@@ -74,4 +75,4 @@ A plan that fails the first check is a panic, and one that fails the second is t
 
 In `site/src`, `rules/` has no vars or views. Start at `game.stet`. `bounds.stet` keeps the least and the most that each length could be, `findings.stet` deduces from that, with `slivers.stet` to rule out voids of 1 or 2 ft, and `fit.stet` picks the drawing. The houses are maps in letters, in `maps.stet`. `drawing/` turns all that into SVG, `visit.stet` and `choosing.stet` hold the state, and the rest are the page's views and words.
 
-The page uses Stet's look, icons, dialogs and zoomable frame. It leaves out `data_table`, since the notebook has only short lists with nothing to sort or filter. It leaves out toasts and tooltips, since findings should stay in the notebook and be readable by touch, and `shortcuts`, since the only one is Escape.
+The page uses Stet's look, icons, dialogs and zoomable frame. It leaves out `data_table`, since the notebook has only short lists with nothing to sort or filter. It leaves out toasts and tooltips, since findings should stay in the notebook and be readable by touch, and since a toast for an unreadable save would cover the notebook's buttons on a phone. That notice is the look's `alert`. It leaves out `shortcuts`, since the only one is Escape.

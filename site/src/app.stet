@@ -3,6 +3,7 @@ import widgets/dialog
 import ./album { Album }
 import ./choosing
 import ./ending { Discovery }
+import ./fresh_start { FreshStart }
 import ./help { Help }
 import ./notebook { Notebook }
 import ./rules/builder
@@ -34,6 +35,7 @@ view Page() {
         <Icon name={icons.house}/><span>"Houses"</span>
       </button>
     </header>
+    if visit.shows_fresh_start { <FreshStart/> }
     <main>
       <section class="drawing-board" aria-label="Sketch">
         <header><h2>{visit.house.title}</h2><TapeGauge/></header>

@@ -9,6 +9,15 @@ import ./rules/tape { Run }
 live saved = storage.slot("missing-room", Diary {})
 pub live diary = @saved.value
 
+// Only a page that opens on an unreadable save starts afresh. One that's open keeps what it had.
+pub var shows_fresh_start = @saved.is_unreadable
+
+task drop_notice_once_saved {
+  run while not @saved.is_unreadable
+
+  dismiss_notice()
+}
+
 pub var house: House = @saved.value.last_house
 
 live notes = @diary.notes(@house)
@@ -40,6 +49,8 @@ pub fn move_wardrobe(gap: Int) {
   var played = copy @game
   if played.move_wardrobe(gap) and save(@notes.recording(played)) { @looked_into = @deal }
 }
+
+pub fn dismiss_notice() { @shows_fresh_start = false }
 
 pub fn stop_looking() { @looked_into = none }
 

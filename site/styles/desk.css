@@ -36,6 +36,18 @@ body {
   }
 }
 
+.desk:has(> .fresh-start) { grid-template-rows: auto auto minmax(0, 1fr) }
+
+.fresh-start {
+  display: flex;
+  align-items: center;
+  justify-content: space-between;
+  padding: 0.25rem 0.25rem 0.25rem 0.75rem;
+
+  p { margin: 0; line-height: 1.25 }
+  button { flex: none }
+}
+
 main {
   display: grid;
   grid-template: minmax(0, 1fr) / minmax(0, 1fr) 24rem;
