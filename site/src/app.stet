@@ -18,8 +18,9 @@ claim never uses builder.build except [House.deal]
 claim never uses Game.measure except [visit.measure, visit.saved_game, House.deal]
 claim never uses Game.move_wardrobe except [visit.move_wardrobe, visit.saved_game]
 
-// The one move can't be taken back, so the player is always asked first.
+// The one move can't be taken back, so the player is always asked first, about that wardrobe.
 claim before visit.move_wardrobe(_) { dialog.confirm returned true }
+claim before visit.move_wardrobe(gap) { choosing.ask_about(gap) returned true }
 
 view Page() {
   var shows_album = false

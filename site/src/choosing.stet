@@ -54,11 +54,16 @@ pub action offer_to_move(gap: Int) {
   skip if running
 
   clear()
-  question = "Move the {visit.game.sketch().gap_name(gap)}?"
-  detail = "{words.chances(gap, visit.found)} You only get to move one."
   deal = visit.deal
-  is_agreed = await dialog.confirm(question, detail: detail, accept: "Move it", decline: "Not yet")
+  is_agreed = await ask_about(gap)
 
   // Another tab may have started the house again while the question was open.
   if is_agreed and visit.deal == deal { visit.move_wardrobe(gap) }
+}
+
+// This is a function so that the claim in app.stet can name the wardrobe that was asked about.
+pub fn ask_about(gap: Int) -> Bool {
+  question = "Move the {visit.game.sketch().gap_name(gap)}?"
+  detail = "{words.chances(gap, visit.found)} You only get to move one."
+  await dialog.confirm(question, detail: detail, accept: "Move it", decline: "Not yet")
 }
