@@ -10,7 +10,7 @@ It's written in Stet, whose pages are experimental. It has only been tried in Ch
     stet prove             # proves the claims
     stet test              # runs the tests, some of them in Chromium
     stet test --scripts    # also runs site/test/two_plans.py, with Python 3.10 or later
-    slow/two_plans.sh      # runs that in all eight houses, and not just four
+    slow/two_plans.sh      # runs that with a full play of the four larger houses too
 
 ## The rules it keeps
 
@@ -59,7 +59,7 @@ A plan that fails the first check is a panic, and one that fails the second is t
 - The help gives every rule that the notebook uses. A slow model reads its figures out of the help's words, and gets the notebook's suspects and ranges in random games in every house.
 - A plan shuts in no void but its listed gaps, and each sum's missing feet really are where it says.
 - What's on the screen matches the figures. Floors, doorways, tapes, voids, labels and sums are read back in every house, and inked walls and the endings' words in the cottage. No reading's label covers another's. A stretch takes about a second to reach the newest measurement.
-- The page gives nothing else away. In each house, two deals that measure the same have the same HTML, through hints, previews and confirmations, until a wardrobe is moved.
+- The page gives nothing else away. In each house, two deals that measure the same have the same HTML, through hints, previews and confirmations, until a wardrobe is moved. At the gate, the four larger houses take all of their measurements, but try only one hint, room and wardrobe.
 - When the keyboard gives the focus to a room, a wardrobe or a handle whose middle is outside the frame, the sketch pans to it at the same zoom, and again if a stretch ends with it outside. Otherwise the focus moves nothing, and nor does a press by mouse or finger.
 - While there's doubt there's a hint, and it's never for a length that's known. It says so when there's too little tape to finish its sum.
 - Saving, reloading, and two tabs at once. If a tab has missed another's moves, its next move is dropped, and it shows the newer game. A hint or a choice that another tab has overtaken is put away.

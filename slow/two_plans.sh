@@ -1,5 +1,5 @@
 #!/bin/sh
-# Runs site/test/two_plans.py in every house, which takes too long for the gate.
+# Has site/test/two_plans.py play every house in full, which takes too long for the gate.
 set -e
 cd "$(dirname "$0")/.."
 stet build

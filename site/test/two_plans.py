@@ -4,7 +4,8 @@
 Each house is played in two browsers at once, on deals that hide the room behind different
 wardrobes. This is a script because a page test can't read the whole of a page's HTML.
 
-All eight houses take over a minute, so it plays the first four unless it's given --all.
+A full play of all eight houses can take over a minute. So unless it's given --all, the larger four
+get a short play, which takes every measurement but tries only one hint, room and wardrobe.
 """
 import difflib
 import functools
@@ -161,16 +162,16 @@ def chosen(room):
     return f'.room-button[aria-label="{room}"][aria-pressed=true]'
 
 
-def preview_every_run(twins):
-    for room in twins.labels(".room-button"):
+def preview_runs(twins, most):
+    for room in twins.labels(".room-button")[:most]:
         twins.press(room, chosen(room))
         for handle in twins.labels(".handle"):
             twins.press(handle, ".preview", "pointerenter")
         twins.press("Cancel", NO_CHOICES)
 
 
-def open_every_dialog(twins):
-    for wardrobe in twins.labels(".wardrobe"):
+def open_dialogs(twins, most):
+    for wardrobe in twins.labels(".wardrobe")[:most]:
         twins.press(wardrobe, "dialog[open]")
         twins.press("Not yet", NO_DIALOG)
     for opener, closer in [("Houses", "Close"), ("How to play", "Back to the house")]:
@@ -178,18 +179,22 @@ def open_every_dialog(twins):
         twins.press(closer, NO_DIALOG)
 
 
-def play(twins, runs):
-    open_every_dialog(twins)
+def play(twins, runs, is_full):
+    most = None if is_full else 1
+    if is_full:
+        open_dialogs(twins, most)
     for taken, run in enumerate(runs):
-        if taken == len(runs) - 1:
-            preview_every_run(twins)
-        twins.press("Give me a hint", ".hint")
-        twins.press("Cancel", NO_CHOICES)
+        is_last = taken == len(runs) - 1
+        if is_last:
+            preview_runs(twins, most)
+        if is_full or is_last:
+            twins.press("Give me a hint", ".hint")
+            twins.press("Cancel", NO_CHOICES)
         room = run.split(",")[0].split(" to ")[0]
         twins.press(room, chosen(room))
         twins.press(f"Pull the tape: {run}", f".measurements li:nth-child({taken + 1})")
     twins.settle("the last measurement", ".sum.short")
-    open_every_dialog(twins)
+    open_dialogs(twins, most)
 
     # All that would prove nothing if the two plans were the same.
     twins.press(twins.labels(".wardrobe")[0], "dialog[open]")
@@ -214,9 +219,9 @@ def main():
     with tempfile.TemporaryDirectory(ignore_cleanup_errors=True) as profile:
         chromium = Chromium(profile)
         try:
-            for house, one, other, runs in PAIRS if "--all" in sys.argv else PAIRS[:4]:
+            for index, (house, one, other, runs) in enumerate(PAIRS):
                 twins = Twins([Tab(chromium, url, house, deal) for deal in (one, other)], house)
-                play(twins, runs.split("; "))
+                play(twins, runs.split("; "), is_full=index < 4 or "--all" in sys.argv)
                 print(f"{house}: the same for {twins.steps} steps")
                 for tab in twins.tabs:
                     chromium.call("Target.disposeBrowserContext", **tab.context)
