@@ -43,7 +43,7 @@ A house is *possible* if it gives the readings so far and is as the help describ
 
 Claims in `app.stet` cover the whole page, and rest on Stet's experimental model of pages.
 
-- **No view can peek by measuring or revealing on a copy of the game,** or by calling the builder. Only dealing, replaying the saved moves and the player's own two moves may do those. That those two do nothing with the copy but save it is only tested.
+- **No view can peek by measuring or revealing on a copy of the game,** by calling the builder, or by dealing another game to compare with this one. Only dealing the saved deal, replaying the saved moves and the player's own two moves may do those. That those two do nothing with the copy but save it is only tested.
 - **The page moves a wardrobe only after it has asked about that one, and the player has said yes.** That the question names that wardrobe, and that it's then the one that's saved and drawn as moved, is only tested. That test covers every wardrobe of every house, as a suspect, ruled out and certain.
 
 ### Checked on every deal

@@ -15,6 +15,7 @@ import ./visit
 // The page learns about the real plan only from the moves that are saved. Nothing else on it tries
 // a move on a copy of the game, or builds the plan again from its deal's number.
 claim never uses builder.build except [House.deal]
+claim never uses House.deal except [visit.dealt_game]
 claim never uses Game.measure except [visit.measure, visit.saved_game, House.deal]
 claim never uses Game.move_wardrobe except [visit.move_wardrobe, visit.saved_game]
 

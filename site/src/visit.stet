@@ -22,7 +22,7 @@ pub var house: House = @saved.value.last_house
 
 live notes = @diary.notes(@house)
 pub live deal = @notes.deal
-live dealt = @house.deal(@deal)
+live dealt = dealt_game()
 pub live game = saved_game()
 
 // The deal whose wardrobe the player is looking behind. Another tab may start the next meanwhile.
@@ -34,7 +34,9 @@ pub live real = if @is_looking { none } else { @game.revealed() }
 pub live found = @real?.in_full() else @game.findings()
 pub live placed = Layout(@game.sketch(), @real?.at else @game.drawing())
 
-// This is a function so that the claims in app.stet can name it.
+// These two are functions so that the claims in app.stet can name them.
+pub fn dealt_game() -> Game { @house.deal(@deal) }
+
 pub fn saved_game() -> Game { @notes.replay(@dealt) }
 
 // A length that's known already isn't worth any tape, so it's left alone.
