@@ -136,6 +136,46 @@ test "a mouse or a finger doesn't move the sketch to the room that it presses" {
   expect tab.is_visible("From the Nursery") and sketch_box(tab) == before
 }
 
+test "a question that's asked and declined with the mouse doesn't move the sketch" {
+  set_time_limit(120s)
+  tab = open_zoomed(:cottage, 1280, 800, 1)
+  tab.press("tab")
+
+  // The sketch is dragged until only the wardrobe's edge is in the frame.
+  wardrobe = tab.bounding_box("Bedroom wardrobe")
+  frame = tab.bounding_box(css(".sheet"))
+  (x, lift) =
+    (wardrobe.x + wardrobe.width / 2.0 - frame.x, wardrobe.y + 20.0 - frame.y - frame.height)
+  tab.point_at(css(".sheet"), x, 600.0)
+  tab.pointer_down()
+  tab.point_at(css(".sheet"), x, 600.0 - lift)
+  tab.pointer_up()
+  wait(1s)
+  before = sketch_box(tab)
+  expect not has_middle_of(frame, tab.bounding_box("Bedroom wardrobe"))
+  tab.point_at(css(".sheet"), x, frame.height - 5.0)
+  tab.pointer_down()
+  tab.pointer_up()
+  tab.click("Not yet")
+  expect tab.is_focused("Bedroom wardrobe") and sketch_box(tab) == before
+}
+
+// The browser sends these two events to a control that keeps the focus while its window is left.
+test "coming back from another window doesn't move the sketch" {
+  set_time_limit(120s)
+  tab = open_zoomed(:cottage, 1280, 800, 1)
+  tab.point_at(css(".sheet"), 500.0, 600.0)
+  tab.pointer_down()
+  tab.pointer_up()
+  tab.press("escape")
+  before = sketch_box(tab)
+  expect tab.count(css(".sketch :focus-visible")) == 1 and not is_focus_in_frame(tab)
+  for event in ["focusout", "focusin"] { tab.fire_event("Nursery", event) }
+  expect sketch_box(tab) == before
+  tab.press("shift+tab")
+  expect is_focus_in_frame(tab)
+}
+
 test "another house opens with all of its sketch showing" {
   set_time_limit(120s)
   tab = open_zoomed(:manor, 1280, 800, 2)

@@ -26,8 +26,15 @@ pub view Sheet() {
   </div>
 }
 
+fn focused_control() -> Text? {
+  Window.find(".sketch [role=button]", "aria-label").first_where(((_, has_focus)) => has_focus)?.0
+}
+
 view Frame() {
   var zoom = Zoom()
+
+  // A control keeps the focus when its window is left, and hears `focusin` again on coming back.
+  var kept_focus: Text? = none
 
   // A control that was pressed with a mouse or a finger has the focus, but isn't `:focus-visible`.
   fn show_focus() {
@@ -53,7 +60,8 @@ view Frame() {
     zoom={edit @zoom}
     fills={true}
     most={most_zoom}
-    on.focusin={show_focus()}
+    on.focusout={@kept_focus = focused_control()}
+    on.focusin={if focused_control() != @kept_focus { show_focus() }}
   >
     <Drawing target={visit.placed} on.stretched={show_focus()}/>
   </Zoomable>
