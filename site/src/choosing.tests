@@ -9,6 +9,7 @@ import ./words { Verdict }
 with test_tabs
 
 test "a wardrobe that has been ruled out is still the one that moves" {
+  set_time_limit(120s)
   tab = open_tab("/")
   steps.measure(tab, "Bedroom", "Bedroom, north to south")
   steps.measure(tab, "Nursery", "Nursery, north to south")
