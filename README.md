@@ -19,6 +19,9 @@ These must always hold:
 - All that the notebook deduces follows from the sketch, the player's measurements and the help.
 - The wardrobe that moves is the one that the player said yes to.
 - Every deal keeps its plan, and every saved game and verdict stays as it is. That includes the eight deals of Ravensmoor Hall that once changed, which stay as they now are.
+- What the report marks as a proof is one: those lengths are real, they alone leave only the real wardrobe, and none can be left out.
+- A game in which the player has been shown a hint is never called unaided.
+- Until a wardrobe is moved, nothing on the page, "Why?" included, depends on a length that hasn't been measured.
 
 The owner allows these:
 
@@ -26,6 +29,13 @@ The owner allows these:
 - Where missing feet could be behind either of two things, the sketch shares them out. So a suspect's void may be drawn at 6 to 8 ft, or as large as a room, with the true range on its label.
 - Two saves in the same moment may keep just one move, since a browser has no lock on its storage.
 - Hints needn't rescue wasted tape.
+
+### Showing the working
+
+- **"Why?"** is beside each wardrobe whose line isn't "unknown", until one is moved. It lists the measurements behind that line and any sum that they make, lights their tapes, and offers the help's rules. They're chosen by going from the last measurement to the first, and dropping each one without which the line reads the same. One is open at a time. A second press, Escape, picking a room, or any change of game or measurements closes it. It costs no tape, and isn't a hint.
+- **The report** comes with the real plan, whatever the ending, and is the same for the same game. It names the wardrobes that each measurement ruled out. If doubt was left, it gives further runs that would have settled it: one if one would do, else two if two would, else a set with none to spare. Those never count as taken. Its proof is what's left of the measurements and then the further runs, after dropping, from last to first, each one that isn't needed to leave only the real wardrobe.
+- **A hint counts once it's shown.** Asking again before the next measurement is the same hint. The count is saved with the game, and "Play again" starts at none. A proof with no hints is unaided, and "Houses" keeps the fewest measurements in one. A game that was begun before hints were counted says so, and can't be unaided.
+- **Lit tapes and their list are on the screen together.** In a short, wide window, the notebook is beside the sketch.
 
 ### Proved
 
