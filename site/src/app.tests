@@ -1,5 +1,5 @@
-import test_tabs { css, open_tab, wait }
-import ./steps { drawn_size, measure }
+import test_tabs { BoundingBox, css, open_tab, wait }
+import ./steps { drawn_size, is_inside, measure }
 
 with test_tabs
 
@@ -174,6 +174,18 @@ test "a game can be played by touch, and fits a phone" {
   tab.tap("Pull the tape: Hall to Dairy")
   expect tab.texts(css(".reading")) == ["59"]
   expect not tab.overflows_horizontally(css("html"))
+}
+
+test "the sketch and the notebook share the window, side by side if it's short and wide" {
+  set_time_limit(120s)
+  (width, height) = each((800, 390), (568, 320), (1100, 420), (360, 640), (360, 560))
+  tab = open_tab("/")
+  tab.resize(width, height)
+  window = BoundingBox { x: 0.0, y: 0.0, width: F64(width), height: F64(height) }
+  (sketch, notebook) = (tab.bounding_box(css(".sketch")), tab.bounding_box(css(".notebook")))
+  expect is_inside(sketch, window) and is_inside(notebook, window) and not sketch.overlaps(notebook)
+  expect (sketch.x + sketch.width <= notebook.x) == (width > height)
+  expect sketch.height >= 180.0 and notebook.height >= 180.0
 }
 
 test "random clicks and reloads break nothing" {

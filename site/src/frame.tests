@@ -92,10 +92,12 @@ test "a room that gets the focus during a stretch is in the frame when that ends
   expect is_focus_in_frame(tab)
 }
 
-test "in a window so short that the page scrolls, the focus is in the window too" {
+// The page scrolls in the narrower of these.
+test "in a short window, the focus is in the window too" {
   set_time_limit(120s)
-  tab = open_zoomed(:cottage, 640, 360, 2)
-  window = BoundingBox { x: 0.0, y: 0.0, width: 640.0, height: 360.0 }
+  width = each(640, 480)
+  tab = open_zoomed(:cottage, width, 360, 2)
+  window = BoundingBox { x: 0.0, y: 0.0, width: F64(width), height: 360.0 }
   for _ in 0..6 + 3 {
     tab.press("tab")
     expect is_focus_in_frame(tab) and has_middle_of(window, tab.bounding_box(css(":focus")))

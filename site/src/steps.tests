@@ -6,7 +6,7 @@
 //     Hall    46 × 9                                Dairy   12 × 15
 //     Bedroom 14 × 12   its wardrobe hides 3 ft     Nursery 22 × 15   its wardrobe hides 9 ft
 import json
-import test_tabs { BrowserTab, css, open_blank_tab, wait }
+import test_tabs { BoundingBox, BrowserTab, css, open_blank_tab, wait }
 import ./rules/diary { Diary, Notes }
 
 pub fn measure(tab: BrowserTab, room: Str, run: Str) {
@@ -44,4 +44,12 @@ pub fn open_saved(notes: Notes) -> BrowserTab {
   tab.store(:local, "missing-room", json.encode(Diary { last_house: notes.house, pages: [notes] }))
   tab.visit("/")
   tab
+}
+
+// Chromium scrolls by whole pixels, so an edge may be out by a part of one.
+pub fn is_inside(box: BoundingBox, frame: BoundingBox) -> Bool {
+  frame.x - 1.0 < box.x
+    and box.x + box.width < frame.x + frame.width + 1.0
+    and frame.y - 1.0 < box.y
+    and box.y + box.height < frame.y + frame.height + 1.0
 }

@@ -106,8 +106,15 @@ main {
 }
 
 /* On a phone that's tall enough, the sketch stays in sight while the notebook scrolls. */
-@media (max-width: 56rem) and (min-height: 38rem) {
-  .desk { height: 100dvh }
+@media (max-width: 56rem) and (min-height: 30rem) {
+  .desk { height: 100dvh; min-height: 0 }
   main { grid-template-rows: auto minmax(0, 1fr) }
   .sheet { height: min(92vw, 44dvh) }
+}
+
+/* In a short, wide window, the two are side by side, and only the notebook scrolls. */
+@media (orientation: landscape) and (min-width: 34rem) and (max-height: 37.9rem) {
+  .desk { height: 100dvh; min-height: 0 }
+  main { grid-template: minmax(0, 1fr) / minmax(0, 1fr) min(24rem, 46%) }
+  .sheet { height: auto }
 }

@@ -46,6 +46,7 @@
   &::before {
     content: "";
     z-index: 1;
+    flex: none;
     width: 2em;
     height: 2em;
     margin-right: -0.15em;
@@ -69,6 +70,6 @@
 }
 
 @media (max-width: 56rem) {
-  .gauge { font-size: 0.9rem }
-  .gauge-tape { font-size: 0.6rem }
+  .gauge { max-width: 100%; font-size: 0.9rem; white-space: nowrap }
+  .gauge-tape { min-width: 0; font-size: 0.6rem }
 }
