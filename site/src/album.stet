@@ -38,6 +38,9 @@ pub view Album(on.close) {
           }
           <b>{house.title}</b>
           <small>{progress(notes)}</small>
+          if notes.fewest_unaided is some(used) {
+            <span class="unaided">"Unaided with {used}"</span>
+          }
         </button>
       }
     </div>

@@ -1,6 +1,6 @@
 // Choosing what to do: a room and then where to pull the tape from there, or a wardrobe to move.
 import widgets/dialog
-import ./rules/surveyor { advise }
+import ./rules/surveyor { Advice, advise }
 import ./rules/tape { Run, all_runs }
 import ./visit
 import ./words
@@ -14,25 +14,31 @@ pub var preview: Run? = none
 pub live runs =
   all_runs(visit.game.sketch()).filter(run => @room == run.first_room() or @room == run.last_room())
 
-var wants_hint = false
-pub live hint = if @wants_hint { advise(visit.game.sketch(), visit.found) } else { none }
+// This doesn't follow the game, or another tab's move would turn it into a hint that wasn't counted.
+pub var hint: Advice? = none
 
 // Another tab may play on while a choice is open. The room stays picked while there's tape for it.
 task drop_stale_choice {
   restart on visit.deal, visit.game.readings.size, visit.game.moved
 
   @preview = none
-  if @wants_hint or not visit.game.can_measure() { clear() }
+  if @hint is not none or not visit.game.can_measure() { clear() }
 }
 
 pub fn ask_for_hint() {
-  @wants_hint = true
-  @preview = @hint?.run
-  @room = @preview?.first_room()
+  advice = advise(visit.game.sketch(), visit.found) else return
+  if visit.count_hint() { show_hint(advice) }
+}
+
+// This is a function so that the claim in app.stet can name it.
+pub fn show_hint(advice: Advice) {
+  @hint = advice
+  @preview = advice.run
+  @room = advice.run.first_room()
 }
 
 pub fn toggle_room(picked: Int) {
-  @wants_hint = false
+  @hint = none
   @room = if @room == picked or not visit.game.can_measure() { none } else { picked }
   @preview = none
 }
@@ -45,7 +51,7 @@ pub fn measure(run: Run) {
 }
 
 pub fn clear() {
-  @wants_hint = false
+  @hint = none
   @room = none
   @preview = none
 }

@@ -48,18 +48,18 @@ test "good JSON gets the notice just when it isn't a diary" {
   expect open_with(save).is_visible(notice) == not is_diary
 }
 
-test "the notice stays through whatever saves nothing, and goes in every tab with a move" {
+test "the notice stays through whatever saves nothing, and goes in every tab with a move or a hint" {
   set_time_limit(120s)
   (tab, other) = (open_with("\{"), open_tab("/"))
-  for control in ["Hall", "Cancel", "Give me a hint", "Parlor wardrobe", "Not yet"] {
+  for control in ["Hall", "Cancel", "Parlor wardrobe", "Not yet"] {
     tab.click(control)
     expect tab.is_visible(notice) and other.is_visible(notice)
   }
 
-  if each(true, false) {
-    measure(tab, "Hall", "Hall to Dairy")
-  } else {
-    steps.move_wardrobe(tab, "Parlor")
+  match each("measure", "hint", "move") {
+    "measure" => measure(tab, "Hall", "Hall to Dairy")
+    "hint" => tab.click("Give me a hint")
+    else => steps.move_wardrobe(tab, "Parlor")
   }
 
   expect not tab.is_visible(notice) and not other.is_visible(notice)

@@ -4,6 +4,7 @@ import ./choosing
 import ./ending { Ending }
 import ./help { Example }
 import ./reckoning { Sums, Wardrobes }
+import ./report { Report }
 import ./rules/sketch { Sketch }
 import ./rules/surveyor { Advice }
 import ./visit
@@ -19,6 +20,7 @@ pub view Notebook() {
     <section class="next-step">
       if choosing.room is some(room) { <RunChoices room={room}/> } else { <Prompt/> }
     </section>
+    <Report/>
     <Wardrobes/>
     <Sums/>
     <Measurements/>

@@ -53,3 +53,11 @@ pub fn is_inside(box: BoundingBox, frame: BoundingBox) -> Bool {
     and frame.y - 1.0 < box.y
     and box.y + box.height < frame.y + frame.height + 1.0
 }
+
+// The lines under Wren Cottage's name in "Houses".
+pub fn cottage_records(tab: BrowserTab) -> List<Text> {
+  tab.click("Houses")
+  records = tab.texts(css(".house:first-child :is(small, .unaided)"))
+  tab.click("Close")
+  records
+}

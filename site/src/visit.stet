@@ -22,6 +22,7 @@ pub var house: House = @saved.value.last_house
 
 live notes = @diary.notes(@house)
 pub live deal = @notes.deal
+pub live hint_count = @notes.hints()?.size
 live dealt = dealt_game()
 pub live game = saved_game()
 
@@ -51,6 +52,9 @@ pub fn move_wardrobe(gap: Int) {
   var played = copy @game
   if played.move_wardrobe(gap) and save(@notes.recording(played)) { @looked_into = @deal }
 }
+
+// Returns false if this tab was behind another, and then the hint mustn't be shown.
+pub fn count_hint() -> Bool { save(@notes.counting_hint()) }
 
 pub fn dismiss_notice() { @shows_fresh_start = false }
 

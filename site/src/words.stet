@@ -88,3 +88,11 @@ pub fn explanation(sum: Sum, sketch: Sketch) -> Text {
 fn gap_list(gaps: [Int], sketch: Sketch) -> Text {
   gaps.map(gap => "the {sketch.gap_name(gap)}").join(" and ")
 }
+
+pub fn hints_used(count: Int?) -> Text {
+  match count {
+    none => "Hints weren’t counted"
+    some(0) => "No hints"
+    some(hints) => hints.with_noun("hint", "hints")
+  }
+}

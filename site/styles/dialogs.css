@@ -22,7 +22,7 @@ dialog.album { width: min(60rem, 94vw); max-width: none }
   text-align: center;
 
   svg { width: 100%; height: auto; aspect-ratio: 12 / 7; margin-bottom: 0.4rem }
-  small { color: var(--pencil); font-size: 0.9rem }
+  small, .unaided { color: var(--pencil); font-size: 0.9rem }
   &:hover, &[aria-current] { border-color: var(--red-ink); box-shadow: 0 2px 8px #0003 }
 }
 

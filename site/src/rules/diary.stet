@@ -11,8 +11,10 @@ pub data Notes {
   deal: u32 = 1,
   runs: List<Text> = [],  // These are the runs' titles.
   moved: Int? = none,
-  is_found: Bool = false,  // This and `fewest` outlast a new deal.
-  fewest: Int? = none,     // The fewest measurements that have proved where the room is.
+  hinted_at: List<Int>? = none,  // For each hint, how many runs came before it. See `hints`.
+  is_found: Bool = false,        // This and the two records below outlast a new deal.
+  fewest: Int? = none,           // The fewest measurements that have proved where the room is.
+  fewest_unaided: Int? = none,   // The same, in a game with no hints.
 }
 
 Notes is Json
@@ -41,6 +43,35 @@ pub fn Diary.write(edit self, notes: Notes, seen: Notes) -> Bool {
   @pages.retain(other => other.house != notes.house)
   @pages.push(notes)
   true
+}
+
+// It's none for a game that was begun by a version of the page that didn't count hints.
+pub fn Notes.hints(self) -> List<Int>? {
+  if @hinted_at is none and @runs.is_empty() and @moved is none { some([]) } else { @hinted_at }
+}
+
+// Asking again before the next measurement is the same hint.
+pub fn Notes.counting_hint(self) -> Notes {
+  claim identical(result, Notes { ..self, hinted_at: result.hinted_at })
+  claim (result.hints() is none) == (@hints() is none)
+  claim if @hints() is some(hints) {
+    result.hints() == some(if hints.has(@runs.size) { hints } else { hints + [@runs.size] })
+  }
+
+  var hints = @hints() else return self
+  if not hints.has(@runs.size) { hints.push(@runs.size) }
+  Notes { ..self, hinted_at: hints }
+}
+
+pub fn Notes.is_unaided(self) -> Bool { @hints() is some([]) }
+
+// Once a hint has been counted, no move makes the game unaided again, or sets that record.
+pub proof fn never_forgets_hint(notes: Notes, played: Game) {
+  claim not notes.counting_hint().is_unaided()
+  claim if not notes.is_unaided() and (played.moved is not none or played.readings.size > 0) {
+    not notes.recording(played).is_unaided()
+      and notes.recording(played).fewest_unaided == notes.fewest_unaided
+  }
 }
 
 // Whether these notes have each of a game's moves, in order, and no others.
@@ -105,14 +136,30 @@ pub fn Notes.recording(self, played: Game) -> Notes {
       @fewest
     }
 
+  // The unaided record is kept in the same way, but only by a game that's known to have no hints.
+  spec is_best_unaided = played.readings.size < (@fewest_unaided else Int.max_value())
+  claim result.hinted_at == @hints()
+  claim result.fewest_unaided
+    == if played.outcome() == Outcome.proved and @hints() is some([]) and is_best_unaided {
+      some(played.readings.size)
+    } else {
+      @fewest_unaided
+    }
+
   outcome = played.outcome()
   used = played.readings.size
   Notes {
     ..self,
     runs: played.readings.map(reading => reading.run.title(played.sketch())),
     moved: played.moved,
+    hinted_at: @hints(),
     is_found: @is_found or outcome is some(:proved | :lucky),
     fewest: if outcome is some(:proved) { min(used, @fewest else used) } else { @fewest },
+    fewest_unaided: if outcome is some(:proved) and @is_unaided() {
+      min(used, @fewest_unaided else used)
+    } else {
+      @fewest_unaided
+    },
   }
 }
 
@@ -120,6 +167,7 @@ pub fn Notes.dealt_again(self) -> Notes {
   // A plan that has been seen isn't played again with a fresh tape, and the album loses nothing.
   claim result.deal != @deal and result.runs.is_empty() and result.moved is none
   claim result.house == @house and result.is_found == @is_found and result.fewest == @fewest
+  claim result.fewest_unaided == @fewest_unaided and result.hints() is some([])
 
-  Notes { ..self, deal: @deal +% 1, runs: [], moved: none }
+  Notes { ..self, deal: @deal +% 1, runs: [], moved: none, hinted_at: some([]) }
 }

@@ -44,3 +44,24 @@ test "a game that goes through JSON comes back the same, in any house" (
   loaded = json.decode<Diary>(json.encode(diary)).notes(house)
   expect loaded.deal == deal and loaded.replay(dealt) == played
 }
+
+test "the unaided record is the shortest proof that had no hint" {
+  short = finished(["Hall, west to east", "Library to Study"], 0)
+  long = finished(["Hall to Kitchen", "Hall, west to east", "Library to Study"], 0)
+  games = [
+    (finished([], 0), false),
+    (short, true),
+    (long, false),
+    (short, true),
+    (short, false),
+    (long, false),
+  ]
+  var notes = Notes { house: :cottage }, records = List<Int?>()
+  for (played, is_hinted) in games {
+    if is_hinted { notes = notes.counting_hint() }
+    notes = notes.recording(played).dealt_again()
+    records.push(notes.fewest_unaided)
+  }
+
+  expect records == [none, none, 3, 3, 2, 2]
+}
