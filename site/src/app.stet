@@ -30,12 +30,11 @@ claim never uses surveyor.advise except [choosing.ask_for_hint, House.deal]
 
 view Page() {
   var shows_album = false
-  var shows_help = false
 
   <div class="desk light" on.keydown.escape={choosing.clear()}>
     <header class="masthead">
       <h1>"The Room That’s " <span class="missing">"Missing"</span></h1>
-      <button aria-label="How to play" on.click={@shows_help = true}>
+      <button aria-label="How to play" on.click={help.open(:steps)}>
         <Icon name={icons.book_open}/><span>"How to play"</span>
       </button>
       <button aria-label="Houses" on.click={@shows_album = true}>
@@ -52,7 +51,7 @@ view Page() {
     </main>
     if visit.is_looking { <Discovery/> }
     if @shows_album { <Album on.close={@shows_album = false}/> }
-    if @shows_help { <Help on.close={@shows_help = false}/> }
+    if help.opened_at is not none { <Help/> }
     <dialog.ConfirmDialog/>
   </div>
 }

@@ -1,9 +1,11 @@
-// Choosing what to do: a room and then where to pull the tape from there, or a wardrobe to move.
+// Choosing what to do: a room and then where to pull the tape from there, a wardrobe to ask "Why?"
+// about, or one to move.
 import widgets/dialog
 import ./rules/surveyor { Advice, advise }
 import ./rules/tape { Run, all_runs }
 import ./visit
 import ./words
+import ./working
 
 pub var room: Int? = none
 
@@ -17,11 +19,16 @@ pub live runs =
 // This doesn't follow the game, or another tab's move would turn it into a hint that wasn't counted.
 pub var hint: Advice? = none
 
+// The wardrobe whose "Why?" is open, and the readings that it lists. No room is picked meanwhile.
+pub var why: Int? = none
+pub live reasons = @why.map(gap => working.behind_line(gap, visit.game.sketch(), visit.game.readings))
+
 // Another tab may play on while a choice is open. The room stays picked while there's tape for it.
 task drop_stale_choice {
   restart on visit.deal, visit.game.readings.size, visit.game.moved
 
   @preview = none
+  @why = none
   if @hint is not none or not visit.game.can_measure() { clear() }
 }
 
@@ -32,15 +39,22 @@ pub fn ask_for_hint() {
 
 // This is a function so that the claim in app.stet can name it.
 pub fn show_hint(advice: Advice) {
+  @why = none
   @hint = advice
   @preview = advice.run
   @room = advice.run.first_room()
 }
 
 pub fn toggle_room(picked: Int) {
+  @why = none
   @hint = none
   @room = if @room == picked or not visit.game.can_measure() { none } else { picked }
   @preview = none
+}
+
+pub fn toggle_why(gap: Int) {
+  put_tape_away()
+  @why = if @why == gap { none } else { gap }
 }
 
 pub fn try_out(run: Run?) { @preview = run }
@@ -51,6 +65,11 @@ pub fn measure(run: Run) {
 }
 
 pub fn clear() {
+  put_tape_away()
+  @why = none
+}
+
+fn put_tape_away() {
   @hint = none
   @room = none
   @preview = none
@@ -59,7 +78,7 @@ pub fn clear() {
 pub action offer_to_move(gap: Int) {
   skip if running
 
-  clear()
+  put_tape_away()
   deal = visit.deal
   is_agreed = await ask_about(gap)
 

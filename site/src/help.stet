@@ -7,9 +7,18 @@ import ./rules/sketch {
 }
 import ./words { longest_shown }
 
-pub view Help(on.close) {
-  <dialog.Dialog class="help" aria-label="How to play" on.close={on.close()}>
-    <h2 tabindex="-1" autofocus>"How to find a missing room"</h2>
+pub type Part = steps | rules
+
+pub var opened_at: Part? = none
+
+pub fn open(part: Part) {
+  @opened_at = part
+  if part == :rules { Window.scroll_to("notebook-rules") }
+}
+
+pub view Help() {
+  <dialog.Dialog class="help" aria-label="How to play" on.close={@opened_at = none}>
+    <h2 tabindex="-1" autofocus={@opened_at == Part.steps}>"How to find a missing room"</h2>
     <Example/>
     <ol>
       <li>
@@ -22,21 +31,23 @@ pub view Help(on.close) {
       </li>
       <li>
         <b>"Measure the same stretch by another route. "</b>
-        "Any feet that go missing are behind a fireplace, a cupboard or a wardrobe. Counting its wall, a chimney or cupboard takes {nook_takes_least}–{nook_takes_most} ft, and a wardrobe may hide one of those too."
+        "Any feet that go missing are behind a fireplace, a cupboard or a wardrobe. Counting its wall, a chimney or cupboard takes {nook_takes_least}–{nook_takes_most} ft, and a wardrobe may hide one of those too. Press “Why?” in the notebook to see the measurements behind a wardrobe’s line."
       </li>
       <li>
         <b>"Move one wardrobe. "</b>
-        "Just one of them hides {room_takes} ft or more. There’s enough tape to be sure which, if you spend it well."
+        "Just one of them hides {room_takes} ft or more. There’s enough tape to be sure which, if you spend it well. Hints cost no tape, but they’re counted, and a proof with no hints is unaided."
       </li>
     </ol>
     <NotebookRules/>
-    <button class="primary" on.click={on.close()}>"Back to the house"</button>
+    <button class="primary" on.click={@opened_at = none}>"Back to the house"</button>
   </dialog.Dialog>
 }
 
 // This has to give all that `is_possible` in findings.stet asks of a house.
 view NotebookRules() {
-  <h3>"The rules that the notebook uses"</h3>
+  <h3 id="notebook-rules" tabindex="-1" autofocus={@opened_at == Part.rules}>
+    "The rules that the notebook uses"
+  </h3>
   <p>
     "These lengths are whole feet, from the middle of one wall to the middle of another. The tape stops at the faces of the walls, so add {wall_thickness} ft to a reading."
   </p>

@@ -99,3 +99,8 @@ test "a player with a pencil and the help gets the notebook's suspects and range
     }
   }
 }
+
+test "the help mentions Why? and unaided proofs" {
+  help = read_help(open_tab("/"))
+  expect help.contains("Press “Why?”") and help.contains("a proof with no hints is unaided")
+}

@@ -70,7 +70,7 @@ test "following the hints proves where the room is, in every house" {
       tab.click(css("button.hinted"))
     }
 
-    tab.click(css(".is-certain button"))
+    tab.click(css(".is-certain button.primary"))
     tab.click("Move it")
     tab.press("escape")
     expect tab.is_visible("Found, and proved")

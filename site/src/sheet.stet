@@ -3,6 +3,7 @@ import page
 import extra/gestures { Motion }
 import extra/zoomable { Zoom, Zoomable }
 import extra/zoomable/zoom { Extent }
+import ./choosing
 import ./drawing/fixtures { Patterns, SecretRoom, Voids }
 import ./drawing/layout { Layout }
 import ./drawing/names { RoomNames }
@@ -13,6 +14,8 @@ import ./visit
 
 const stretch_ms = 1100.0
 const most_zoom = 4.0
+
+live lit = choosing.reasons
 
 pub view Sheet() {
   <div id="sheet" class="sheet">
@@ -28,6 +31,12 @@ pub view Sheet() {
 
 fn focused_control() -> Text? {
   Window.find(".sketch [role=button]", "aria-label").first_where(((_, has_focus)) => has_focus)?.0
+}
+
+fn is_cut_off(selector: Str) -> Bool {
+  part = page.rect(selector) else return false
+  frame = page.rect(".sheet") else return false
+  part.x < frame.x or part.y < frame.y or part.x + part.width > frame.x + frame.width or part.y + part.height > frame.y + frame.height
 }
 
 view Frame() {
@@ -55,6 +64,21 @@ view Frame() {
     Window.scroll_into_view("sheet")
   }
 
+  // A zoomed sketch goes back to showing it all, if that's needed to show each lit tape.
+  fn show_lit_tapes() {
+    if @zoom.scale == 1.0 { return }
+    for index in 0..(@lit?.size else 0) {
+      if is_cut_off(".sketch > :nth-child({index + 1} of .tape.lit)") { @zoom = Zoom() }
+    }
+  }
+
+  task follow_lit_tapes {
+    restart on @lit
+
+    await next_draw()
+    show_lit_tapes()
+  }
+
   <Zoomable
     label="Sketch of {visit.house.title}"
     zoom={edit @zoom}
@@ -63,7 +87,10 @@ view Frame() {
     on.focusout={@kept_focus = focused_control()}
     on.focusin={if focused_control() != @kept_focus { show_focus() }}
   >
-    <Drawing target={visit.placed} on.stretched={show_focus()}/>
+    <Drawing target={visit.placed} on.stretched={
+      show_focus()
+      show_lit_tapes()
+    }/>
   </Zoomable>
 }
 
@@ -98,7 +125,7 @@ view Drawing(target: Layout, on.stretched) {
     }
     <RoomButtons placed={@placed}/>
     <Preview placed={@placed}/>
-    <Tapes placed={@placed} readings={visit.game.readings}/>
+    <Tapes placed={@placed} readings={visit.game.readings} lit={@lit}/>
     <Fixtures placed={@placed}/>
     <RoomNames placed={@placed} found={visit.found} readings={visit.game.readings}/>
     <Handles placed={@placed}/>

@@ -61,3 +61,13 @@ pub fn cottage_records(tab: BrowserTab) -> List<Text> {
   tab.click("Close")
   records
 }
+
+// The whole of this list is in the notebook's window, and each lit tape is in the sketch's frame.
+pub fn expect_in_sight(tab: BrowserTab, list: Str, width: Int, height: Int) {
+  window = BoundingBox { x: 0.0, y: 0.0, width: F64(width), height: F64(height) }
+  (frame, notebook) = (tab.bounding_box(css(".sheet")), tab.bounding_box(css(".notebook")))
+  expect is_inside(frame, window) and is_inside(notebook, window)
+  expect is_inside(tab.bounding_box(css(list)), notebook)
+  tapes = tab.bounding_boxes(css(".tape.lit"))
+  expect tapes.size == tab.count(css("{list} > li")) and tapes.all(tape => is_inside(tape, frame))
+}

@@ -24,10 +24,10 @@ pub const longest_shown = far / 2
 
 fn is_unlimited(feet: Int) -> Bool { feet > longest_shown }
 
-pub table Verdict | sign: Str {
-  suspect         | "?"
-  cleared         | "×"
-  certain         | "!"
+pub table Verdict | sign: Str | remark: Str {
+  suspect         | "?"       | ""
+  cleared         | "×"       | ", no room"
+  certain         | "!"       | ", a room!"
 }
 
 pub fn verdict(gap: Int, found: Findings) -> Verdict {
@@ -46,11 +46,18 @@ pub fn chances(gap: Int, found: Findings) -> Text {
   }
 }
 
+// A wardrobe's line in the notebook, such as "3 ft, no room".
+pub fn line(gap: Int, sketch: Sketch, found: Findings) -> Text {
+  "{behind(sketch.gaps[gap], found)}{verdict(gap, found).remark}"
+}
+
+pub const unknown = "unknown"
+
 // What's known about the space behind a wardrobe.
 pub fn behind(gap: Gap, found: Findings) -> Text {
   (least, most) = (found.bounds.least(gap.depth()), found.bounds.most(gap.depth()))
   if most == 0 { return "plain wall" }
-  if least == 0 and is_unlimited(most) { "unknown" } else { taken(gap, found) }
+  if least == 0 and is_unlimited(most) { unknown } else { taken(gap, found) }
 }
 
 // Such as "12 + 10 + 1 wall = 23 ft".

@@ -35,8 +35,8 @@ dialog.album { width: min(60rem, 94vw); max-width: none }
 dialog.help {
   width: min(36rem, 94vw);
 
-  h2 { outline: none }
-  h3 { font-size: 1.2rem; font-style: italic; font-weight: 400 }
+  h2, h3 { outline: none }
+  h3 { scroll-margin-top: 1rem; font-size: 1.2rem; font-style: italic; font-weight: 400 }
   p { line-height: 1.35 }
   li { margin-bottom: 0.5rem; line-height: 1.35 }
 }

@@ -34,16 +34,31 @@
   button.hinted, button:enabled:hover { background: var(--tape) }
 }
 
-.measurements li { display: flex; justify-content: space-between; gap: 1rem; margin: 0; padding: 0.1rem 0 }
+.measurements li, .lengths li { display: flex; justify-content: space-between; gap: 1rem; margin: 0; padding: 0.1rem 0 }
 
 .notebook .footnote { color: var(--pencil); font-size: 0.85rem; font-style: italic }
 
 .wardrobes {
-  li { display: flex; align-items: center; gap: 0.6rem; min-height: 1.7rem; margin: 0 }
-  .wardrobe-depth { margin-left: auto; color: var(--pencil); font-style: italic }
+  > li { display: flex; flex-wrap: wrap; align-items: center; gap: 0 0.4rem; min-height: 1.7rem; margin: 0 }
+  .wardrobe-depth { flex: 1; line-height: 1.1; text-align: end; color: var(--pencil); font-style: italic }
   .is-cleared .wardrobe-room { color: var(--pencil); text-decoration: line-through }
-  .is-certain span { color: var(--red-ink); font-weight: 700 }
+  .is-certain > span { color: var(--red-ink); font-weight: 700 }
 }
+
+.why {
+  flex-basis: 100%;
+  margin-bottom: 0.3rem;
+  padding: 0.3rem 0.6rem;
+  border-left: 3px solid var(--tape);
+  background: #f5c5311f;
+
+  .link { margin-top: 0.3rem; font-size: 0.9rem }
+}
+
+/* A whole tape's worth of these has to fit under the sketch on a phone. */
+.lengths li { padding: 0; font-size: 0.92rem; line-height: 1.25 }
+.lengths b { white-space: nowrap }
+.lengths + ol .sum:first-child { margin-top: 0.35rem; border-top: 1px dashed var(--rule) }
 
 .sum {
   margin: 0;
@@ -69,12 +84,18 @@
   }
 }
 
-.wardrobes button { height: 1.5rem; min-height: 0; padding-block: 0 }
-.wardrobes button:not(.primary) { border: 1px solid var(--rule); background: none }
-.wardrobes button:not(.primary):hover { border-color: var(--oak) }
+.wardrobes .small { height: 1.5rem; min-height: 0; margin-block: 0.1rem; padding: 0 0.4rem }
+.wardrobes .small:not(.primary) { border: 1px solid var(--rule); background: none }
+.wardrobes .small:not(.primary):hover { border-color: var(--oak) }
+.wardrobes .small[aria-expanded="true"] { background: var(--tape) }
+
+@media (max-width: 56rem) {
+  .wardrobe-depth { font-size: 0.88rem }
+}
 
 @media (pointer: coarse) {
-  .wardrobes button { height: 2.1rem; margin-block: 0.15rem }
+  .wardrobes .small { height: 2.1rem; margin-block: 0.15rem }
+  .why .link { min-height: 2.1rem }
 }
 
 .next-step .row { margin-top: 0.7rem }

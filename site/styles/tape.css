@@ -16,6 +16,11 @@
   text { fill: #2a2105; font-size: 13px; font-weight: 700 }
 }
 
+.lit .tape-edge { stroke: #5b4407; stroke-width: 8 }
+.lit .tape-face { stroke-width: 5.6 }
+.lit { filter: drop-shadow(0 0 5px #ff9d00) }
+.dimmed { opacity: 0.25 }
+
 .sketch [role="button"] { cursor: pointer; outline: none }
 
 .room-button {

@@ -5,7 +5,7 @@ Each house is played in two browsers at once, on deals that hide the room behind
 wardrobes. This is a script because a page test can't read the whole of a page's HTML.
 
 A full play of all eight houses can take over a minute. So unless it's given --all, the larger four
-get a short play, which takes every measurement but tries only one hint, room and wardrobe.
+get a short play, which takes every measurement but tries only one hint, room, Why? and wardrobe.
 """
 import difflib
 import functools
@@ -170,6 +170,15 @@ def preview_runs(twins, most):
         twins.press("Cancel", NO_CHOICES)
 
 
+def ask_why(twins, most):
+    buttons = twins.labels(".wardrobes [aria-expanded]")
+    if not buttons:
+        sys.exit(f"{twins.name}: no wardrobe has a Why?")
+    for button in buttons[:most]:
+        twins.press(button, ".tape.lit")
+        twins.press(button, "body:not(:has(.why))")
+
+
 def open_dialogs(twins, most):
     for wardrobe in twins.labels(".wardrobe")[:most]:
         twins.press(wardrobe, "dialog[open]")
@@ -194,6 +203,7 @@ def play(twins, runs, is_full):
         twins.press(room, chosen(room))
         twins.press(f"Pull the tape: {run}", f".measurements li:nth-child({taken + 1})")
     twins.settle("the last measurement", ".sum.short")
+    ask_why(twins, most)
     open_dialogs(twins, most)
 
     # All that would prove nothing if the two plans were the same.

@@ -57,8 +57,8 @@ fn along_wall(placed: Layout, run: Run) -> (F64, F64) {
 
 pub fn Course.path(self) -> Text { "M{@start.pair()} L{@end.pair()}" }
 
-pub view Tape(laid: Course) {
-  <g class="tape">
+pub view Tape(laid: Course, ...g) {
+  <g class="tape" ...>
     <path class="tape-edge" d={laid.path()} pathLength="1"/>
     <path class="tape-face" d={laid.path()} pathLength="1"/>
     <path class="tape-ticks" d={laid.path()}/>
@@ -105,12 +105,20 @@ fn label_at(middle: Point, scale: F64) -> Area {
   }
 }
 
-pub view Tapes(placed: Layout, readings: [Reading]) {
+type Light = even | lit | dimmed
+
+fn light_on(reading: Reading, lit: List<Reading>?) -> Light {
+  chosen = lit else return :even
+  if chosen.has(reading) { :lit } else { :dimmed }
+}
+
+// If some readings are `lit`, the others are dimmed.
+pub view Tapes(placed: Layout, readings: [Reading], lit: List<Reading>?) {
   for index, reading in readings key index {
-    <Tape laid={course(placed, reading.run, readings[..index])}/>
+    <Tape class={light_on(reading, lit).name} laid={course(placed, reading.run, readings[..index])}/>
   }
   for index, label in labels(placed, readings) key index {
-    <g class="reading" transform="translate({label.middle().pair()}) scale({placed.label_scale()})">
+    <g class="reading {light_on(readings[index], lit).name}" transform="translate({label.middle().pair()}) scale({placed.label_scale()})">
       <Block area={label_shape} rx="4"/>
       <text>"{readings[index].feet}"</text>
     </g>

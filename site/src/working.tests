@@ -1,0 +1,198 @@
+import random
+import test_tabs { BrowserTab, css, open_blank_tab, open_tab, wait }
+import ./rules/diary { Notes }
+import ./rules/houses { House }
+import ./rules/surveyor { survey }
+import ./rules/tape { all_runs }
+import ./steps { drawn_size, is_inside, measure, move_wardrobe, open_saved }
+
+with test_tabs
+
+const bedroom_runs: List<Text> = [
+  "Hall, north to south",
+  "Bedroom, north to south",
+  "Nursery, north to south",
+]
+
+const parlor_runs: List<Text> = [
+  "Bedroom, north to south",
+  "Nursery, north to south",
+  "Hall, west to east",
+]
+
+fn open_cottage(runs: [Text]) -> BrowserTab {
+  open_saved(Notes { house: :cottage, runs, hinted_at: some([]) })
+}
+
+fn listed(tab: BrowserTab) -> List<Text> { tab.texts(css(".why .lengths li")) }
+
+test "Why? lists the measurements behind a line with their sum, and lights their tapes" {
+  tab = open_cottage(bedroom_runs)
+  expect tab.texts(css(".wardrobes li:has([aria-expanded]) > span")) == ["Bedroom", "3 ft, no room"]
+  before = drawn_size(tab, "Hall")
+  tab.click("Why? Bedroom wardrobe")
+  wait(2s)
+  expect listed(tab) == ["Bedroom, north to south 12 ft", "Nursery, north to south 15 ft"]
+  expect tab.texts(css(".why .sum strong")) == ["3 ft is missing."]
+  expect tab.texts(css(".reading.lit")) == ["12", "15"]
+    and tab.texts(css(".reading.dimmed")) == ["9"]
+  expect tab.count(css(".tape.dimmed + .tape.lit + .tape.lit")) == 1
+  expect drawn_size(tab, "Hall") == before
+  tab.press("escape")
+  expect tab.count(css(".why, .lit, .dimmed")) == 0 and tab.is_visible("2 measurements left")
+}
+
+test "the later of two reasons for a line is the one that's dropped" {
+  (parlor, through, nursery) =
+    ("Parlor, north to south", "Kitchen to Nursery", "Nursery, north to south")
+  is_nursery_first = each(false, true)
+  tab = open_cottage(
+    if is_nursery_first { [nursery, parlor, through] } else { [parlor, through, nursery] }
+  )
+  expect tab.texts(css(".is-cleared > span")) == ["Bedroom", "up to 5 ft, no room"]
+  tab.click("Why? Bedroom wardrobe")
+  expected: List<Text> = if is_nursery_first {
+    ["{nursery} 15 ft"]
+  } else {
+    ["{parlor} 15 ft", "{through} 41 ft"]
+  }
+
+  expect listed(tab) == expected and tab.count(css(".why .sum")) == 0
+  tab.click("See the notebook’s rules")
+  expect tab.is_focused(css("h3", text: "The rules that the notebook uses"))
+}
+
+test "a suspect has a Why? too, only one is open at a time, and it isn't a hint" {
+  set_time_limit(120s)
+  tab = open_cottage(parlor_runs)
+  expect tab.texts(css(".wardrobe-depth"))[0] == "up to 26 ft"
+  tab.click("Why? Bedroom wardrobe")
+  tab.click("Why? Parlor wardrobe")
+  expect listed(tab) == ["Hall, west to east 46 ft"]
+  expect tab.texts(css("li:has(> [aria-expanded=true]) > .wardrobe-room")) == ["Parlor"]
+  move_wardrobe(tab, "Nursery")
+  expect tab.count(css(".why, .wardrobes button")) == 0 and tab.is_visible("No hints")
+}
+
+type Closer = second_press | room | hint | house | other_measures | other_moves | other_deals
+
+test "a second press, a room, or a change of game or measurements closes Why?" {
+  set_time_limit(120s)
+  tab = open_cottage(bedroom_runs)
+  other = open_tab("/")
+  tab.click("Why? Bedroom wardrobe")
+
+  // None of these is such a change.
+  other.click("Give me a hint")
+  other.click("Cancel")
+  tab.click("Move the Parlor wardrobe")
+  tab.click("Not yet")
+  expect listed(tab).size == 2
+
+  match each(Closer.all) {
+    :second_press => tab.click("Why? Bedroom wardrobe")
+    :room => tab.click("Hall")
+    :hint => tab.click("Give me a hint")
+    :house => {
+      tab.click("Houses")
+      tab.click(css(".house b", text: "Tallow Farm"))
+    }
+    :other_measures => measure(other, "Dairy", "Dairy, west to east")
+    :other_moves => move_wardrobe(other, "Parlor")
+    :other_deals => tab.store(
+      :local,
+      "missing-room",
+      `{"pages":[{"house":"cottage","deal":2,"runs":["Hall, north to south","Bedroom, north to south","Nursery, north to south"]}]}`,
+    )
+  }
+
+  expect tab.count(css(".why")) == 0
+  expect tab.count(css(".lit, .dimmed")) == 0 or tab.is_visible("The wrong wardrobe")
+}
+
+test "Why? works by keyboard, and Escape goes back one step at a time" {
+  tab = open_cottage(bedroom_runs)
+  tab.press_in("Why? Bedroom wardrobe", "enter")
+  for key in ["tab", "tab", "enter"] { tab.press(key) }
+  expect tab.count(css("dialog.help")) == 1
+  tab.press("escape")
+  expect listed(tab).size == 2 and tab.is_focused("See the notebook’s rules")
+  tab.press("escape")
+  expect listed(tab).is_empty() and tab.is_focused("Why? Bedroom wardrobe")
+}
+
+test "on a phone, the list and its lit tapes are on the screen together, and so are the rules" {
+  set_time_limit(120s)
+  (width, height) = each((360, 640), (800, 390))
+  tab = open_blank_tab()
+  tab.add_touch_screen()
+  tab.resize(width, height)
+  tab.visit("/")
+  for room in ["Hall", "Bedroom", "Nursery"] { measure(tab, room, "{room}, north to south") }
+  tab.tap("Hall")
+  tab.tap("Zoom in")
+  tab.tap("Why? Bedroom wardrobe")
+  wait(1s)
+  steps.expect_in_sight(tab, ".why .lengths", width, height)
+  tab.tap("See the notebook’s rules")
+  wait(1s)
+  (help, heading) = (tab.bounding_box(css(".help")), tab.bounding_box(css(".help h3")))
+  expect help.y <= heading.y <= help.y + 40.0
+}
+
+test "Why? leaves the zoom alone if its tapes are in the frame" {
+  set_time_limit(120s)
+  tab = open_cottage(bedroom_runs)
+  tab.click("Zoom in")
+  tab.focus(css(".zoomable-frame"))
+  for key in ["left", "down"] {
+    for _ in 0..12 { tab.press(key) }
+  }
+
+  wait(1s)
+  zoomed = tab.bounding_box(css(".sketch"))
+  tab.click("Why? Bedroom wardrobe")
+  wait(1s)
+  steps.expect_in_sight(tab, ".why .lengths", 1280, 800)
+  expect tab.bounding_box(css(".sketch")) == zoomed
+}
+
+test "no line has a Why? before anything is measured" {
+  set_time_limit(120s)
+  house = each(House.all)
+  expect open_saved(Notes { house }).count(css("[aria-expanded]")) == 0
+}
+
+test "a Why? that takes all ten of Great Wyvern's measurements still fits a phone" {
+  set_time_limit(120s)
+  (width, height) = each((360, 640), (800, 390))
+  tab = open_saved(Notes { house: :manor, deal: 30 }.recording(survey(House.manor.deal(30))))
+  tab.resize(width, height)
+  tab.click("Why? Armory wardrobe")
+  wait(1s)
+  expect listed(tab).size == 10
+  steps.expect_in_sight(tab, ".why .lengths", width, height)
+}
+
+test "in every house, each Why? lists what's left by crossing out from the last to the first" {
+  set_time_limit(120s)
+  house = each(House.all)
+  var played = house.deal(7), rng = random.new(7)
+  sketch = copy played.sketch()
+  for run in rng.sample(all_runs(sketch), house.allowance) { expect played.measure(run) }
+  tab = open_saved(Notes { house, deal: 7 }.recording(played))
+  lines = tab.texts(css(".wardrobe-depth"))
+  expect 0 < tab.count(css("[aria-expanded]")) == lines.count(line => line != "unknown")
+  for row, gap in sketch.wardrobes() {
+    if lines[row] == "unknown" { continue }
+    var left = copy played.readings
+    for reading in played.readings.reversed() {
+      others = left.filter(other => other != reading)
+      if words.line(gap, sketch, deduce(sketch, others)) == lines[row] { left = others }
+    }
+
+    tab.click("Why? {sketch.gap_name(gap)}")
+    expect listed(tab) == left.map(reading => "{reading.run.title(sketch)} {reading.feet} ft")
+    expect tab.texts(css(".reading.lit")) == left.map(reading => "{reading.feet}")
+  }
+}
