@@ -16,12 +16,15 @@ pub var preview: Run? = none
 pub live runs =
   all_runs(visit.game.sketch()).filter(run => @room == run.first_room() or @room == run.last_room())
 
-// This doesn't follow the game, or another tab's move would turn it into a hint that wasn't counted.
+// This doesn't follow the game, or another tab's move would turn it into a hint that wasn't
+// counted.
 pub var hint: Advice? = none
 
 // The wardrobe whose "Why?" is open, and the readings that it lists. No room is picked meanwhile.
 pub var why: Int? = none
-pub live reasons = @why.map(gap => working.behind_line(gap, visit.game.sketch(), visit.game.readings))
+
+pub live reasons =
+  @why.map(gap => working.behind_line(gap, visit.game.sketch(), visit.game.readings))
 
 // Another tab may play on while a choice is open. The room stays picked while there's tape for it.
 task drop_stale_choice {

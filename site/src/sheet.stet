@@ -36,7 +36,10 @@ fn focused_control() -> Text? {
 fn is_cut_off(selector: Str) -> Bool {
   part = page.rect(selector) else return false
   frame = page.rect(".sheet") else return false
-  part.x < frame.x or part.y < frame.y or part.x + part.width > frame.x + frame.width or part.y + part.height > frame.y + frame.height
+  part.x < frame.x
+    or part.y < frame.y
+    or part.x + part.width > frame.x + frame.width
+    or part.y + part.height > frame.y + frame.height
 }
 
 view Frame() {
@@ -87,10 +90,13 @@ view Frame() {
     on.focusout={@kept_focus = focused_control()}
     on.focusin={if focused_control() != @kept_focus { show_focus() }}
   >
-    <Drawing target={visit.placed} on.stretched={
-      show_focus()
-      show_lit_tapes()
-    }/>
+    <Drawing
+      target={visit.placed}
+      on.stretched={
+        show_focus()
+        show_lit_tapes()
+      }
+    />
   </Zoomable>
 }
 

@@ -115,10 +115,16 @@ fn light_on(reading: Reading, lit: List<Reading>?) -> Light {
 // If some readings are `lit`, the others are dimmed.
 pub view Tapes(placed: Layout, readings: [Reading], lit: List<Reading>?) {
   for index, reading in readings key index {
-    <Tape class={light_on(reading, lit).name} laid={course(placed, reading.run, readings[..index])}/>
+    <Tape
+      class={light_on(reading, lit).name}
+      laid={course(placed, reading.run, readings[..index])}
+    />
   }
   for index, label in labels(placed, readings) key index {
-    <g class="reading {light_on(readings[index], lit).name}" transform="translate({label.middle().pair()}) scale({placed.label_scale()})">
+    <g
+      class="reading {light_on(readings[index], lit).name}"
+      transform="translate({label.middle().pair()}) scale({placed.label_scale()})"
+    >
       <Block area={label_shape} rx="4"/>
       <text>"{readings[index].feet}"</text>
     </g>

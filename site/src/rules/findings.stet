@@ -189,6 +189,33 @@ fn depth_limit(span: Span, is_secret: Bool) -> Limit {
   Limit { span, least: 0, most: nook_takes_most }
 }
 
+// Whether a house with its room behind this wardrobe could have given these readings.
+pub spec fn could_hide_room(wardrobe: Int, sketch: Sketch, readings: [Reading]) -> Bool {
+  any at: Positions { is_possible(at, wardrobe, sketch, readings) }
+}
+
+// As many of `more` as can be added to the readings, in order, without ruling out this suspect.
+pub fn sparing(
+  suspect: Int,
+  sketch: Sketch,
+  readings: [Reading],
+  more: [Reading],
+) -> List<Reading> {
+  proved require could_hide_room(suspect, sketch, readings)
+  claim could_hide_room(suspect, sketch, readings + result)
+
+  measured = measured_bounds(sketch.limits(), readings)
+  var bounds = suppose(measured, sketch, suspect) else panic("it's a suspect")
+  var spared = List<Reading>()
+  for reading in more {
+    narrowed = bounds.keeping([reading.limit()]) else continue
+    bounds = without_slivers(narrowed, sketch.gaps) else continue
+    spared.push(reading)
+  }
+
+  spared
+}
+
 // What a tape would read across a span, if only one answer is possible.
 pub fn Findings.known_inside(self, span: Span) -> Int? {
   claim every at: Positions {
