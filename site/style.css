@@ -15,6 +15,7 @@
   --pencil: #6b655b;
   --red-ink: #a82c23;
   --tape: #f5c531;
+  --further: #1a6391;
   --brass: #d8b25f;
   --oak: #80502c;
   --rule: #d9cdb2;

@@ -9,6 +9,7 @@ import ./notebook { Notebook }
 import ./rules/builder
 import ./rules/game { Game }
 import ./rules/houses { House }
+import ./rules/report
 import ./rules/surveyor
 import ./sheet { Sheet, TapeGauge }
 import ./visit
@@ -24,9 +25,9 @@ claim never uses Game.move_wardrobe except [visit.move_wardrobe, visit.saved_gam
 claim before visit.move_wardrobe(_) { dialog.confirm returned true }
 claim before visit.move_wardrobe(gap) { choosing.ask_about(gap) returned true }
 
-// A hint is counted before it's shown, and nothing else on the page asks the surveyor for one.
+// A hint is counted before it's shown, and nothing else asks the surveyor during a game.
 claim before choosing.show_hint(_) { visit.count_hint() returned true }
-claim never uses surveyor.advise except [choosing.ask_for_hint, House.deal]
+claim never uses surveyor.advise except [choosing.ask_for_hint, House.deal, report.report_on]
 
 view Page() {
   var shows_album = false

@@ -29,8 +29,11 @@ test "a hint that's asked for twice is one hint, and the next game can still be 
   move_wardrobe(tab, "Nursery")
   expect hints_reported(tab) == "1 hint" and cottage_records(tab) == ["Proved with 2 of 5"]
   prove_second_deal(tab)
+  tab.click("Why? Parlor wardrobe")
+  expect tab.texts(css(".measurements b")) == ["11 ft", "51 ft", "37 ft"]
   move_wardrobe(tab, "Parlor")
   expect hints_reported(tab) == "No hints"
+    and tab.texts(css(".proof .lengths b")) == ["51 ft", "37 ft"]
   expect cottage_records(tab) == ["Proved with 2 of 5", "Unaided with 3"]
   tab.click("Play again")
   expect cottage_records(tab) == ["Proved with 2 of 5", "Unaided with 3"]

@@ -28,16 +28,20 @@ view Comparison(sum: Sum) {
 
 // The readings whose tapes are lit, and any sums that they make.
 pub view Working(readings: [Reading]) {
-  live sketch = visit.game.sketch()
-
   <ol class="lengths">
-    for index, reading in readings key index {
-      <li><span>{reading.run.title(@sketch)}</span> <b>"{reading.feet} ft"</b></li>
-    }
+    for index, reading in readings key index { <li><Length reading={reading}/></li> }
   </ol>
   <ol>
-    for sum in find_sums(@sketch, readings) { <Comparison sum={sum}/> }
+    for sum in find_sums(visit.game.sketch(), readings) { <Comparison sum={sum}/> }
   </ol>
+}
+
+pub view Length(reading: Reading) {
+  <span>
+    {reading.run.title(visit.game.sketch())}
+    if not visit.game.readings.has(reading) { " " <i class="untaken">"not taken"</i> }
+  </span>
+  " " <b>"{reading.feet} ft"</b>
 }
 
 view Bar(way: Way, missing: Int) {

@@ -15,7 +15,10 @@ import ./visit
 const stretch_ms = 1100.0
 const most_zoom = 4.0
 
-live lit = choosing.reasons
+live lit = if visit.report is some(report) { some(report.proof) } else { choosing.reasons }
+
+// The player's own readings, and then any further runs in the report.
+live tapes = visit.game.readings + (visit.report?.further else [])
 
 pub view Sheet() {
   <div id="sheet" class="sheet">
@@ -131,9 +134,9 @@ view Drawing(target: Layout, on.stretched) {
     }
     <RoomButtons placed={@placed}/>
     <Preview placed={@placed}/>
-    <Tapes placed={@placed} readings={visit.game.readings} lit={@lit}/>
+    <Tapes placed={@placed} readings={@tapes} taken={visit.game.readings.size} lit={@lit}/>
     <Fixtures placed={@placed}/>
-    <RoomNames placed={@placed} found={visit.found} readings={visit.game.readings}/>
+    <RoomNames placed={@placed} found={visit.found} readings={@tapes}/>
     <Handles placed={@placed}/>
   </svg>
 }

@@ -173,7 +173,7 @@ fn expect_verdicts(tab: BrowserTab, found: Findings, real: Plan) {
 
 // Each bar's figures add up, and what a sum misses is really behind the things that it names.
 fn expect_sums(tab: BrowserTab, played: Game, real: Plan) {
-  (bars, sentences) = (tab.texts(css(".bar-tape")), tab.texts(css(".sum p")))
+  (bars, sentences) = (tab.texts(css(".sums .bar-tape")), tab.texts(css(".sums .sum p")))
   expect sentences.size == find_sums(real.sketch, played.readings).size
   expect bars.size == 2 * sentences.size
   totals = bars.map(bar => {

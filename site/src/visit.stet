@@ -4,6 +4,7 @@ import ./drawing/layout { Layout }
 import ./rules/diary { Diary, Notes }
 import ./rules/game { Game }
 import ./rules/houses { House }
+import ./rules/report { report_on }
 import ./rules/tape { Run }
 
 live saved = storage.slot("missing-room", Diary {})
@@ -32,6 +33,7 @@ pub live is_looking = @looked_into == @deal
 
 // When they've had their look, the page shows the real plan in place of the sketch.
 pub live real = if @is_looking { none } else { @game.revealed() }
+pub live report = if @is_looking { none } else { report_on(@game) }
 pub live found = @real?.in_full() else @game.findings()
 pub live placed = Layout(@game.sketch(), @real?.at else @game.drawing())
 

@@ -163,7 +163,7 @@ test "a tab that missed the ending can't measure, or move a second wardrobe" {
 
   expect tab.is_visible("The wrong wardrobe") and tab.count(css("dialog[open]")) == 0
   tab.reload()
-  expect tab.is_visible("The wrong wardrobe") and tab.count(css(".reading")) == 0
+  expect tab.is_visible("The wrong wardrobe") and tab.count(css(".reading:not(.further)")) == 0
 }
 
 test "a tab that missed a new deal doesn't start that deal again" {

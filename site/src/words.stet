@@ -96,6 +96,14 @@ fn gap_list(gaps: [Int], sketch: Sketch) -> Text {
   gaps.map(gap => "the {sketch.gap_name(gap)}").join(" and ")
 }
 
+// Such as "Ruled out the Parlor, Bedroom and Nursery wardrobes."
+pub fn ruled_out(wardrobes: [Int], sketch: Sketch) -> Text {
+  rooms = wardrobes.map(gap => sketch.rooms[sketch.gaps[gap].room].name)
+  last = rooms.last() else return ""
+  if rooms.size == 1 { return "Ruled out the {last} wardrobe." }
+  "Ruled out the {rooms[..rooms.size - 1].join(", ")} and {last} wardrobes."
+}
+
 pub fn hints_used(count: Int?) -> Text {
   match count {
     none => "Hints weren’t counted"

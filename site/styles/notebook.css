@@ -60,6 +60,23 @@
 .lengths b { white-space: nowrap }
 .lengths + ol .sum:first-child { margin-top: 0.35rem; border-top: 1px dashed var(--rule) }
 
+.untaken {
+  padding: 0 0.35em;
+  border: 1px dashed;
+  border-radius: 1em;
+  color: var(--further);
+  font-size: 0.75rem;
+  white-space: nowrap;
+}
+
+.report {
+  h4 { margin: 0.7rem 0 0.2rem; font-size: 1rem }
+  header + h4, header + .proof h4 { margin-top: 0.1rem }
+  .proof .footnote { margin: 0 0 0.25rem }
+  .progress li { flex-wrap: wrap; row-gap: 0 }
+  .progress small { flex-basis: 100%; padding-left: 0.8rem; color: var(--red-ink); font-style: italic }
+}
+
 .sum {
   margin: 0;
   animation: appear 0.8s;

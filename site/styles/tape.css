@@ -21,6 +21,15 @@
 .lit { filter: drop-shadow(0 0 5px #ff9d00) }
 .dimmed { opacity: 0.25 }
 
+/* A run that wasn't taken is a broken line, and its label is a hollow ring. */
+.tape.further {
+  .tape-edge, .tape-face { display: none }
+  .tape-ticks { stroke: var(--further); stroke-width: 6; stroke-dasharray: 12 7 }
+}
+
+.reading.further rect { rx: 9px; fill: #fff; stroke: var(--further); stroke-width: 2; stroke-dasharray: 4 2 }
+.lit.further { filter: drop-shadow(0 0 5px #4db5f0) }
+
 .sketch [role="button"] { cursor: pointer; outline: none }
 
 .room-button {

@@ -112,17 +112,19 @@ fn light_on(reading: Reading, lit: List<Reading>?) -> Light {
   if chosen.has(reading) { :lit } else { :dimmed }
 }
 
-// If some readings are `lit`, the others are dimmed.
-pub view Tapes(placed: Layout, readings: [Reading], lit: List<Reading>?) {
+// The player has `taken` the first so many readings. If some are `lit`, the others are dimmed.
+pub view Tapes(placed: Layout, readings: [Reading], taken: Int, lit: List<Reading>?) {
   for index, reading in readings key index {
     <Tape
       class={light_on(reading, lit).name}
+      class.further={index >= taken}
       laid={course(placed, reading.run, readings[..index])}
     />
   }
   for index, label in labels(placed, readings) key index {
     <g
       class="reading {light_on(readings[index], lit).name}"
+      class.further={index >= taken}
       transform="translate({label.middle().pair()}) scale({placed.label_scale()})"
     >
       <Block area={label_shape} rx="4"/>
