@@ -61,8 +61,12 @@ fn Bounds.cap(edit self, from: Mark, to: Mark, most: Int) {
 
   if @reach[from][to] <= most { return }
   onward = @reach[to]
-  @reach =
-    @reach.map(row => List.filled_by(mark_count, b => min(row[b], row[from] + most + onward[b])))
+  @reach = @reach.map(row => {
+    // If this is no shortcut to `to`, it's none to anywhere beyond.
+    shortcut = row[from] + most
+    if shortcut >= row[to] { return row }
+    List.filled_by(mark_count, b => min(row[b], shortcut + onward[b]))
+  })
 }
 
 // Takes in a limit. If it contradicts what's known, the span comes as close to it as it can.
