@@ -2,7 +2,7 @@
 import ./bounds { Bounds }
 import ./lengths { Limit, Positions, Span, is_house_sized, obeys, wall_thickness }
 import ./sketch { Gap, Sketch, feet_in, nook_takes_most, room_takes }
-import ./slivers { without_slivers }
+import ./slivers { has_no_sliver, is_tight, without_slivers }
 import ./tape { Reading }
 
 // The suspects are the gaps that could still be the missing room.
@@ -179,9 +179,11 @@ fn suppose(measured: Bounds, sketch: Sketch, wardrobe: Int) -> Bounds? {
     }
   }
 
-  depths =
-    List.filled_by(sketch.gaps.size, gap => depth_limit(sketch.gaps[gap].depth(), gap == wardrobe))
-  without_slivers(try measured.keeping(depths), sketch.gaps)
+  without_slivers(try measured.keeping(depth_limits(sketch, wardrobe)), sketch.gaps)
+}
+
+fn depth_limits(sketch: Sketch, secret: Int) -> List<Limit> {
+  List.filled_by(sketch.gaps.size, gap => depth_limit(sketch.gaps[gap].depth(), gap == secret))
 }
 
 fn depth_limit(span: Span, is_secret: Bool) -> Limit {
@@ -205,12 +207,28 @@ pub fn sparing(
   claim could_hide_room(suspect, sketch, readings + result)
 
   measured = measured_bounds(sketch.limits(), readings)
-  var bounds = suppose(measured, sketch, suspect) else panic("it's a suspect")
+  supposed = measured.keeping(depth_limits(sketch, suspect)) else panic("it's a suspect")
+  var bounds = without_slivers(supposed, sketch.gaps) else panic("it's a suspect")
   var spared = List<Reading>()
   for reading in more {
+    invariant bounds.is_within(supposed) and is_tight(bounds, sketch.gaps)
+    invariant every at: Positions {
+      if bounds.admits(at) { honors(at, spared) }
+    }
+
     narrowed = bounds.keeping([reading.limit()]) else continue
     bounds = without_slivers(narrowed, sketch.gaps) else continue
     spared.push(reading)
+  }
+
+  prove any at: Positions { bounds.admits(at) and has_no_sliver(at, sketch.gaps) } by {
+    prove bounds.most(Span { from: 0, to: 0 }) == 0
+  }
+
+  prove every at: Positions {
+    if bounds.admits(at) and has_no_sliver(at, sketch.gaps) {
+      hides_room(at, sketch, suspect) and is_possible(at, suspect, sketch, readings + spared)
+    }
   }
 
   spared

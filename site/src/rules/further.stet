@@ -1,57 +1,116 @@
 // The further runs that would have settled where the room is.
-//
-// Great Wyvern has over 2,000 pairs of runs, which are too many to deduce from one by one. So each
-// try that fails leaves a blind spot, which is a long list of runs that leave doubt even when
-// they're all taken. No later try is made within one.
-import ./findings { deduce, sparing }
+import ./findings { could_hide_room, deduce, honors, sparing }
 import ./plan { Plan }
 import ./surveyor { advise }
-import ./tape { Reading, Run, all_runs }
+import ./tape { Reading, all_runs }
 
-// Returns none if these runs settle it.
-fn blind_spot(real: Plan, taken: [Reading], tried: [Reading]) -> List<Reading>? {
-  readings = taken + tried
-  rival = try deduce(real.sketch, readings).suspects.first_where(gap => gap != real.secret)
-  sparing(rival, real.sketch, readings, all_readings(real))
+// Whether these readings leave the room nowhere to be but where it is.
+pub spec fn is_proof(readings: [Reading], real: Plan) -> Bool {
+  every gap: Int {
+    gap == real.secret or not could_hide_room(gap, real.sketch, readings)
+  }
 }
 
-fn reading_of(run: Run, real: Plan) -> Reading { Reading { run, feet: run.span.inside(real.at) } }
-
-fn all_readings(real: Plan) -> List<Reading> {
-  all_runs(real.sketch).map(run => reading_of(run, real))
+// Whether each is what a tape would read in the real house, along a run that it could take.
+pub spec fn are_real(readings: [Reading], real: Plan) -> Bool {
+  honors(real.at, readings) and every reading in readings { all_runs(real.sketch).has(reading.run) }
 }
 
-// No readings, then each one, and then each pair.
-fn few_of(readings: [Reading]) -> List<List<Reading>> {
-  var sets: List<List<Reading>> = [[]]
-  for one in readings { sets.push([one]) }
-  for index, one in readings {
-    for other in readings[index + 1..] { sets.push([one, other]) }
+// A wardrobe that hides no room, but that these readings haven't ruled out.
+pub fn rival(real: Plan, readings: [Reading]) -> Int? {
+  proved require honors(real.at, readings)
+  claim (result is none) == is_proof(readings, real)
+  claim if result is some(gap) {
+    gap != real.secret and could_hide_room(gap, real.sketch, readings)
   }
 
-  sets
+  deduce(real.sketch, readings).suspects.first_where(gap => gap != real.secret)
 }
 
-// It's as few as would do, if that's two or fewer. Otherwise some of them may be spare.
+pub fn all_readings(real: Plan) -> List<Reading> {
+  claim are_real(result, real)
+  claim every reading: Reading {
+    if are_real([reading], real) { result.has(reading) }
+  }
+
+  all_runs(real.sketch).map(run => Reading { run, feet: run.span.inside(real.at) })
+}
+
+// Great Wyvern has over 2,000 pairs of runs, which are too many to deduce from one by one. So each
+// try that fails leaves a blind spot, which is a long list of runs that leave doubt even when
+// they're all taken. A later try that's within one needs no deducing.
+fn would_settle(
+  real: Plan,
+  taken: [Reading],
+  tried: [Reading],
+  edit spots: List<List<Reading>>,
+) -> Bool {
+  proved require honors(real.at, taken) and honors(real.at, tried)
+  proved require are_blind(spots, real, taken)
+  claim result == is_proof(taken + tried, real) and are_blind(spots, real, taken)
+
+  if spots.any(spot => tried.all(reading => spot.has(reading))) { return false }
+  readings = taken + tried
+  suspect = rival(real, readings) else return true
+  spots.push(sparing(suspect, real.sketch, readings, all_readings(real)))
+  false
+}
+
+spec fn are_blind(spots: [List<Reading>], real: Plan, taken: [Reading]) -> Bool {
+  every spot in spots { not is_proof(taken + spot, real) }
+}
+
+// If there are more than two, some of them may be spare.
 pub fn settling_runs(real: Plan, taken: [Reading]) -> List<Reading> {
+  proved require honors(real.at, taken)
+  claim are_real(result, real) and is_proof(taken + result, real)
+  claim every one in all_readings(real) {
+    if is_proof(taken + [one], real) { result.size <= 1 }
+  }
+
+  claim every one in all_readings(real) {
+    every other in all_readings(real) {
+      if is_proof(taken + [one, other], real) { result.size <= 2 }
+    }
+  }
+
+  if rival(real, taken) is none { return [] }
   choices = all_readings(real)
   var spots = List<List<Reading>>()
-  for tried in few_of(choices) {
-    if spots.any(spot => tried.all(reading => spot.has(reading))) { continue }
-    spots.push(blind_spot(real, taken, tried) else return tried)
+  for one in choices {
+    if would_settle(real, taken, [one], edit spots) { return [one] }
+  }
+
+  for done, one in choices {
+    invariant every first in choices[..done] {
+      every second in choices { not is_proof(taken + [first, second], real) }
+    }
+
+    for tried, other in choices {
+      invariant every second in choices[..tried] { not is_proof(taken + [one, second], real) }
+
+      pair = [copy one, copy other]
+      if would_settle(real, taken, pair, edit spots) { return pair }
+    }
   }
 
   // The surveyor's runs make sums that a player could follow. If she's stumped, it takes them all.
-  var advised = List<Reading>()
-  while advise(real.sketch, deduce(real.sketch, taken + advised)) is some(advice) {
-    advised.push(reading_of(advice.run, real))
-  }
-
-  if settles(real, taken + advised) { return advised }
-  if settles(real, taken + choices) { choices } else { panic("the tape is enough in every deal") }
+  advised = follow_advice(real, taken)
+  if rival(real, taken + advised) is none { return advised }
+  if rival(real, taken + choices) is none { choices } else { panic("every deal can be settled") }
 }
 
-// Whether these readings leave only the real wardrobe.
-pub fn settles(real: Plan, readings: [Reading]) -> Bool {
-  deduce(real.sketch, readings).suspects == [real.secret]
+// The runs that the hints would give from here on, with no limit on the tape.
+fn follow_advice(real: Plan, taken: [Reading]) -> List<Reading> {
+  claim are_real(result, real)
+
+  var readings: List<Reading> = taken
+  while advise(real.sketch, deduce(real.sketch, readings)) is some(advice) {
+    readings.push(
+      all_readings(real).first_where(reading => reading.run == advice.run)
+        else panic("she advises a run")
+    )
+  }
+
+  readings[taken.size..]
 }
