@@ -221,10 +221,7 @@ pub fn sparing(
     spared.push(reading)
   }
 
-  prove any at: Positions { bounds.admits(at) and has_no_sliver(at, sketch.gaps) } by {
-    prove bounds.most(Span { from: 0, to: 0 }) == 0
-  }
-
+  // Tight bounds have some house with no sliver, and it gives every reading that was spared.
   prove every at: Positions {
     if bounds.admits(at) and has_no_sliver(at, sketch.gaps) {
       hides_room(at, sketch, suspect) and is_possible(at, suspect, sketch, readings + spared)

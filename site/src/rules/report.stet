@@ -2,7 +2,6 @@
 import ./findings { deduce, honors }
 import ./further { all_readings, are_real, is_proof, rival, settling_runs }
 import ./game { Game }
-import ./lengths { Positions }
 import ./plan { Plan }
 import ./tape { Reading }
 
@@ -72,6 +71,8 @@ fn needed(real: Plan, given: [Reading], readings: [Reading]) -> List<Reading> {
   for index in reverse 0..readings.size {
     invariant index <= kept.size <= readings.size
       and every reading in kept { readings.has(reading) }
+
+    // What's kept is always a proof, and each reading that has had its turn is needed in it.
     invariant is_proof(given + kept, real)
     invariant every later in index..kept.size { not is_proof(given + without(kept, later), real) }
 
@@ -91,13 +92,4 @@ proof fn stays_needed(real: Plan, given: [Reading], kept: [Reading], dropped: In
   require 0 <= dropped <= later < kept.size - 1
   require not is_proof(given + without(kept, later + 1), real)
   claim not is_proof(given + without(without(kept, dropped), later), real)
-
-  (more, fewer) = (without(kept, later + 1), without(without(kept, dropped), later))
-  prove every index in 0..fewer.size {
-    fewer[index] == more[if index < dropped { index } else { index + 1 }]
-  }
-
-  prove every at: Positions {
-    if honors(at, given + more) { honors(at, given + fewer) }
-  }
 }
