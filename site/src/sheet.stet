@@ -79,7 +79,7 @@ view Frame() {
   }
 
   task follow_lit_tapes {
-    restart on @lit
+    restart on @lit, choosing.why
 
     await next_draw()
     show_lit_tapes()

@@ -157,6 +157,16 @@ test "Why? leaves the zoom alone if its tapes are in the frame" {
   expect tab.bounding_box(css(".sketch")) == zoomed
 }
 
+test "a second Why? with the same tapes brings them back into the frame too" {
+  set_time_limit(120s)
+  tab = open_cottage(["Hall, west to east", "Bedroom to Nursery"])
+  tab.click("Why? Parlor wardrobe")
+  tab.click("Zoom in")
+  tab.click("Why? Nursery wardrobe")
+  wait(1s)
+  steps.expect_in_sight(tab, ".why .lengths", 1280, 800)
+}
+
 test "no line has a Why? before anything is measured" {
   set_time_limit(120s)
   house = each(House.all)
