@@ -39,8 +39,9 @@ pub fn prove_nursery(tab: BrowserTab) {
   measure(tab, "Nursery", "Bedroom to Nursery")
 }
 
-pub fn open_saved(notes: Notes) -> BrowserTab {
+pub fn open_saved(notes: Notes, has_touch: Bool = false) -> BrowserTab {
   tab = open_blank_tab()
+  if has_touch { tab.add_touch_screen() }
   tab.store(:local, "missing-room", json.encode(Diary { last_house: notes.house, pages: [notes] }))
   tab.visit("/")
   tab

@@ -176,7 +176,10 @@ test "no line has a Why? before anything is measured" {
 test "a Why? that takes all ten of Great Wyvern's measurements still fits a phone" {
   set_time_limit(120s)
   (width, height) = each((360, 640), (800, 390))
-  tab = open_saved(Notes { house: :manor, deal: 30 }.recording(survey(House.manor.deal(30))))
+  tab = open_saved(
+    Notes { house: :manor, deal: 30 }.recording(survey(House.manor.deal(30))),
+    has_touch: true,
+  )
   tab.resize(width, height)
   tab.click("Why? Armory wardrobe")
   wait(1s)

@@ -55,7 +55,6 @@
   .link { margin-top: 0.3rem; font-size: 0.9rem }
 }
 
-/* A whole tape's worth of these has to fit under the sketch on a phone. */
 .lengths li { padding: 0; font-size: 0.92rem; line-height: 1.25 }
 .lengths b { white-space: nowrap }
 .lengths + ol .sum:first-child { margin-top: 0.35rem; border-top: 1px dashed var(--rule) }
@@ -106,8 +105,10 @@
 .wardrobes .small:not(.primary):hover { border-color: var(--oak) }
 .wardrobes .small[aria-expanded="true"] { background: var(--tape) }
 
+/* A whole tape's worth of lengths has to fit under the sketch on a phone. */
 @media (max-width: 56rem) {
-  .wardrobe-depth { font-size: 0.88rem }
+  .wardrobe-depth, .lengths li { font-size: 0.88rem }
+  .lengths li { line-height: 1.2 }
 }
 
 @media (pointer: coarse) {
