@@ -5,8 +5,9 @@ Each house is played in two browsers at once, on deals that hide the room behind
 wardrobes. This is a script because a page test can't read the whole of a page's HTML.
 
 A full play of all eight houses can take over a minute. So unless it's given --all, the larger four
-get a short play, which takes every measurement but tries only one hint, room, Why? and wardrobe.
+get a short play, which takes every measurement but tries just one hint, room, Why? and wardrobe.
 """
+import contextlib
 import difflib
 import functools
 import http.server
@@ -221,7 +222,8 @@ class Site(http.server.SimpleHTTPRequestHandler):
         pass
 
 
-def main():
+@contextlib.contextmanager
+def open_site():
     site = functools.partial(Site, directory=os.environ["SITE"])
     server = http.server.ThreadingHTTPServer(("127.0.0.1", 0), site)
     threading.Thread(target=server.serve_forever, daemon=True).start()
@@ -229,14 +231,20 @@ def main():
     with tempfile.TemporaryDirectory(ignore_cleanup_errors=True) as profile:
         chromium = Chromium(profile)
         try:
-            for index, (house, one, other, runs) in enumerate(PAIRS):
-                twins = Twins([Tab(chromium, url, house, deal) for deal in (one, other)], house)
-                play(twins, runs.split("; "), is_full=index < 4 or "--all" in sys.argv)
-                print(f"{house}: the same for {twins.steps} steps")
-                for tab in twins.tabs:
-                    chromium.call("Target.disposeBrowserContext", **tab.context)
+            yield chromium, url
         finally:
             chromium.close()
 
 
-main()
+def main():
+    with open_site() as (chromium, url):
+        for index, (house, one, other, runs) in enumerate(PAIRS):
+            twins = Twins([Tab(chromium, url, house, deal) for deal in (one, other)], house)
+            play(twins, runs.split("; "), is_full=index < 4 or "--all" in sys.argv)
+            print(f"{house}: the same for {twins.steps} steps")
+            for tab in twins.tabs:
+                chromium.call("Target.disposeBrowserContext", **tab.context)
+
+
+if __name__ == "__main__":
+    main()
