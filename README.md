@@ -2,15 +2,19 @@
 
 A puzzle in HTML and SVG. Measure an old house from the inside with a limited tape, and find the secret room where the dimensions refuse to add up.
 
-Pick a room on the family's sketch, and pull the tape along a wall or through lined-up doorways. The sketch stretches to fit. When two routes between the same walls disagree, it opens a void, and the notebook shows the sum. A chimney or a cupboard explains 3 to 5 ft, and a room takes 9 or more. Then move one wardrobe, and see what's behind it. There are eight houses, and playing one again hides its room in a new plan. It works by mouse, touch or keyboard, and keeps your progress in the browser.
+Pick a room on the family's sketch, and pull the tape along a wall or through lined-up doorways. The sketch stretches to fit. When two routes between the same walls disagree, it opens a void, and the notebook shows the sum. A chimney or a cupboard explains 3 to 5 ft, and a room takes 9 or more. "Why?" shows the measurements behind any of the notebook's verdicts. Then move one wardrobe, see what's behind it, and read the report on your game. There are eight houses, and playing one again hides its room in a new plan. It works by mouse, touch or keyboard, and keeps your progress in the browser.
 
 It's written in Stet, whose pages are experimental. It has only been tried in Chromium.
 
     stet run --watch       # serves it, with Node 22.15 or later
     stet prove             # proves the claims
     stet test              # runs the tests, some of them in Chromium
-    stet test --scripts    # also runs site/test/two_plans.py, with Python 3.10 or later
-    slow/two_plans.sh      # runs that with a full play of the four larger houses too
+    stet test --scripts    # also runs the two scripts in site/test, with Python 3.10 or later
+    slow/two_plans.sh      # runs two_plans.py with a full play of the four larger houses too
+
+## Open question
+
+Should a hint be refused while the browser can't save? For now it's given, and counted for as long as the page keeps its unsaved game. A reload then loses the hint along with any unsaved moves, so what's left of that game could be called unaided. The same goes for a hint before the first measurement, if a tab that still runs the version without counts then saves over it.
 
 ## The rules it keeps
 
@@ -32,10 +36,10 @@ The owner allows these:
 
 ### Showing the working
 
-- **"Why?"** is beside each wardrobe whose line isn't "unknown", until one is moved. It lists the measurements behind that line and any sum that they make, lights their tapes, and offers the help's rules. They're chosen by going from the last measurement to the first, and dropping each one without which the line reads the same. One is open at a time. A second press, Escape, picking a room, or any change of game or measurements closes it. It costs no tape, and isn't a hint.
-- **The report** comes with the real plan, whatever the ending, and is the same for the same game. It names the wardrobes that each measurement ruled out. If doubt was left, it gives further runs that would have settled it: one if one would do, else two if two would, else a set with none to spare. Those never count as taken. Its proof is what's left of the measurements and then the further runs, after dropping, from last to first, each one that isn't needed to leave only the real wardrobe.
+- **"Why?"** is beside each wardrobe whose line isn't "unknown", until one is moved. It lists the measurements behind that line and any sum that they make, lights their tapes, and offers the help's rules. They're chosen by going from the last measurement to the first, and dropping each one without which the line reads the same. One is open at a time. A second press, Escape, picking a room, or any change of game or measurements closes it. Opening one puts away a picked room. It costs no tape, and isn't a hint.
+- **The report** comes with the real plan, whatever the ending, and is the same for the same game. It names the wardrobes that each measurement ruled out. If doubt was left, it gives further runs that would have settled it: one if one would do, else two if two would, else the runs that the hints would have given, less any that are spare. Those never count as taken. Its proof is what's left of the measurements and then the further runs, after dropping, from last to first, each one that isn't needed to leave only the real wardrobe.
 - **A hint counts once it's shown.** Asking again before the next measurement is the same hint. The count is saved with the game, and "Play again" starts at none. A proof with no hints is unaided, and "Houses" keeps the fewest measurements in one. A game that was begun before hints were counted says so, and can't be unaided.
-- **Lit tapes and their list are on the screen together.** In a short, wide window, the notebook is beside the sketch.
+- **Lit tapes and their list are on the screen together.** In a short, wide window, the notebook is beside the sketch. The notebook scrolls while the sketch stays in sight, unless the window is both under 30 rem high and under 34 rem wide. A zoomed sketch goes back to showing it all if a tape that has just been lit is cut off.
 
 ### Proved
 
@@ -50,18 +54,23 @@ A house is *possible* if it gives the readings so far and is as the help describ
 - **A guess is never called a proof.** The ending is "proved" just when the wardrobe is the right one and no possible house has the room elsewhere. Otherwise the right one is a hunch, and any other is a miss. The lengths that are then revealed are the real ones.
 - **The tape is limited,** and after one wardrobe has been moved, nothing more can be measured or moved.
 - **A saved game replays as the game that was recorded,** provided that its deal gives the same plan and no two runs share a title. Those two are only tested. Nothing that's saved can lengthen the tape. Saving one house leaves the others alone, and is refused if that house's notes have changed since they were read.
+- **What the report marks as a proof is one.** Each of its lengths is real, and is one of the player's or a further run. No possible house that gives them has the room elsewhere, and without any one of them, one does. There's a report just when a wardrobe has been moved. Which proof is picked, where there are several, is only tested.
+- **The further runs settle the game, with none to spare.** Their lengths are real. There are none if there was no doubt, one if one would do, and two if two would.
+- **The measurements that "Why?" picks are the player's own, and alone give the very same line.** That they're the ones left by going from last to first is only tested.
+- **A counted hint stays counted until the next deal.** Asking again before the next measurement adds nothing. The unaided record is the fewest measurements in a proved game that's known to have no hints, and a new deal keeps it. Telling an old save that had begun from one that hadn't is only tested.
 
 Claims in `app.stet` cover the whole page, and rest on Stet's experimental model of pages.
 
 - **No view can peek by measuring or revealing on a copy of the game,** by calling the builder, or by dealing another game to compare with this one. Only dealing the saved deal, replaying the saved moves and the player's own two moves may do those. That those two do nothing with the copy but save it is only tested.
 - **The page moves a wardrobe only after it has asked about that one, and the player has said yes.** That the question names that wardrobe, and that it's then the one that's saved and drawn as moved, is only tested. That test covers every wardrobe of every house, as a suspect, ruled out and certain.
+- **The page shows a hint only after it has been counted,** and nothing else but dealing and the report asks for the surveyor's advice. That the count is then written to the browser's storage is only tested.
 
 ### Checked on every deal
 
 A plan that fails the first check is a panic, and one that fails the second is thrown away. What's proved is that no game is dealt that breaks either. That a deal always finds such a plan is only tested.
 
 - **Exactly one void is large enough to be a room,** which is 8 ft each way, and it's behind a wardrobe. Every other void takes 3 to 5 ft. This counts the gaps that the sketch lists. A courtyard is outdoors, and isn't counted as a void.
-- **The tape is enough.** Following the hints from the start leaves only one place for the room, and they know only what the player knows. That the page gives the very hints that were checked is only tested.
+- **The tape is enough.** Following the hints from the start leaves only one place for the room, and they know only what the player knows. That the page gives the very hints that were checked is only tested. The report relies on this: it checks that its further runs settle the game, and would panic if even every run together didn't.
 
 ### Only tested
 
@@ -69,11 +78,13 @@ A plan that fails the first check is a panic, and one that fails the second is t
 - The help gives every rule that the notebook uses. A slow model reads its figures out of the help's words, and gets the notebook's suspects and ranges in random games in every house.
 - A plan shuts in no void but its listed gaps, and each sum's missing feet really are where it says.
 - What's on the screen matches the figures. Floors, doorways, tapes, voids, labels and sums are read back in every house, and inked walls and the endings' words in the cottage. No reading's label covers another's. A stretch takes about a second to reach the newest measurement.
-- The page gives nothing else away. In each house, two deals that measure the same have the same HTML, through hints, previews and confirmations, until a wardrobe is moved. At the gate, the four larger houses take all of their measurements, but try only one hint, room and wardrobe.
+- The page gives nothing else away. In each house, two deals that measure the same have the same HTML, through hints, previews, "Why?" and confirmations, until a wardrobe is moved. At the gate, the four larger houses take all of their measurements, but try only one hint, room, "Why?" and wardrobe.
 - When the keyboard gives the focus to a room, a wardrobe or a handle whose middle is outside the frame, the sketch pans to it at the same zoom, and again if a stretch ends with it outside. Otherwise the focus moves nothing, and nor does a press by mouse or finger.
+- What "Why?" and the report show, which tapes they light, and which wardrobes each measurement is said to have ruled out. A slow model that tries every run and every pair agrees with the report in every house. Lists of up to ten are seen with their tapes at 360 x 640 and 800 x 390.
+- The report takes under two seconds in four of Great Wyvern's deals, three of them among the slowest found. Those take about half a second on a desktop.
 - While there's doubt there's a hint, and it's never for a length that's known. It says so when there's too little tape to finish its sum.
-- Saving, reloading, and two tabs at once. If a tab has missed another's moves, its next move is dropped, and it shows the newer game. A hint or a choice that another tab has overtaken is put away.
-- A page that opens on a save that it can't read starts afresh, and says so until that's dismissed or something has been saved, which may be a move or a change of house. A page that's already open keeps its games, and saves them again with its next move.
+- Saving, reloading, and two tabs at once. If a tab has missed another's moves or hints, its next move or hint is dropped, and it shows the newer game. A hint or a choice that another tab has overtaken is put away.
+- A page that opens on a save that it can't read starts afresh, and says so until that's dismissed or something has been saved, which may be a move, a hint or a change of house. A page that's already open keeps its games, and saves them again with its next move.
 - Each deal keeps its plan. A saved game is only a deal's number and its moves, so a change to the maps, the builder, the deductions or the hints could change a player's readings. `deals.tests` pins the first hundred deals of every house, four others, and Ravensmoor Hall's eight.
 
 ## Choices
@@ -83,6 +94,6 @@ A plan that fails the first check is a panic, and one that fails the second is t
 
 ## The code
 
-In `site/src`, `rules/` has no vars or views. Start at `game.stet`. `bounds.stet` keeps the least and the most that each length could be, `findings.stet` deduces from that, with `slivers.stet` to rule out voids of 1 or 2 ft, and `fit.stet` picks the drawing. The houses are maps in letters, in `maps.stet`. `drawing/` turns all that into SVG, `visit.stet` and `choosing.stet` hold the state, and the rest are the page's views and words.
+In `site/src`, `rules/` has no vars or views. Start at `game.stet`. `bounds.stet` keeps the least and the most that each length could be, `findings.stet` deduces from that, with `slivers.stet` to rule out voids of 1 or 2 ft, and `fit.stet` picks the drawing. `report.stet` makes the report, with `further.stet` to search for further runs. The houses are maps in letters, in `maps.stet`. `drawing/` turns all that into SVG, `working.stet` picks the measurements for "Why?", `visit.stet` and `choosing.stet` hold the state, and the rest are the page's views and words.
 
-The page uses Stet's look, icons, dialogs and zoomable frame. It leaves out `data_table`, since the notebook has only short lists with nothing to sort or filter. It leaves out toasts and tooltips, since findings should stay in the notebook and be readable by touch, and since a toast for an unreadable save would cover the notebook's buttons on a phone. That notice is the look's `alert`. It leaves out `shortcuts`, since the only one is Escape.
+The page uses Stet's look, icons, dialogs and zoomable frame. It leaves out `data_table`, since the notebook has only short lists with nothing to sort or filter. It leaves out toasts and tooltips, since findings should stay in the notebook and be readable by touch, and since a toast for an unreadable save would cover the notebook's buttons on a phone. That notice is the look's `alert`. "Why?" opens in the notebook and not in a popover or a dialog, which would cover the lit tapes on a phone. It leaves out `shortcuts`, since the only one is Escape.
