@@ -63,7 +63,7 @@ Claims in `app.stet` cover the whole page, and rest on Stet's experimental model
 
 - **No view can peek by measuring or revealing on a copy of the game,** by calling the builder, or by dealing another game to compare with this one. Only dealing the saved deal, replaying the saved moves and the player's own two moves may do those. That those two do nothing with the copy but save it is only tested.
 - **The page moves a wardrobe only after it has asked about that one, and the player has said yes.** That the question names that wardrobe, and that it's then the one that's saved and drawn as moved, is only tested. That test covers every wardrobe of every house, as a suspect, ruled out and certain.
-- **The page shows a hint only after it has been counted,** and nothing else but dealing and the report asks for the surveyor's advice. That the count is then written to the browser's storage is only tested.
+- **The step that shows a hint comes only after the step that counts it has succeeded.** Only the hint button, dealing and the report ask for the surveyor's advice. That the button shows it in no other way, and that the count reaches the browser's storage, is only tested.
 
 ### Checked on every deal
 
