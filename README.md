@@ -12,9 +12,10 @@ It's written in Stet, whose pages are experimental. It has only been tried in Ch
     stet test --scripts    # also runs the two scripts in site/test, with Python 3.10 or later
     slow/two_plans.sh      # runs two_plans.py with a full play of the four larger houses too
 
-## Open question
+## Open questions
 
-Should a hint be refused while the browser can't save? For now it's given, and counted for as long as the page keeps its unsaved game. A reload then loses the hint along with any unsaved moves, so what's left of that game could be called unaided. The same goes for a hint before the first measurement, if a tab that still runs the version without counts then saves over it.
+- **Should a deal that has been finished set records when it's played again?** A link can lead back to one, after the house has gone on to another deal. For now that's an ordinary new game, though the player has seen its plan. It does keep the hints that were shown in that deal, unless the house left the deal before the page had links.
+- **Should "Houses" list the games that a link has set aside?** For now one comes back only by its own link, or when "Play again" reaches its deal.
 
 ## The rules it keeps
 
@@ -26,6 +27,8 @@ These must always hold:
 - What the report marks as a proof is one: those lengths are real, they alone leave only the real wardrobe, and none can be left out.
 - A game in which the player has been shown a hint is never called unaided.
 - Until a wardrobe is moved, nothing on the page, "Why?" included, depends on a length that hasn't been measured.
+- A link gives a friend the very plan that the player had.
+- A link tells nothing but the house and the deal, whenever it's copied.
 
 The owner allows these:
 
@@ -33,13 +36,23 @@ The owner allows these:
 - Where missing feet could be behind either of two things, the sketch shares them out. So a suspect's void may be drawn at 6 to 8 ft, or as large as a room, with the true range on its label.
 - Two saves in the same moment may keep just one move, since a browser has no lock on its storage.
 - Hints needn't rescue wasted tape.
+- A hint is given even while the browser can't save, and is counted for as long as the page keeps its unsaved game. A reload then loses the hint along with any unsaved moves, so what's left of that game could be called unaided.
+- A tab that still runs an old version can wipe a hint by saving over it, and that game could then be called unaided. The version without counts does so to a hint before the first measurement.
 
 ### Showing the working
 
 - **"Why?"** is beside each wardrobe whose line isn't "unknown", until one is moved. It lists the measurements behind that line and any sum that they make, lights their tapes, and offers the help's rules. They're chosen by going from the last measurement to the first, and dropping each one without which the line reads the same. One is open at a time. A second press, Escape, picking a room, or any change of game or measurements closes it. Opening one puts away a picked room. It costs no tape, and isn't a hint.
 - **The report** comes with the real plan, whatever the ending, and is the same for the same game. It names the wardrobes that each measurement ruled out. If doubt was left, it gives further runs that would have settled it: one if one would do, else two if two would, else the runs that the hints would have given, less any that are spare. Those never count as taken. Its proof is what's left of the measurements and then the further runs, after dropping, from last to first, each one that isn't needed to leave only the real wardrobe.
-- **A hint counts once it's shown.** Asking again before the next measurement is the same hint. The count is saved with the game, and "Play again" starts at none. A proof with no hints is unaided, and "Houses" keeps the fewest measurements in one. A game that was begun before hints were counted says so, and can't be unaided.
+- **A hint counts once it's shown.** Asking again before the next measurement is the same hint. The count is saved with the game, and a deal that hasn't been played starts at none. A proof with no hints is unaided, and "Houses" keeps the fewest measurements in one. A game that was begun before hints were counted says so, and can't be unaided.
 - **Lit tapes and their list are on the screen together.** In a short, wide window, the notebook is beside the sketch. The notebook scrolls while the sketch stays in sight, unless the window is both under 30 rem high and under 34 rem wide. A zoomed sketch goes back to showing it all if a tape that has just been lit is cut off.
+
+### Links
+
+- **"Copy link"** is there during a game and after it, and costs no tape. It copies the page's address, with `?house=cottage&deal=7` for the house and deal on the screen in place of any query or fragment, and says "Link copied". If the browser won't copy, the page shows the link instead, until that's dismissed or the house or deal changes.
+- **A link goes straight to its house and deal,** as an ordinary game. The houses are `cottage`, `farm`, `inn`, `rectory`, `villa`, `grange`, `hall` and `manor`, and a deal is digits alone, from 0 to 4294967295. If a part is given twice, the first counts, and anything else in the address is ignored. The house keeps its records, and the other houses keep their games.
+- **A link loses no game that's under way, and no hint.** If the house is on that deal already, its game stays as it is, finished or not. Otherwise an unfinished game is set aside, and goes on where it left off when a link or "Play again" comes to its deal. A finished one starts with a fresh tape then, but its hints still count. A tab that still runs a version without links drops what was set aside when it saves.
+- **A link acts once.** It's taken out of the address, so a reload opens whatever was last played.
+- **A link with a part that's missing or wrong** saves nothing. The page opens as it would without it, and says "That link doesn't lead to a house" until that's dismissed or the page is reloaded.
 
 ### Proved
 
