@@ -1,4 +1,4 @@
-import test_tabs { css, open_tab }
+import test_tabs { css, open_tab, wait }
 import ./steps { measure, move_wardrobe, prove_nursery }
 
 with test_tabs
@@ -25,4 +25,18 @@ test "leaving a large house for a small one puts the tape away" {
   tab.click("Houses")
   tab.click(css(".house b", text: "Wren Cottage"))
   expect tab.count(css(".handle")) == 0 and tab.count(css(".floor")) == 6
+}
+
+test "the close button stays in the top right corner, beside the heading" {
+  set_time_limit(120s)
+  tab = open_tab("/")
+  tab.resize(each(320, 360, 1280), 640)
+  tab.click("Houses")
+  wait(1s)
+  (heading, close) = (tab.bounding_box(css(".album h2")), tab.bounding_box("Close"))
+  (houses, album) = (tab.bounding_box(css(".houses")), tab.bounding_box(css(".album")))
+  expect heading.x + heading.width <= close.x and close.y <= heading.y + 1.0
+
+  // The look hangs an icon button a little way into the dialog's padding.
+  expect houses.x + houses.width <= close.x + close.width <= album.x + album.width
 }

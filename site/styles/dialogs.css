@@ -8,7 +8,13 @@ dialog {
 
 dialog:is(.album, .help, .discovery) h2 { margin: 0 }
 
-dialog.album { width: min(60rem, 94vw); max-width: none }
+dialog.album {
+  width: min(60rem, 94vw);
+  max-width: none;
+
+  > header { flex-wrap: nowrap; align-items: start }
+  > header button { flex: none }
+}
 
 .houses { display: grid; grid-template-columns: repeat(4, minmax(0, 1fr)); gap: 0.9rem }
 
