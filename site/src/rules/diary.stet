@@ -12,12 +12,17 @@ pub data Notes {
   runs: List<Text> = [],  // These are the runs' titles.
   moved: Int? = none,
   hinted_at: List<Int>? = none,  // For each hint, how many runs came before it. See `hints`.
-  is_found: Bool = false,        // This and the two records below outlast a new deal.
+  is_found: Bool = false,        // This and all below it outlast a new deal.
   fewest: Int? = none,           // The fewest measurements that have proved where the room is.
   fewest_unaided: Int? = none,   // The same, in a game with no hints.
+  set_aside: List<SetAside> = [],
 }
 
 Notes is Json
+
+// What's kept of a deal that the house has left, since a link may lead back to it.
+pub data SetAside { deal: u32, runs: List<Text> = [], hinted_at: List<Int>? = some([]) }
+SetAside is Json
 
 pub data Diary { last_house: House = House.cottage, pages: List<Notes> = [] }
 Diary is Json
@@ -126,6 +131,7 @@ pub fn Notes.replay(self, take dealt: Game) -> Game {
 pub fn Notes.recording(self, played: Game) -> Notes {
   claim result.records(played) and result.house == @house and result.deal == @deal
   claim result.is_found == (@is_found or played.outcome() is some(:proved | :lucky))
+  claim result.set_aside == @set_aside
 
   // Only a proof sets a record, and a longer one doesn't replace it.
   spec is_best = played.readings.size < (@fewest else Int.max_value())
@@ -163,11 +169,52 @@ pub fn Notes.recording(self, played: Game) -> Notes {
   }
 }
 
-pub fn Notes.dealt_again(self) -> Notes {
-  // A plan that has been seen isn't played again with a fresh tape, and the album loses nothing.
-  claim result.deal != @deal and result.runs.is_empty() and result.moved is none
-  claim result.house == @house and result.is_found == @is_found and result.fewest == @fewest
-  claim result.fewest_unaided == @fewest_unaided and result.hints() is some([])
+// Goes to a deal. Leaving one and coming back wipes no hint, and gives no tape back in a game
+// that's under way.
+pub fn Notes.at_deal(self, deal: u32) -> Notes {
+  claim result.house == @house and result.deal == deal
+  claim result.is_found == @is_found and result.fewest == @fewest
+  claim result.fewest_unaided == @fewest_unaided
+  claim if deal == @deal { identical(result, self) } else { result.moved is none }
+  claim if deal != @deal and not @has_set_aside(deal) {
+    result.runs.is_empty() and result.hints() is some([])
+  }
 
-  Notes { ..self, deal: @deal +% 1, runs: [], moved: none, hinted_at: some([]) }
+  if deal == @deal { return self }
+  next = @set_aside.first_where(game => game.deal == deal) else SetAside { deal }
+  var set_aside = @set_aside.filter(game => game.deal != deal and game.deal != @deal)
+  runs: List<Text> = if @moved is none { @runs } else { [] }
+  if not runs.is_empty() or @has_hints() {
+    set_aside.push(SetAside { deal: @deal, runs, hinted_at: @hints() })
+  }
+
+  Notes { ..self, deal, runs: next.runs, moved: none, hinted_at: next.hinted_at, set_aside }
+}
+
+fn Notes.has_hints(self) -> Bool { @hints() is some([_, ..]) }
+
+pub spec fn Notes.has_set_aside(self, deal: u32) -> Bool {
+  any game in @set_aside { game.deal == deal }
+}
+
+// Going by way of another deal changes nothing about a game that's under way, or about any hint.
+pub proof fn detour_loses_nothing(notes: Notes, detour: u32, deal: u32) {
+  spec direct = notes.at_deal(deal)
+  spec roundabout = notes.at_deal(detour).at_deal(deal)
+  claim if direct.moved is none {
+    roundabout.runs == direct.runs and roundabout.hints() == direct.hints()
+  }
+
+  claim if direct.hints() is some(hints) { roundabout.hints() == some(hints) }
+}
+
+pub fn Notes.dealt_again(self) -> Notes {
+  // The plan that has just been seen isn't dealt again, and the album loses nothing.
+  claim identical(result, @at_deal(@deal +% 1))
+  claim result.deal != @deal and result.moved is none
+  claim result.house == @house and result.is_found == @is_found and result.fewest == @fewest
+  claim result.fewest_unaided == @fewest_unaided
+  claim @has_set_aside(result.deal) or (result.runs.is_empty() and result.hints() is some([]))
+
+  @at_deal(@deal +% 1)
 }

@@ -65,3 +65,64 @@ test "the unaided record is the shortest proof that had no hint" {
 
   expect records == [none, none, 3, 3, 2, 2]
 }
+
+type Deal = u32 where it < 3
+type Step = go_to(Deal) | play_again | measure | ask_for_hint | finish
+
+test "however a house goes from deal to deal, each keeps its hints and its unfinished game" (
+  steps: List<Step>,
+) {
+  var notes = Notes { house: :cottage }
+  var deal: u32 = 1, is_finished = false, taken = Map<u32, Int>(), hinted = Set<u32>()
+  for step in steps {
+    before = deal
+    match step {
+      :go_to(next) => {
+        notes = notes.at_deal(next)
+        deal = next
+      }
+      :play_again if is_finished => {
+        notes = notes.dealt_again()
+        deal += 1
+      }
+      :measure if not is_finished => {
+        notes = Notes { ..notes, runs: notes.runs + ["in {deal}"], hinted_at: notes.hints() }
+        taken.get_or_insert(deal, 0) += 1
+      }
+      :ask_for_hint if not is_finished => {
+        notes = notes.counting_hint()
+        _ = hinted.add(deal)
+      }
+      :finish => {
+        notes = Notes { ..notes, moved: 0, hinted_at: notes.hints() }
+        is_finished = true
+      }
+      else => {}
+    }
+
+    if deal != before and is_finished {
+      taken[before] = 0
+      is_finished = false
+    }
+
+    notes = json.decode<Notes>(json.encode(notes))
+    expect notes.deal == deal and (notes.moved is not none) == is_finished
+    expect notes.runs == List.filled_by(taken.get(deal) else 0, _ => "in {deal}")
+    expect notes.is_unaided() == not hinted.has(deal)
+  }
+}
+
+test "a game whose hints weren't counted still can't be unaided after it has been set aside" {
+  begun = Notes { house: :cottage, runs: ["Hall, west to east"] }
+  back = json.decode<Notes>(json.encode(begun.at_deal(7))).at_deal(1)
+  expect back == begun and back.hints() is none
+}
+
+test "nothing is set aside for a deal that wasn't begun, or was finished with no hints" {
+  notes = Notes { house: :cottage }.recording(finished(["Hall, west to east"], 0))
+  expect notes.dealt_again().at_deal(7).set_aside.is_empty()
+}
+
+test "the deal after the last is the first" {
+  expect Notes { house: :cottage, deal: 4_294_967_295 }.dealt_again().deal == 0
+}
