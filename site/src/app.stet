@@ -1,9 +1,9 @@
 import icons { Icon }
 import widgets/dialog
 import ./album { Album }
+import ./banners { Banners }
 import ./choosing
 import ./ending { Discovery }
-import ./fresh_start { FreshStart }
 import ./help { Help }
 import ./notebook { Notebook }
 import ./rules/builder
@@ -42,7 +42,7 @@ view Page() {
         <Icon name={icons.house}/><span>"Houses"</span>
       </button>
     </header>
-    if visit.shows_fresh_start { <FreshStart/> }
+    <Banners/>
     <main>
       <section class="drawing-board" aria-label="Sketch">
         <header><h2>{visit.house.title}</h2><TapeGauge/></header>

@@ -34,6 +34,11 @@ pub fn move_wardrobe(tab: BrowserTab, room: Str) {
   wait(2s)
 }
 
+pub fn enter(tab: BrowserTab, title: Str) {
+  tab.click("Houses")
+  tab.click(css(".house b", text: title))
+}
+
 pub fn prove_nursery(tab: BrowserTab) {
   measure(tab, "Hall", "Hall, west to east")
   measure(tab, "Nursery", "Bedroom to Nursery")

@@ -4,6 +4,7 @@ import ./drawing/layout { Layout }
 import ./rules/diary { Diary, Notes }
 import ./rules/game { Game }
 import ./rules/houses { House }
+import ./rules/link { Link }
 import ./rules/report { report_on }
 import ./rules/tape { Run }
 
@@ -13,8 +14,11 @@ pub live diary = @saved.value
 // Only a page that opens on an unreadable save starts afresh. One that's open keeps what it had.
 pub var shows_fresh_start = @saved.is_unreadable
 
+// What a link saved as the page opened. The player hadn't had time to read the notice then.
+var saved_by_link: Diary? = none
+
 task drop_notice_once_saved {
-  run while not @saved.is_unreadable
+  run while not @saved.is_unreadable and @saved_by_link != @diary
 
   dismiss_notice()
 }
@@ -30,6 +34,13 @@ pub live game = saved_game()
 // The deal whose wardrobe the player is looking behind. Another tab may start the next meanwhile.
 var looked_into: u32? = none
 pub live is_looking = @looked_into == @deal
+
+// A link may bring that deal back, as a new game.
+task drop_stale_look {
+  restart on @deal
+
+  stop_looking()
+}
 
 // When they've had their look, the page shows the real plan in place of the sketch.
 pub live real = if @is_looking { none } else { @game.revealed() }
@@ -68,6 +79,12 @@ pub fn enter(next: House) {
   @house = next
   @looked_into = none
   @saved.change(it => it.last_house = next)
+}
+
+pub fn follow(link: Link) {
+  @saved.change(it => it.follow(link))
+  @saved_by_link = @diary
+  @house = link.house
 }
 
 // Returns false if another tab has played on and this one hadn't heard. It then shows that game.

@@ -36,9 +36,12 @@ body {
   }
 }
 
-.desk:has(> .fresh-start) { grid-template-rows: auto auto minmax(0, 1fr) }
+.desk:has(.banner) { grid-template-rows: auto auto minmax(0, 1fr) }
 
-.fresh-start {
+.banners { display: grid; gap: 0.25rem }
+.banners:not(:has(.banner)) { display: none }
+
+.banner {
   display: flex;
   align-items: center;
   justify-content: space-between;

@@ -3,6 +3,7 @@
 import json { Json }
 import ./game { Game, Outcome }
 import ./houses { House }
+import ./link { Link }
 import ./sketch { Sketch }
 import ./tape { all_runs }
 
@@ -48,6 +49,18 @@ pub fn Diary.write(edit self, notes: Notes, seen: Notes) -> Bool {
   @pages.retain(other => other.house != notes.house)
   @pages.push(notes)
   true
+}
+
+pub fn Diary.follow(edit self, link: Link) {
+  claim @last_house == link.house and @notes(link.house).deal == link.deal
+  claim @notes(link.house) == (old self).notes(link.house).at_deal(link.deal)
+  claim every house: House {
+    house == link.house or @notes(house) == (old self).notes(house)
+  }
+
+  seen = @notes(link.house)
+  _ = @write(seen.at_deal(link.deal), seen)
+  @last_house = link.house
 }
 
 // It's none for a game that was begun by a version of the page that didn't count hints.

@@ -1,0 +1,201 @@
+// Opening a link.
+import test_tabs { BrowserTab, css, open_blank_tab, open_tab, role, wait }
+import ./steps { cottage_records, enter, measure, move_wardrobe, prove_nursery }
+
+with test_tabs
+
+const bad_link = "That link doesn’t lead to a house"
+const fresh_start = "Your saved games couldn’t be read, so the page has started afresh."
+
+fn lengths(tab: BrowserTab) -> List<Text> { tab.texts(css(".measurements b")) }
+
+fn expect_game(tab: BrowserTab, title: Str, left: Int) {
+  expect tab.texts(css("h2")) == [title] and tab.is_visible("{left} measurements left")
+}
+
+test "a link opens an ordinary game, whatever else is in the address" {
+  set_time_limit(120s)
+  tab = open_tab(each("/?house=farm&deal=41", "/?deal=41&from=mail&house=farm&deal=2#top"))
+  expect_game(tab, "Tallow Farm", 6)
+  expect tab.count(role(:alert)) == 0 and tab.address() == "/"
+  measure(tab, "Apple Store", "Apple Store, north to south")
+  measure(tab, "Nursery", "Nursery, north to south")
+  expect lengths(tab) == ["25 ft", "15 ft"]
+  move_wardrobe(tab, "Nursery")
+  expect tab.is_visible("Found, and proved")
+  tab.click("Houses")
+  expect tab.texts(css(".house[aria-current] :is(b, small, .unaided)"))
+    == ["Tallow Farm", "Proved with 2 of 6", "Unaided with 2"]
+}
+
+test "a link keeps the house's records, Play again goes on from it, and it acts once" {
+  set_time_limit(120s)
+  tab = open_tab("/")
+  prove_nursery(tab)
+  expect lengths(tab) == ["46 ft", "37 ft"]
+  move_wardrobe(tab, "Nursery")
+  tab.visit("/?house=cottage&deal=7")
+  expect_game(tab, "Wren Cottage", 5)
+  measure(tab, "Hall", "Hall, west to east")
+  expect lengths(tab) == ["42 ft"]
+  expect cottage_records(tab) == ["Proved with 2 of 5", "Unaided with 2"]
+  move_wardrobe(tab, "Parlor")
+  tab.click("Play again")
+  measure(tab, "Hall", "Hall, west to east")
+  tab.reload()
+  expect_game(tab, "Wren Cottage", 4)
+  expect lengths(tab) == ["45 ft"]
+}
+
+test "a link to the last deal of one house leaves the others their games" {
+  set_time_limit(120s)
+  tab = open_tab("/")
+  measure(tab, "Hall", "Hall, west to east")
+  tab.visit("/?house=manor&deal=4294967295")
+  tab.reload()
+  expect_game(tab, "Great Wyvern", 10)
+  measure(tab, "Gallery", "Gallery, north to south")
+  expect lengths(tab) == ["14 ft"]
+  enter(tab, "Wren Cottage")
+  for _ in 0..2 {
+    expect_game(tab, "Wren Cottage", 4)
+    expect lengths(tab) == ["46 ft"]
+    tab.reload()
+  }
+}
+
+test "a link with a part that's missing or wrong gets a notice, and leaves the save alone" {
+  set_time_limit(120s)
+  query = each(
+    "house=castle&deal=3",
+    "house=farm",
+    "deal=3",
+    "house=farm&deal=",
+    "house=farm&deal=-1",
+    "house=farm&deal=2.5",
+    "house=farm&deal=4294967296",
+    "house=farm&deal=%2B3",
+    "house=%FF&deal=%",
+    "house",
+    "from=mail",
+  )
+  tab = open_tab("/")
+  measure(tab, "Hall", "Hall, west to east")
+  saved = tab.stored(:local, "missing-room")
+  tab.visit("/?{query}")
+  expect_game(tab, "Wren Cottage", 4)
+  expect tab.is_visible(bad_link) == (query != "from=mail")
+  expect tab.stored(:local, "missing-room") == saved
+}
+
+test "a bad link's notice stays through play until it's dismissed" {
+  tab = open_tab("/?house=farm")
+  expect tab.stored_keys(:local).is_empty()
+  measure(tab, "Hall", "Hall, west to east")
+  wait(1m)
+  expect tab.has_text(role(:alert), bad_link)
+  tab.click("Dismiss")
+  expect not tab.is_visible(bad_link)
+  tab.reload()
+  expect not tab.is_visible(bad_link)
+}
+
+test "a link to the deal that a house is on gives no tape back, and no second wardrobe" {
+  set_time_limit(120s)
+  tab = open_tab("/")
+  measure(tab, "Hall", "Hall, west to east")
+  enter(tab, "Tallow Farm")
+  tab.visit("/?house=cottage&deal=1")
+  expect_game(tab, "Wren Cottage", 4)
+  move_wardrobe(tab, "Parlor")
+  tab.visit("/?house=cottage&deal=1")
+  expect tab.is_visible("The wrong wardrobe")
+}
+
+test "a game that a link set aside goes on where it left off, by its link or by Play again" {
+  set_time_limit(120s)
+  tab = open_tab("/")
+  measure(tab, "Hall", "Hall, west to east")
+  tab.visit("/?house=cottage&deal=0")
+  expect_game(tab, "Wren Cottage", 5)
+  move_wardrobe(tab, "Parlor")
+  if each(true, false) { tab.visit("/?house=cottage&deal=1") } else { tab.click("Play again") }
+  expect_game(tab, "Wren Cottage", 4)
+  expect lengths(tab) == ["46 ft"]
+}
+
+type Detour = same_deal | other_deal | ending
+
+test "no link makes a deal unaided once it has had a hint, and none spoils one that hasn't" {
+  set_time_limit(120s)
+  (detour, is_hinted) = (each(Detour.all), each(true, false))
+  tab = open_tab("/")
+  if is_hinted { tab.click("Give me a hint") }
+  match detour {
+    :same_deal => {}
+    :other_deal => tab.visit("/?house=cottage&deal=7")
+    :ending => {
+      move_wardrobe(tab, "Parlor")
+      tab.click("Play again")
+    }
+  }
+
+  tab.visit("/?house=cottage&deal=1")
+  prove_nursery(tab)
+  move_wardrobe(tab, "Nursery")
+  expect tab.texts(css(".hint-count")) == [if is_hinted { "1 hint" } else { "No hints" }]
+  expect cottage_records(tab).has("Unaided with 2") == not is_hinted
+}
+
+test "a link in one tab moves another on, and that one's open question moves no wardrobe" {
+  other = open_tab("/")
+  other.click("Move the Nursery wardrobe")
+  one = open_tab("/?house=cottage&deal=7")
+  other.click("Move it")
+  measure(other, "Hall", "Hall, west to east")
+  for tab in [one, other] { expect lengths(tab) == ["42 ft"] }
+}
+
+test "a look behind a wardrobe doesn't come back when a link has its deal played again" {
+  other = open_tab("/")
+  other.click("Move the Parlor wardrobe")
+  other.click("Move it")
+  one = open_tab("/?house=cottage&deal=7")
+  one.visit("/?house=cottage&deal=1")
+  move_wardrobe(one, "Parlor")
+  expect other.count(css("dialog[open]")) == 0 and other.is_visible("The wrong wardrobe")
+}
+
+test "a link opens its deal when nothing can be saved" {
+  tab = open_blank_tab()
+  tab.set_storage_full(true)
+  tab.visit("/?house=cottage&deal=7")
+  measure(tab, "Hall", "Hall, west to east")
+  expect lengths(tab) == ["42 ft"]
+}
+
+fn open_on_unreadable_save(address: Str) -> BrowserTab {
+  tab = open_blank_tab()
+  tab.store(:local, "missing-room", "\{")
+  tab.visit(address)
+  tab
+}
+
+test "a link doesn't hide that the save couldn't be read" {
+  tab = open_on_unreadable_save("/?house=cottage&deal=7")
+  wait(1s)
+  expect tab.is_visible(fresh_start)
+  measure(tab, "Hall", "Hall, west to east")
+  expect lengths(tab) == ["42 ft"] and not tab.is_visible(fresh_start)
+}
+
+test "a bad link and an unreadable save each get a notice, which covers nothing on a phone" {
+  set_time_limit(120s)
+  tab = open_on_unreadable_save("/?deal=7")
+  tab.resize(360, 640)
+  expect tab.texts(role(:alert)) == [fresh_start, bad_link]
+  expect tab.stored(:local, "missing-room") == "\{"
+  [first, second] = tab.bounding_boxes(role(:alert)) else panic("there are two notices")
+  expect not first.overlaps(second) and not second.overlaps(tab.bounding_box(css("main")))
+  expect not tab.overflows_horizontally(css("html"))
+}

@@ -1,0 +1,13 @@
+// A link to one deal of one house. It holds nothing else, so it can tell nothing else.
+import ./houses { House }
+
+pub data Link { house: House, deal: u32 }
+
+// Reads a link from the two parts of an address's query. Returns none if either is wrong.
+pub fn Link.read(house: Str, deal: Str) -> Link? {
+  claim every link: Link {
+    (result == link) == (house == link.house.name and deal.parse_digits(10) == Int(link.deal))
+  }
+
+  Link { house: try House.from_name(house), deal: try u32.of(try deal.parse_digits(10)) }
+}
