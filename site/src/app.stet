@@ -1,10 +1,12 @@
 import icons { Icon }
 import widgets/dialog
+import widgets/toasts
 import ./album { Album }
 import ./banners { Banners }
 import ./choosing
 import ./ending { Discovery }
 import ./help { Help }
+import ./links
 import ./notebook { Notebook }
 import ./rules/builder
 import ./rules/game { Game }
@@ -35,6 +37,9 @@ view Page() {
   <div class="desk light" on.keydown.escape={choosing.clear()}>
     <header class="masthead">
       <h1>"The Room That’s " <span class="missing">"Missing"</span></h1>
+      <button aria-label="Copy link" on.click={links.copy_link()}>
+        <Icon name={icons.link}/><span>"Copy link"</span>
+      </button>
       <button aria-label="How to play" on.click={help.open(:steps)}>
         <Icon name={icons.book_open}/><span>"How to play"</span>
       </button>
@@ -54,5 +59,6 @@ view Page() {
     if @shows_album { <Album on.close={@shows_album = false}/> }
     if help.opened_at is not none { <Help/> }
     <dialog.ConfirmDialog/>
+    <toasts.ToastList/>
   </div>
 }

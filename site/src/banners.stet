@@ -1,4 +1,5 @@
 // The notices above the game, which stay until they're dismissed.
+import browser
 import icons { Icon }
 import ./links
 import ./visit
@@ -15,7 +16,20 @@ pub view Banners() {
         <p>"That link doesn’t lead to a house"</p>
       </Banner>
     }
+    if links.uncopied is some(address) {
+      <Banner on.dismiss={links.dismiss_uncopied()}><LinkField address={address}/></Banner>
+    }
   </div>
+}
+
+// It takes the focus with all of its text selected, ready to be copied.
+view LinkField(address: Str) {
+  fn select_all() { document.active_element?.as<HTMLTextAreaElement>()?.select() }
+
+  <label>
+    "Copy this link by hand"
+    <textarea readonly autofocus rows="1" value={address} on.focus={select_all()}></textarea>
+  </label>
 }
 
 view Banner(children: view(), on.dismiss) {

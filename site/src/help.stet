@@ -35,7 +35,7 @@ pub view Help() {
       </li>
       <li>
         <b>"Move one wardrobe. "</b>
-        "Just one of them hides {room_takes} ft or more. There’s enough tape to be sure which, if you spend it well. Hints cost no tape, but they’re counted, and a proof with no hints is unaided."
+        "Just one of them hides {room_takes} ft or more. There’s enough tape to be sure which, if you spend it well. Hints cost no tape, but they’re counted, and a proof with no hints is unaided. “Copy link” lets a friend try the very same plan."
       </li>
     </ol>
     <NotebookRules/>

@@ -104,3 +104,7 @@ test "the help mentions Why? and unaided proofs" {
   help = read_help(open_tab("/"))
   expect help.contains("Press “Why?”") and help.contains("a proof with no hints is unaided")
 }
+
+test "the help mentions links" {
+  expect read_help(open_tab("/")).contains("“Copy link” lets a friend try the very same plan.")
+}

@@ -1,5 +1,7 @@
-// Following the link that the page was opened by.
+// Following the link that the page was opened by, and copying one to the deal that's on the screen.
+import browser
 import router
+import widgets/toasts
 import ./rules/link { Link }
 import ./visit
 
@@ -18,3 +20,28 @@ task follow_link {
 }
 
 pub fn dismiss_bad_link() { @shows_bad_link = false }
+
+// The link that the browser wouldn't copy.
+pub var uncopied: Text? = none
+
+task drop_stale_link {
+  restart on visit.house, visit.deal
+
+  copy_link.stop()
+  dismiss_uncopied()
+}
+
+pub action copy_link() {
+  restart if running
+
+  dismiss_uncopied()
+  page = window.location.origin + window.location.pathname
+  address = Link { house: visit.house, deal: visit.deal }.address(page)
+  if await Clipboard.write(address) {
+    toasts.show("Link copied", kind: :success, duration: 3s)
+  } else {
+    @uncopied = address
+  }
+}
+
+pub fn dismiss_uncopied() { @uncopied = none }

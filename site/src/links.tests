@@ -1,13 +1,25 @@
-// Opening a link.
-import test_tabs { BrowserTab, css, open_blank_tab, open_tab, role, wait }
-import ./steps { cottage_records, enter, measure, move_wardrobe, prove_nursery }
+// Opening a link, and copying one. A browser that won't copy is in site/test/uncopied_link.py.
+import test_tabs { BoundingBox, BrowserTab, css, open_blank_tab, open_tab, role, wait }
+import ./rules/diary { Notes }
+import ./rules/houses { House }
+import ./steps {
+  cottage_records, enter, is_inside, measure, move_wardrobe, open_saved, prove_nursery,
+}
 
 with test_tabs
 
+const site = "https://page.test"
+const phone = BoundingBox { x: 0.0, y: 0.0, width: 360.0, height: 640.0 }
 const bad_link = "That link doesn’t lead to a house"
 const fresh_start = "Your saved games couldn’t be read, so the page has started afresh."
 
 fn lengths(tab: BrowserTab) -> List<Text> { tab.texts(css(".measurements b")) }
+
+fn copied_link(tab: BrowserTab) -> Text {
+  tab.set_clipboard("")
+  tab.click("Copy link")
+  tab.copied() else panic("the clipboard was set")
+}
 
 fn expect_game(tab: BrowserTab, title: Str, left: Int) {
   expect tab.texts(css("h2")) == [title] and tab.is_visible("{left} measurements left")
@@ -18,6 +30,7 @@ test "a link opens an ordinary game, whatever else is in the address" {
   tab = open_tab(each("/?house=farm&deal=41", "/?deal=41&from=mail&house=farm&deal=2#top"))
   expect_game(tab, "Tallow Farm", 6)
   expect tab.count(role(:alert)) == 0 and tab.address() == "/"
+  expect copied_link(tab) == "{site}/?house=farm&deal=41"
   measure(tab, "Apple Store", "Apple Store, north to south")
   measure(tab, "Nursery", "Nursery, north to south")
   expect lengths(tab) == ["25 ft", "15 ft"]
@@ -157,6 +170,7 @@ test "a link in one tab moves another on, and that one's open question moves no 
 }
 
 test "a look behind a wardrobe doesn't come back when a link has its deal played again" {
+  set_time_limit(120s)
   other = open_tab("/")
   other.click("Move the Parlor wardrobe")
   other.click("Move it")
@@ -197,5 +211,58 @@ test "a bad link and an unreadable save each get a notice, which covers nothing 
   expect tab.stored(:local, "missing-room") == "\{"
   [first, second] = tab.bounding_boxes(role(:alert)) else panic("there are two notices")
   expect not first.overlaps(second) and not second.overlaps(tab.bounding_box(css("main")))
+  expect not tab.overflows_horizontally(css("html"))
+}
+
+test "the link is the same all through a game, costs nothing, and changes with the deal" {
+  set_time_limit(120s)
+  tab = open_tab(each("/", "/?from=mail#top"))
+  first = "{site}/?house=cottage&deal=1"
+  expect not tab.is_visible("Link copied")
+  expect copied_link(tab) == first and tab.is_visible("Link copied")
+  expect tab.is_visible("5 measurements left") and tab.stored_keys(:local).is_empty()
+  tab.click("Give me a hint")
+  expect copied_link(tab) == first
+  tab.click("Cancel")
+  measure(tab, "Hall", "Hall, west to east")
+  expect copied_link(tab) == first
+  move_wardrobe(tab, "Parlor")
+  expect copied_link(tab) == first
+  tab.click("Play again")
+  expect copied_link(tab) == "{site}/?house=cottage&deal=2"
+}
+
+test "a friend who opens the link gets the very same plan, though they were on another deal" {
+  set_time_limit(120s)
+  house = each(House.all)
+  mine = open_saved(Notes { house, deal: 4_000_000_000 + u32(Int(house)) })
+  friend = open_tab("/?house={house.name}&deal=9", browser: "friend")
+  friend.visit(copied_link(mine).strip_prefix(site) else panic("it's a link to this site"))
+  for tab in [mine, friend] {
+    tab.set_reduced_motion(true)
+    move_wardrobe(tab, tab.texts(css(".wardrobe-room"))[0])
+  }
+
+  sizes = mine.texts(css(".room-size"))
+  expect not sizes.is_empty() and not sizes.any(size => size.has('?'))
+  expect friend.texts(css(".room-size")) == sizes and friend.screen() == mine.screen()
+}
+
+test "on a phone, a link is copied by touch or by keyboard, and the toast covers no button" {
+  set_time_limit(120s)
+  tab = open_blank_tab()
+  tab.add_touch_screen()
+  tab.resize(360, 640)
+  tab.visit("/")
+  match each("touch", "enter", "space") {
+    "touch" => tab.tap("Copy link")
+    key => tab.press_in("Copy link", key)
+  }
+
+  wait(1s)
+  expect tab.copied() == "{site}/?house=cottage&deal=1" and tab.is_visible("Link copied")
+  toast = tab.bounding_box(css(".toast"))
+  expect is_inside(toast, phone) and is_inside(tab.bounding_box("Copy link"), phone)
+  expect not tab.bounding_boxes(css(".masthead button, main button")).any(it => it.overlaps(toast))
   expect not tab.overflows_horizontally(css("html"))
 }

@@ -49,7 +49,12 @@ body {
 
   p { margin: 0; line-height: 1.25 }
   button { flex: none }
+  label { flex: 1; min-width: 0; gap: 0.15rem; margin: 0 0 0.25rem }
+  textarea { min-height: 0; resize: none; word-break: break-all }
 }
+
+/* A toast goes over the masthead, where it covers no button. */
+.toasts { --toasts-inset: 0 auto auto min(50% - 6rem, 100% - 37rem); width: 12rem }
 
 main {
   display: grid;
@@ -97,6 +102,9 @@ main {
 @media (max-width: 56rem) {
   .desk { height: auto; padding: 0.5rem }
   .masthead h1 { font-size: 1.15rem }
+  .toasts { --toasts-inset: 0 auto auto 0.5rem }
+  .masthead { gap: 0.3rem }
+  .masthead button { flex: none; width: 2.5rem; padding: 0 }
   .masthead button span { display: none }
   main { grid-template: auto / minmax(0, 1fr); gap: 0.5rem }
   .drawing-board > header { padding: 0.6rem 0.75rem 0 }

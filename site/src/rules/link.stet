@@ -3,6 +3,9 @@ import ./houses { House }
 
 pub data Link { house: House, deal: u32 }
 
+// `page` is the page's own address, with no query or fragment.
+pub fn Link.address(self, page: Str) -> Text { "{page}?house={@house.name}&deal={@deal}" }
+
 // Reads a link from the two parts of an address's query. Returns none if either is wrong.
 pub fn Link.read(house: Str, deal: Str) -> Link? {
   claim every link: Link {
