@@ -11,6 +11,7 @@ import ./notebook { Notebook }
 import ./rules/builder
 import ./rules/game { Game }
 import ./rules/houses { House }
+import ./rules/link { Link }
 import ./rules/report
 import ./rules/surveyor
 import ./sheet { Sheet, TapeGauge }
@@ -30,6 +31,9 @@ claim before visit.move_wardrobe(gap) { choosing.ask_about(gap) returned true }
 // A hint is counted before it's shown, and nothing else asks the surveyor during a game.
 claim before choosing.show_hint(_) { visit.count_hint() returned true }
 claim never uses surveyor.advise except [choosing.ask_for_hint, House.deal, report.report_on]
+
+// Nothing is ever copied but a link, which has just a house and a deal.
+claim before Clipboard.write(text) { Link.address returned text }
 
 view Page() {
   var shows_album = false

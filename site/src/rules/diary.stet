@@ -221,6 +221,15 @@ pub proof fn detour_loses_nothing(notes: Notes, detour: u32, deal: u32) {
   claim if direct.hints() is some(hints) { roundabout.hints() == some(hints) }
 }
 
+// Nor does any move or hint that's made on the way.
+pub proof fn play_leaves_other_deals(notes: Notes, played: Game, deal: u32) {
+  require deal != notes.deal
+  claim every later in [notes.recording(played), notes.counting_hint()] {
+    later.at_deal(deal).runs == notes.at_deal(deal).runs
+      and later.at_deal(deal).hints() == notes.at_deal(deal).hints()
+  }
+}
+
 pub fn Notes.dealt_again(self) -> Notes {
   // The plan that has just been seen isn't dealt again, and the album loses nothing.
   claim identical(result, @at_deal(@deal +% 1))
