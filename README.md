@@ -2,20 +2,21 @@
 
 A puzzle in HTML and SVG. Measure an old house from the inside with a limited tape, and find the secret room where the dimensions refuse to add up.
 
-Pick a room on the family's sketch, and pull the tape along a wall or through lined-up doorways. The sketch stretches to fit. When two routes between the same walls disagree, it opens a void, and the notebook shows the sum. A chimney or a cupboard explains 3 to 5 ft, and a room takes 9 or more. "Why?" shows the measurements behind any of the notebook's verdicts. Then move one wardrobe, see what's behind it, and read the report on your game. There are eight houses, and playing one again hides its room in a new plan. It works by mouse, touch or keyboard, and keeps your progress in the browser.
+Pick a room on the family's sketch, and pull the tape along a wall or through lined-up doorways. The sketch stretches to fit. When two routes between the same walls disagree, it opens a void, and the notebook shows the sum. A chimney or a cupboard explains 3 to 5 ft, and a room takes 9 or more. "Why?" shows the measurements behind any of the notebook's verdicts. Then move one wardrobe, see what's behind it, and read the report on your game. There are eight houses, and playing one again hides its room in a new plan. "Copy link" sends a friend to the very same one. It works by mouse, touch or keyboard, and keeps your progress in the browser.
 
 It's written in Stet, whose pages are experimental. It has only been tried in Chromium.
 
     stet run --watch       # serves it, with Node 22.15 or later
     stet prove             # proves the claims
     stet test              # runs the tests, some of them in Chromium
-    stet test --scripts    # also runs the two scripts in site/test, with Python 3.10 or later
+    stet test --scripts    # also runs the three scripts in site/test, with Python 3.10 or later
     slow/two_plans.sh      # runs two_plans.py with a full play of the four larger houses too
 
 ## Open questions
 
 - **Should a deal that has been finished set records when it's played again?** A link can lead back to one, after the house has gone on to another deal. For now that's an ordinary new game, though the player has seen its plan. It does keep the hints that were shown in that deal, unless the house left the deal before the page had links.
 - **Should "Houses" list the games that a link has set aside?** For now one comes back only by its own link, or when "Play again" reaches its deal.
+- **Does the allowance for an old tab cover the version just before links?** A tab that still runs it drops the games and hints that were set aside, when it saves. Those deals then start afresh.
 
 ## The rules it keeps
 
@@ -37,7 +38,7 @@ The owner allows these:
 - Two saves in the same moment may keep just one move, since a browser has no lock on its storage.
 - Hints needn't rescue wasted tape.
 - A hint is given even while the browser can't save, and is counted for as long as the page keeps its unsaved game. A reload then loses the hint along with any unsaved moves, so what's left of that game could be called unaided.
-- A tab that still runs an old version can wipe a hint by saving over it, and that game could then be called unaided. The version without counts does so to a hint before the first measurement.
+- A tab that still runs the version without counts can save over a hint that came before the first measurement, so that game could be called unaided too.
 
 ### Showing the working
 
@@ -48,9 +49,9 @@ The owner allows these:
 
 ### Links
 
-- **"Copy link"** is there during a game and after it, and costs no tape. It copies the page's address, with `?house=cottage&deal=7` for the house and deal on the screen in place of any query or fragment, and says "Link copied". If the browser won't copy, the page shows the link instead, until that's dismissed or the house or deal changes.
+- **"Copy link"** is there during a game and after it, and costs no tape. It copies the page's address, with `?house=cottage&deal=7` for the house and deal on the screen in place of any query or fragment, and says "Link copied". If the browser won't copy, the page shows the link instead, until that's dismissed or the house or deal changes. That's the only time that a deal's number is on the page.
 - **A link goes straight to its house and deal,** as an ordinary game. The houses are `cottage`, `farm`, `inn`, `rectory`, `villa`, `grange`, `hall` and `manor`, and a deal is digits alone, from 0 to 4294967295. If a part is given twice, the first counts, and anything else in the address is ignored. The house keeps its records, and the other houses keep their games.
-- **A link loses no game that's under way, and no hint.** If the house is on that deal already, its game stays as it is, finished or not. Otherwise an unfinished game is set aside, and goes on where it left off when a link or "Play again" comes to its deal. A finished one starts with a fresh tape then, but its hints still count. A tab that still runs a version without links drops what was set aside when it saves.
+- **A link loses no game that's under way, and no hint.** If the house is on that deal already, its game stays as it is, finished or not. Otherwise an unfinished game is set aside, and goes on where it left off when a link or "Play again" comes to its deal. A finished one starts with a fresh tape then, but its hints still count, and one that's asked for after as many measurements as before is the same hint.
 - **A link acts once.** It's taken out of the address, so a reload opens whatever was last played.
 - **A link with a part that's missing or wrong** saves nothing. The page opens as it would without it, and says "That link doesn't lead to a house" until that's dismissed or the page is reloaded.
 
@@ -70,13 +71,16 @@ A house is *possible* if it gives the readings so far and is as the help describ
 - **What the report marks as a proof is one.** Each of its lengths is real, and is one of the player's or a further run. No possible house that gives them has the room elsewhere, and without any one of them, one does. There's a report just when a wardrobe has been moved. Which proof is picked, where there are several, is only tested.
 - **The further runs settle the game, with none to spare.** Their lengths are real. There are none if there was no doubt, one if one would do, and two if two would.
 - **The measurements that "Why?" picks are the player's own, and alone give the very same line.** That they're the ones left by going from last to first is only tested.
-- **A counted hint stays counted until the next deal.** Asking again before the next measurement adds nothing. The unaided record is the fewest measurements in a proved game that's known to have no hints, and a new deal keeps it. Telling an old save that had begun from one that hadn't is only tested.
+- **A counted hint stays counted,** even if the house goes to another deal and comes back. Asking again before the next measurement adds nothing. The unaided record is the fewest measurements in a proved game that's known to have no hints, and a new deal keeps it. Telling an old save that had begun from one that hadn't is only tested.
+- **A link is the page's address, a house and a deal, and nothing more.** Its two parts read back as the same house and deal, and nothing is read as a link but a house's name and digits up to 4294967295. Taking the page's address from the browser, and finding the two parts in it, are only tested.
+- **Following a link goes to its house and deal, and loses no game that's under way.** The house keeps its records, and the other houses keep their games. If the house is on that deal already, its game isn't changed. An unfinished game comes back with the same measurements and hints, whatever is played meanwhile.
 
 Claims in `app.stet` cover the whole page, and rest on Stet's experimental model of pages.
 
 - **No view can peek by measuring or revealing on a copy of the game,** by calling the builder, or by dealing another game to compare with this one. Only dealing the saved deal, replaying the saved moves and the player's own two moves may do those. That those two do nothing with the copy but save it is only tested.
 - **The page moves a wardrobe only after it has asked about that one, and the player has said yes.** That the question names that wardrobe, and that it's then the one that's saved and drawn as moved, is only tested. That test covers every wardrobe of every house, as a suspect, ruled out and certain.
 - **The step that shows a hint comes only after the step that counts it has succeeded.** Only the hint button, dealing and the report ask for the surveyor's advice. That the button shows it in no other way, and that the count reaches the browser's storage, is only tested.
+- **The page copies nothing but a link.** That it's for the house and deal on the screen is only tested.
 
 ### Checked on every deal
 
@@ -97,8 +101,9 @@ A plan that fails the first check is a panic, and one that fails the second is t
 - The report takes under two seconds in four of Great Wyvern's deals, three of them among the slowest found. Those take about half a second on a desktop.
 - While there's doubt there's a hint, and it's never for a length that's known. It says so when there's too little tape to finish its sum.
 - Saving, reloading, and two tabs at once. If a tab has missed another's moves or hints, its next move or hint is dropped, and it shows the newer game. A hint or a choice that another tab has overtaken is put away.
-- A page that opens on a save that it can't read starts afresh, and says so until that's dismissed or something has been saved, which may be a move, a hint or a change of house. A page that's already open keeps its games, and saves them again with its next move.
-- Each deal keeps its plan. A saved game is only a deal's number and its moves, so a change to the maps, the builder, the deductions or the hints could change a player's readings. `deals.tests` pins the first hundred deals of every house, four others, and Ravensmoor Hall's eight.
+- A page that opens on a save that it can't read starts afresh, and says so until that's dismissed or something has been saved, which may be a move, a hint or a change of house. What a link saves as the page opens doesn't count. A page that's already open keeps its games, and saves them again with its next move.
+- A friend who opens a copied link gets the same real plan, in every house. A link acts once, and a wrong one saves nothing. The link is shown and selected at 360 x 640 if the browser refuses to copy, or has no clipboard.
+- Each deal keeps its plan. A saved game is only a deal's number and its moves, so a change to the maps, the builder, the deductions or the hints could change a player's readings, or where a link leads. `deals.tests` pins the first hundred deals of every house, four others, and Ravensmoor Hall's eight.
 
 ## Choices
 
@@ -107,6 +112,6 @@ A plan that fails the first check is a panic, and one that fails the second is t
 
 ## The code
 
-In `site/src`, `rules/` has no vars or views. Start at `game.stet`. `bounds.stet` keeps the least and the most that each length could be, `findings.stet` deduces from that, with `slivers.stet` to rule out voids of 1 or 2 ft, and `fit.stet` picks the drawing. `report.stet` makes the report, with `further.stet` to search for further runs. The houses are maps in letters, in `maps.stet`. `drawing/` turns all that into SVG, `working.stet` picks the measurements for "Why?", `visit.stet` and `choosing.stet` hold the state, and the rest are the page's views and words.
+In `site/src`, `rules/` has no vars or views. Start at `game.stet`. `bounds.stet` keeps the least and the most that each length could be, `findings.stet` deduces from that, with `slivers.stet` to rule out voids of 1 or 2 ft, and `fit.stet` picks the drawing. `report.stet` makes the report, with `further.stet` to search for further runs. The houses are maps in letters, in `maps.stet`. `drawing/` turns all that into SVG, `working.stet` picks the measurements for "Why?", `visit.stet` and `choosing.stet` hold the state, `links.stet` follows and copies links, and the rest are the page's views and words.
 
-The page uses Stet's look, icons, dialogs and zoomable frame. It leaves out `data_table`, since the notebook has only short lists with nothing to sort or filter. It leaves out toasts and tooltips, since findings should stay in the notebook and be readable by touch, and since a toast for an unreadable save would cover the notebook's buttons on a phone. That notice is the look's `alert`. "Why?" opens in the notebook and not in a popover or a dialog, which would cover the lit tapes on a phone. It leaves out `shortcuts`, since the only one is Escape.
+The page uses Stet's look, icons, dialogs and zoomable frame, and a toast for "Link copied". It leaves out `data_table`, since the notebook has only short lists with nothing to sort or filter. It leaves out tooltips, since findings should stay in the notebook and be readable by touch. The notices for an unreadable save, a wrong link and a link to copy by hand are the look's `alert`, since a toast that stayed would cover part of a phone's screen. "Why?" opens in the notebook and not in a popover or a dialog, which would cover the lit tapes on a phone. It leaves out `shortcuts`, since the only one is Escape.
