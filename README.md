@@ -57,7 +57,12 @@ The owner allows these:
 
 ### Proved
 
-These are proved of the code in `site/src/rules`, for every call that returns. They start from a house's sketch, which is its list of rooms, walls and doorways, and stop at the figures that the page is given. Reading a sketch from a map, and drawing the figures, are only tested.
+These are proved of the game's rules, which are in `site/src/rules` and `working.stet`. A proof says that an answer is right, and not that the code always gets to one. What's around the rules is only tested:
+
+- Turning a house's map into its sketch, which is its list of rooms, walls and doorways.
+- That the page calls on each rule when it should, and draws and words the answer rightly.
+- Keeping games, hints and records in the browser's storage, and getting them back. The gaps that the owner allows, above, still apply.
+- That a deal's number gives the same plan in a friend's browser, or in a later version. Links and saved games both rely on that.
 
 A house is *possible* if it gives the readings so far and is as the help describes. Counting from the middle of one wall to the middle of another, each room and any courtyard takes at least 9 ft each way, one wardrobe hides 9 ft or more, each other wardrobe hides nothing or 3 to 5 ft, and each chimney or cupboard takes 3 to 5 ft. Rooms that adjoin share 3 ft of wall, doorways line up with their middles at least 3 ft from the wall on each hand, and the house takes at most 500 ft each way. `is_possible` in `findings.stet` has the exact words. That the help says the same is only tested.
 
@@ -66,28 +71,28 @@ A house is *possible* if it gives the readings so far and is as the help describ
 - **The sketch never borrows from what's unknown.** Two houses with the same family sketch and the same readings get the same drawing and the same deductions, whatever their real plans are.
 - **The deductions rule out just what the readings do.** A wardrobe is a suspect if and only if it hides the room in some possible house, so the real room is never ruled out. Each range takes in every possible house, and each of its ends is met in one, so no wardrobe's range ends at 1 or 2 ft. A length that they call known is the real one.
 - **A guess is never called a proof.** The ending is "proved" just when the wardrobe is the right one and no possible house has the room elsewhere. Otherwise the right one is a hunch, and any other is a miss. The lengths that are then revealed are the real ones.
-- **The tape is limited,** and after one wardrobe has been moved, nothing more can be measured or moved.
-- **A saved game replays as the game that was recorded,** provided that its deal gives the same plan and no two runs share a title. Those two are only tested. Nothing that's saved can lengthen the tape. Saving one house leaves the others alone, and is refused if that house's notes have changed since they were read.
-- **What the report marks as a proof is one.** Each of its lengths is real, and is one of the player's or a further run. No possible house that gives them has the room elsewhere, and without any one of them, one does. There's a report just when a wardrobe has been moved. Which proof is picked, where there are several, is only tested.
-- **The further runs settle the game, with none to spare.** Their lengths are real. There are none if there was no doubt, one if one would do, and two if two would.
-- **The measurements that "Why?" picks are the player's own, and alone give the very same line.** That they're the ones left by going from last to first is only tested.
-- **A counted hint stays counted,** even if the house goes to another deal and comes back. Asking again before the next measurement adds nothing. The unaided record is the fewest measurements in a proved game that's known to have no hints, and a new deal keeps it. Telling an old save that had begun from one that hadn't is only tested.
-- **A link is the page's address, a house and a deal, and nothing more.** Its two parts read back as the same house and deal, and nothing is read as a link but a house's name and digits up to 4294967295. Taking the page's address from the browser, and finding the two parts in it, are only tested.
-- **Following a link goes to its house and deal, and loses no game that's under way.** The house keeps its records, and the other houses keep their games. If the house is on that deal already, its game isn't changed. An unfinished game comes back with the same measurements and hints, whatever is played meanwhile.
+- **A game's tape is limited,** and after one wardrobe has been moved, nothing more can be measured or moved in that game. A finished deal can come back as a new game, as "Links" says.
+- **A saved game replays as the game that was recorded,** provided that no two runs share a title, which is only tested. Nothing that's saved can lengthen the tape. Saving one house leaves the others alone, and is refused if what's saved for that house has changed meanwhile.
+- **What the report marks as a proof is one.** Each of its lengths is real, and is one of the player's or a further run. No possible house that gives them has the room elsewhere, and without any one of them, one does. There's a report just when a wardrobe has been moved. Which proof is picked, where there are several, is only tested. It needn't be the shortest, or fit in the tape.
+- **The further runs settle the game, with none to spare.** Their lengths are real. There are none if there was no doubt, one if one would do, and otherwise two if two would. If there are more, they needn't be the fewest.
+- **The measurements that "Why?" picks are the player's own, and alone give the very same line.** That it leaves out the ones that aren't needed is only tested.
+- **A counted hint stays counted,** even if the house goes to another deal and comes back. Asking again before the next measurement adds nothing. The unaided record is the fewest measurements in a proved game that's known to have no hints, and a new deal keeps it. Such a game may be a second try at a plan that has been seen. Spotting a game that was begun before hints were counted is only tested.
+- **A link adds only a house and a deal to the page's address.** Those two read back as the same house and deal, and nothing is accepted for them but a house's name and digits up to 4294967295. That the address itself tells nothing more, and finding the two parts in a link, are only tested.
+- **Following a link goes to its house and deal, and loses no game that's under way.** The house keeps its records, and the other houses keep their games. If the house is on that deal already, its game isn't changed. An unfinished game has the same measurements and hints when its deal comes back, whatever is played meanwhile. Which house a later reload opens isn't proved.
 
 Claims in `app.stet` cover the whole page, and rest on Stet's experimental model of pages.
 
-- **No view can peek by measuring or revealing on a copy of the game,** by calling the builder, or by dealing another game to compare with this one. Only dealing the saved deal, replaying the saved moves and the player's own two moves may do those. That those two do nothing with the copy but save it is only tested.
+- **Only four steps on the page can build a plan, measure it or move a wardrobe.** They are dealing the game, replaying the saved moves, and the player's own measuring and moving. So nothing else can peek by trying a move on a copy of the game, or by dealing it again. That those four give nothing away is only tested.
 - **The page moves a wardrobe only after it has asked about that one, and the player has said yes.** That the question names that wardrobe, and that it's then the one that's saved and drawn as moved, is only tested. That test covers every wardrobe of every house, as a suspect, ruled out and certain.
-- **The step that shows a hint comes only after the step that counts it has succeeded.** Only the hint button, dealing and the report ask for the surveyor's advice. That the button shows it in no other way, and that the count reaches the browser's storage, is only tested.
-- **The page copies nothing but a link.** That it's for the house and deal on the screen is only tested.
+- **The step that shows a hint comes only after the step that counts it.** Only the hint button, dealing and the report can work out a hint. That the button shows it in no other way, and that the count is really kept, are only tested.
+- **The page puts nothing but a link on the clipboard.** That it's for the house and deal on the screen is only tested, and so is the link that's shown for copying by hand.
 
 ### Checked on every deal
 
-A plan that fails the first check is a panic, and one that fails the second is thrown away. What's proved is that no game is dealt that breaks either. That a deal always finds such a plan is only tested.
+It's proved that no game is dealt that breaks either of these rules, because each plan is checked. One that breaks the first stops the deal with an error, and one that breaks the second is thrown away for another. That every deal finds a good plan is only tested.
 
-- **Exactly one void is large enough to be a room,** which is 8 ft each way, and it's behind a wardrobe. Every other void takes 3 to 5 ft. This counts the gaps that the sketch lists. A courtyard is outdoors, and isn't counted as a void.
-- **The tape is enough.** Following the hints from the start leaves only one place for the room, and they know only what the player knows. That the page gives the very hints that were checked is only tested. The report relies on this: it checks that its further runs settle the game, and would panic if even every run together didn't.
+- **Exactly one void is large enough to be a room,** which is at least 8 ft each way inside, and it's behind a wardrobe. Every other void takes 3 to 5 ft. This counts the gaps that the sketch lists. A courtyard is outdoors, and isn't counted as a void.
+- **The tape is enough.** Following the hints from the start leaves only one place for the room, and they know only what the player knows. That the page gives the very hints that were checked is only tested. The report relies on this: it checks that its further runs settle the game, and would stop with an error if even every run together didn't.
 
 ### Only tested
 
