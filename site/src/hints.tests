@@ -1,6 +1,6 @@
 // Counting hints, and the unaided record.
-import test_tabs { BrowserTab, css, open_blank_tab, open_tab, role }
-import ./steps { cottage_records, measure, move_wardrobe, prove_nursery }
+import test_tabs { BrowserTab, css, open_tab, role }
+import ./steps { cottage_records, measure, move_wardrobe, open_old_save, prove_nursery }
 
 with test_tabs
 
@@ -54,13 +54,6 @@ test "hints add up across a change of house and two tabs, and each house has its
   glance_at_hint(one)
   move_wardrobe(one, "Parlor")
   for tab in [one, other] { expect hints_reported(tab) == "2 hints" }
-}
-
-fn open_old_save(notes: Str) -> BrowserTab {
-  tab = open_blank_tab()
-  tab.store(:local, "missing-room", `{"last_house":"cottage","pages":[` + notes + "]\}")
-  tab.visit("/")
-  tab
 }
 
 test "a game that was begun before hints were counted can't be unaided, but the next can" {

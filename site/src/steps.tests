@@ -15,6 +15,12 @@ pub fn measure(tab: BrowserTab, room: Str, run: Str) {
   wait(2s)
 }
 
+pub fn lengths(tab: BrowserTab) -> List<Text> { tab.texts(css(".measurements b")) }
+
+pub fn expect_game(tab: BrowserTab, title: Str, left: Int) {
+  expect tab.texts(css("h2")) == [title] and tab.is_visible("{left} measurements left")
+}
+
 // An attribute of something on the sketch, in feet.
 pub fn feet(tab: BrowserTab, selector: Str, name: Str) -> F64 {
   units = tab.attribute(css(selector), name)?.to_float() else panic("that isn't a number")
@@ -48,6 +54,13 @@ pub fn open_saved(notes: Notes, has_touch: Bool = false) -> BrowserTab {
   tab = open_blank_tab()
   if has_touch { tab.add_touch_screen() }
   tab.store(:local, "missing-room", json.encode(Diary { last_house: notes.house, pages: [notes] }))
+  tab.visit("/")
+  tab
+}
+
+pub fn open_old_save(notes: Str) -> BrowserTab {
+  tab = open_blank_tab()
+  tab.store(:local, "missing-room", `{"last_house":"cottage","pages":[` + notes + "]\}")
   tab.visit("/")
   tab
 }
