@@ -89,6 +89,8 @@ pub fn follow(link: Link) {
 
 // Returns false if another tab has played on and this one hadn't heard. It then shows that game.
 fn save(changed: Notes) -> Bool {
+  proved require changed.keeps_endings(@notes)
+
   seen = copy @notes
   @saved.change(it => it.write(changed, seen))
 }

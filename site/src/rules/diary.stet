@@ -2,7 +2,7 @@
 // so nothing that's saved can break a rule.
 import json { Json }
 import ./game { Game, Outcome }
-import ./houses { House }
+import ./houses { House, draft_of }
 import ./link { Link }
 import ./sketch { Sketch }
 import ./tape { all_runs }
@@ -37,6 +37,9 @@ pub fn Diary.notes(self, house: House) -> Notes {
 // `seen` is what the change was made from. If a house's notes have changed since then, this returns
 // false, since writing over them could give back tape, or a wardrobe that has been moved.
 pub fn Diary.write(edit self, notes: Notes, seen: Notes) -> Bool {
+  // Every change comes through here, so none can have a seen plan played again.
+  proved require notes.keeps_endings(seen)
+
   claim result == ((old self).notes(notes.house) == seen)
   claim if result { @notes(notes.house) == notes } else { identical(self, old self) }
   claim every house: House {
@@ -61,6 +64,21 @@ pub fn Diary.follow(edit self, link: Link) {
   seen = @notes(link.house)
   _ = @write(seen.at_deal(link.deal), seen)
   @last_house = link.house
+}
+
+// Whether each deal that was finished before would show the same moves and hints now.
+pub spec fn Notes.keeps_endings(self, before: Notes) -> Bool {
+  every deal: u32 {
+    if before.at_deal(deal).has_ending() { @at_deal(deal).is_same_game(before.at_deal(deal)) }
+  }
+}
+
+pub spec fn Notes.has_ending(self) -> Bool {
+  @moved is some(gap) and draft_of(@house).sketch().wardrobes().has(gap)
+}
+
+pub spec fn Notes.is_same_game(self, other: Notes) -> Bool {
+  @runs == other.runs and @moved == other.moved and @hints() == other.hints()
 }
 
 // It's none for a game that was begun by a version of the page that didn't count hints.
@@ -109,6 +127,11 @@ pub spec fn has_distinct_titles(sketch: Sketch) -> Bool {
 pub fn Notes.replay(self, take dealt: Game) -> Game {
   // Whatever was saved, it can't change the plan or lengthen the tape.
   claim result.is_same_deal(old dealt)
+
+  // A game that was finished comes back finished.
+  claim if @moved is some(gap) and (old dealt).sketch().wardrobes().has(gap) {
+    result.moved is not none
+  }
 
   // The game that comes back is the one that was recorded.
   spec is_fresh = (old dealt).readings.is_empty() and (old dealt).moved is none

@@ -69,13 +69,13 @@ test "the unaided record is the shortest proof that had no hint" {
 type Deal = u32 where it < 3
 type Step = go_to(Deal) | play_again | measure | ask_for_hint | finish
 
-test "however a house goes from deal to deal, each keeps its hints and its unfinished game" (
+test "however a house goes from deal to deal, each keeps its game, and Play again finds one to play" (
   steps: List<Step>,
 ) {
   var notes = Notes { house: :cottage }
-  var deal: u32 = 1, is_finished = false, taken = Map<u32, Int>(), hinted = Set<u32>()
+  var deal: u32 = 1, finished_deals = Set<u32>(), taken = Map<u32, Int>(), hinted = Set<u32>()
   for step in steps {
-    before = deal
+    is_finished = finished_deals.has(deal)
     match step {
       :go_to(next) => {
         notes = notes.at_deal(next)
@@ -83,7 +83,7 @@ test "however a house goes from deal to deal, each keeps its hints and its unfin
       }
       :play_again if is_finished => {
         notes = notes.dealt_again()
-        deal += 1
+        while finished_deals.has(deal) { deal += 1 }
       }
       :measure if not is_finished => {
         notes = Notes { ..notes, runs: notes.runs + ["in {deal}"], hinted_at: notes.hints() }
@@ -93,20 +93,16 @@ test "however a house goes from deal to deal, each keeps its hints and its unfin
         notes = notes.counting_hint()
         _ = hinted.add(deal)
       }
-      :finish => {
-        notes = Notes { ..notes, moved: 0, hinted_at: notes.hints() }
-        is_finished = true
+      :finish if not is_finished => {
+        notes = Notes { ..notes, moved: Int(deal), hinted_at: notes.hints() }
+        _ = finished_deals.add(deal)
       }
       else => {}
     }
 
-    if deal != before and is_finished {
-      taken[before] = 0
-      is_finished = false
-    }
-
     notes = json.decode<Notes>(json.encode(notes))
-    expect notes.deal == deal and (notes.moved is not none) == is_finished
+    expect notes.deal == deal
+    expect notes.moved == if finished_deals.has(deal) { some(Int(deal)) } else { none }
     expect notes.runs == List.filled_by(taken.get(deal) else 0, _ => "in {deal}")
     expect notes.is_unaided() == not hinted.has(deal)
   }
