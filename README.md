@@ -14,9 +14,7 @@ It's written in Stet, whose pages are experimental. It has only been tried in Ch
 
 ## Open questions
 
-- **Should a deal that has been finished set records when it's played again?** A link can lead back to one, after the house has gone on to another deal. For now that's an ordinary new game, though the player has seen its plan. It does keep the hints that were shown in that deal, unless the house left the deal before the page had links.
 - **Should "Houses" list the games that a link has set aside?** For now one comes back only by its own link, or when "Play again" reaches its deal.
-- **Does the allowance for an old tab cover the version just before links?** A tab that still runs it drops the games and hints that were set aside, when it saves. Those deals then start afresh.
 
 ## The rules it keeps
 
@@ -30,6 +28,7 @@ These must always hold:
 - Until a wardrobe is moved, nothing on the page, "Why?" included, depends on a length that hasn't been measured.
 - A link gives a friend the very plan that the player had.
 - A link tells nothing but the house and the deal, whenever it's copied.
+- Once the player has moved a wardrobe in a deal, they can never measure or move in that deal again, within the limits below.
 
 The owner allows these:
 
@@ -38,7 +37,8 @@ The owner allows these:
 - Two saves in the same moment may keep just one move, since a browser has no lock on its storage.
 - Hints needn't rescue wasted tape.
 - A hint is given even while the browser can't save, and is counted for as long as the page keeps its unsaved game. A reload then loses the hint along with any unsaved moves, so what's left of that game could be called unaided.
-- A tab that still runs the version without counts can save over a hint that came before the first measurement, so that game could be called unaided too.
+- A tab that still runs any earlier version can save over what that version doesn't know of: a hint, a game that was set aside, or the ending of a deal that the house has left. So such a game could be called unaided too, or be played again.
+- A finished deal that a house left under an earlier version counts as unfinished, with any hints that were kept. Records stay.
 
 ### Showing the working
 
@@ -51,7 +51,9 @@ The owner allows these:
 
 - **"Copy link"** is there during a game and after it, and costs no tape. It copies the page's address, with `?house=cottage&deal=7` for the house and deal on the screen in place of any query or fragment, and says "Link copied". If the browser won't copy, the page shows the link instead, until that's dismissed or the house or deal changes. That's the only time that a deal's number is on the page.
 - **A link goes straight to its house and deal,** as an ordinary game. The houses are `cottage`, `farm`, `inn`, `rectory`, `villa`, `grange`, `hall` and `manor`, and a deal is digits alone, from 0 to 4294967295. If a part is given twice, the first counts, and anything else in the address is ignored. The house keeps its records, and the other houses keep their games.
-- **A link loses no game that's under way, and no hint.** If the house is on that deal already, its game stays as it is, finished or not. Otherwise an unfinished game is set aside, and goes on where it left off when a link or "Play again" comes to its deal. A finished one starts with a fresh tape then, but its hints still count, and one that's asked for after as many measurements as before is the same hint.
+- **A link loses no game, and no hint.** If the house is on that deal already, its game stays as it is. Otherwise that game is set aside, and an unfinished one goes on where it left off when the house comes back to its deal.
+- **A finished deal stays finished.** Its link shows its ending, real plan and report as they were, and changes no record.
+- **"Play again" goes up to the next deal that isn't finished,** with 0 after 4294967295. If that one is under way, it goes on where it left off.
 - **A link acts once.** It's taken out of the address, so a reload opens whatever was last played.
 - **A link with a part that's missing or wrong** saves nothing. The page opens as it would without it, and says "That link doesn't lead to a house" until that's dismissed or the page is reloaded.
 
@@ -71,14 +73,15 @@ A house is *possible* if it gives the readings so far and is as the help describ
 - **The sketch never borrows from what's unknown.** Two houses with the same family sketch and the same readings get the same drawing and the same deductions, whatever their real plans are.
 - **The deductions rule out just what the readings do.** A wardrobe is a suspect if and only if it hides the room in some possible house, so the real room is never ruled out. Each range takes in every possible house, and each of its ends is met in one, so no wardrobe's range ends at 1 or 2 ft. A length that they call known is the real one.
 - **A guess is never called a proof.** The ending is "proved" just when the wardrobe is the right one and no possible house has the room elsewhere. Otherwise the right one is a hunch, and any other is a miss. The lengths that are then revealed are the real ones.
-- **A game's tape is limited,** and after one wardrobe has been moved, nothing more can be measured or moved in that game. A finished deal can come back as a new game, as "Links" says.
+- **A game's tape is limited,** and after one wardrobe has been moved, nothing more can be measured or moved in that game.
+- **A plan that has been seen isn't played again.** No change that the page makes to a house alters the measurements, the hints or the moved wardrobe of a finished deal, and a finished game replays as finished. "Play again" goes up to the first other deal that isn't finished.
 - **A saved game replays as the game that was recorded,** provided that no two runs share a title, which is only tested. Nothing that's saved can lengthen the tape. Saving one house leaves the others alone, and is refused if what's saved for that house has changed meanwhile.
 - **What the report marks as a proof is one.** Each of its lengths is real, and is one of the player's or a further run. No possible house that gives them has the room elsewhere, and without any one of them, one does. There's a report just when a wardrobe has been moved. Which proof is picked, where there are several, is only tested. It needn't be the shortest, or fit in the tape.
 - **The further runs settle the game, with none to spare.** Their lengths are real. There are none if there was no doubt, one if one would do, and otherwise two if two would. If there are more, they needn't be the fewest.
 - **The measurements that "Why?" picks are the player's own, and alone give the very same line.** That it leaves out the ones that aren't needed is only tested.
-- **A counted hint stays counted,** even if the house goes to another deal and comes back. Asking again before the next measurement adds nothing. The unaided record is the fewest measurements in a proved game that's known to have no hints, and a new deal keeps it. Such a game may be a second try at a plan that has been seen. Spotting a game that was begun before hints were counted is only tested.
+- **A counted hint stays counted,** even if the house goes to another deal and comes back. Asking again before the next measurement adds nothing. The unaided record is the fewest measurements in a proved game that's known to have no hints, and a new deal keeps it. Spotting a game that was begun before hints were counted is only tested.
 - **A link adds only a house and a deal to the page's address.** Those two read back as the same house and deal, and nothing is accepted for them but a house's name and digits up to 4294967295. That the address itself tells nothing more, and finding the two parts in a link, are only tested.
-- **Following a link goes to its house and deal, and loses no game that's under way.** The house keeps its records, and the other houses keep their games. If the house is on that deal already, its game isn't changed. An unfinished game has the same measurements and hints when its deal comes back, whatever is played meanwhile. Which house a later reload opens isn't proved.
+- **Following a link goes to its house and deal, and loses no game.** The house keeps its records, and the other houses keep their games. If the house is on that deal already, its game isn't changed. A game has the same measurements, hints and ending when its deal comes back, whatever is played meanwhile. Which house a later reload opens isn't proved.
 
 Claims in `app.stet` cover the whole page, and rest on Stet's experimental model of pages.
 

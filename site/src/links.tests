@@ -3,7 +3,8 @@ import test_tabs { BoundingBox, BrowserTab, css, open_blank_tab, open_tab, role,
 import ./rules/diary { Notes }
 import ./rules/houses { House }
 import ./steps {
-  cottage_records, enter, expect_game, is_inside, lengths, measure, move_wardrobe, open_saved, prove_nursery,
+  cottage_records, enter, expect_game, is_inside, lengths, measure, move_wardrobe, open_saved,
+  prove_nursery,
 }
 
 with test_tabs
@@ -138,18 +139,15 @@ test "no link makes a deal unaided once it has had a hint, and none spoils one t
   (detour, is_hinted) = (each(Detour.all), each(true, false))
   tab = open_tab("/")
   if is_hinted { tab.click("Give me a hint") }
-  match detour {
-    :same_deal => {}
-    :other_deal => tab.visit("/?house=cottage&deal=7")
-    :ending => {
-      move_wardrobe(tab, "Parlor")
-      tab.click("Play again")
-    }
-  }
-
+  if detour == :other_deal { tab.visit("/?house=cottage&deal=7") }
   tab.visit("/?house=cottage&deal=1")
   prove_nursery(tab)
   move_wardrobe(tab, "Nursery")
+  if detour == :ending {
+    tab.click("Play again")
+    tab.visit("/?house=cottage&deal=1")
+  }
+
   expect tab.texts(css(".hint-count")) == [if is_hinted { "1 hint" } else { "No hints" }]
   expect cottage_records(tab).has("Unaided with 2") == not is_hinted
 }
@@ -163,14 +161,13 @@ test "a link in one tab moves another on, and that one's open question moves no 
   for tab in [one, other] { expect lengths(tab) == ["42 ft"] }
 }
 
-test "a look behind a wardrobe doesn't come back when a link has its deal played again" {
+test "a look behind a wardrobe doesn't come back when a link comes back to its deal" {
   set_time_limit(120s)
   other = open_tab("/")
   other.click("Move the Parlor wardrobe")
   other.click("Move it")
   one = open_tab("/?house=cottage&deal=7")
   one.visit("/?house=cottage&deal=1")
-  move_wardrobe(one, "Parlor")
   expect other.count(css("dialog[open]")) == 0 and other.is_visible("The wrong wardrobe")
 }
 

@@ -35,7 +35,7 @@ pub live game = saved_game()
 var looked_into: u32? = none
 pub live is_looking = @looked_into == @deal
 
-// A link may bring that deal back, as a new game.
+// A link may bring that deal back, and then it shows the real plan.
 task drop_stale_look {
   restart on @deal
 
@@ -67,7 +67,7 @@ pub fn move_wardrobe(gap: Int) {
 }
 
 // Returns false if this tab was behind another, and then the hint mustn't be shown.
-pub fn count_hint() -> Bool { save(@notes.counting_hint()) }
+pub fn count_hint() -> Bool { @game.moved is none and save(@notes.counting_hint()) }
 
 pub fn dismiss_notice() { @shows_fresh_start = false }
 

@@ -22,8 +22,18 @@ pub data Notes {
 Notes is Json
 
 // What's kept of a deal that the house has left, since a link may lead back to it.
-pub data SetAside { deal: u32, runs: List<Text> = [], hinted_at: List<Int>? = some([]) }
+pub data SetAside {
+  deal: u32,
+  runs: List<Text> = [],
+  moved: Int? = none,
+  hinted_at: List<Int>? = some([]),
+}
+
 SetAside is Json
+
+fn SetAside.is_begun(self) -> Bool {
+  not @runs.is_empty() or @moved is not none or @hinted_at is some([_, ..])
+}
 
 pub data Diary { last_house: House = House.cottage, pages: List<Notes> = [] }
 Diary is Json
@@ -66,19 +76,23 @@ pub fn Diary.follow(edit self, link: Link) {
   @last_house = link.house
 }
 
-// Whether each deal that was finished before would show the same moves and hints now.
+// A deal's game, whether the house is on that deal, has left it, or has never come to it.
+pub fn Notes.game_in(self, deal: u32) -> SetAside {
+  if deal == @deal {
+    return SetAside { deal, runs: @runs, moved: @moved, hinted_at: @hints() }
+  }
+
+  @set_aside.first_where(game => game.deal == deal and game.is_begun()) else SetAside { deal }
+}
+
+// Whether each deal in which a wardrobe had been moved still has the same moves and hints.
 pub spec fn Notes.keeps_endings(self, before: Notes) -> Bool {
   every deal: u32 {
-    if before.at_deal(deal).has_ending() { @at_deal(deal).is_same_game(before.at_deal(deal)) }
+    if before.game_in(deal).moved is some(gap)
+        and draft_of(before.house).sketch().wardrobes().has(gap) {
+      @game_in(deal) == before.game_in(deal)
+    }
   }
-}
-
-pub spec fn Notes.has_ending(self) -> Bool {
-  @moved is some(gap) and draft_of(@house).sketch().wardrobes().has(gap)
-}
-
-pub spec fn Notes.is_same_game(self, other: Notes) -> Bool {
-  @runs == other.runs and @moved == other.moved and @hints() == other.hints()
 }
 
 // It's none for a game that was begun by a version of the page that didn't count hints.
@@ -205,61 +219,69 @@ pub fn Notes.recording(self, played: Game) -> Notes {
   }
 }
 
-// Goes to a deal. Leaving one and coming back wipes no hint, and gives no tape back in a game
-// that's under way.
+// Goes to a deal, and sets aside the game that it leaves.
 pub fn Notes.at_deal(self, deal: u32) -> Notes {
   claim result.house == @house and result.deal == deal
   claim result.is_found == @is_found and result.fewest == @fewest
   claim result.fewest_unaided == @fewest_unaided
-  claim if deal == @deal { identical(result, self) } else { result.moved is none }
+  claim if deal == @deal { identical(result, self) }
   claim if deal != @deal and not @has_set_aside(deal) {
-    result.runs.is_empty() and result.hints() is some([])
+    result.runs.is_empty() and result.moved is none and result.hints() is some([])
   }
+
+  // No deal loses a measurement, a hint or its ending.
+  claim every other: u32 { result.game_in(other) == @game_in(other) }
 
   if deal == @deal { return self }
-  next = @set_aside.first_where(game => game.deal == deal) else SetAside { deal }
+  (left, next) = (@game_in(@deal), @game_in(deal))
   var set_aside = @set_aside.filter(game => game.deal != deal and game.deal != @deal)
-  runs: List<Text> = if @moved is none { @runs } else { [] }
-  if not runs.is_empty() or @has_hints() {
-    set_aside.push(SetAside { deal: @deal, runs, hinted_at: @hints() })
-  }
-
-  Notes { ..self, deal, runs: next.runs, moved: none, hinted_at: next.hinted_at, set_aside }
+  if left.is_begun() { set_aside.push(left) }
+  Notes { ..self, deal, runs: next.runs, moved: next.moved, hinted_at: next.hinted_at, set_aside }
 }
-
-fn Notes.has_hints(self) -> Bool { @hints() is some([_, ..]) }
 
 pub spec fn Notes.has_set_aside(self, deal: u32) -> Bool {
   any game in @set_aside { game.deal == deal }
 }
 
-// Going by way of another deal changes nothing about a game that's under way, or about any hint.
+// Going by way of another deal changes nothing about a game, finished or not.
 pub proof fn detour_loses_nothing(notes: Notes, detour: u32, deal: u32) {
   spec direct = notes.at_deal(deal)
   spec roundabout = notes.at_deal(detour).at_deal(deal)
-  claim if direct.moved is none {
-    roundabout.runs == direct.runs and roundabout.hints() == direct.hints()
-  }
-
-  claim if direct.hints() is some(hints) { roundabout.hints() == some(hints) }
+  claim roundabout.runs == direct.runs and roundabout.moved == direct.moved
+  claim roundabout.hints() == direct.hints()
 }
 
 // Nor does any move or hint that's made on the way.
 pub proof fn play_leaves_other_deals(notes: Notes, played: Game, deal: u32) {
   require deal != notes.deal
   claim every later in [notes.recording(played), notes.counting_hint()] {
-    later.at_deal(deal).runs == notes.at_deal(deal).runs
-      and later.at_deal(deal).hints() == notes.at_deal(deal).hints()
+    later.game_in(deal) == notes.game_in(deal)
   }
 }
 
 pub fn Notes.dealt_again(self) -> Notes {
-  // The plan that has just been seen isn't dealt again, and the album loses nothing.
-  claim identical(result, @at_deal(@deal +% 1))
-  claim result.deal != @deal and result.moved is none
+  // A plan that has been seen isn't dealt again, and the album loses nothing.
+  claim identical(result, @at_deal(result.deal)) and result.moved is none
   claim result.house == @house and result.is_found == @is_found and result.fewest == @fewest
   claim result.fewest_unaided == @fewest_unaided
   claim @has_set_aside(result.deal) or (result.runs.is_empty() and result.hints() is some([]))
 
-  @at_deal(@deal +% 1)
+  // It goes up, and passes over only deals that are finished.
+  claim every deal: u32 {
+    if 0 < deal -% @deal < result.deal -% @deal { @game_in(deal).moved is not none }
+  }
+
+  claim result.deal != @deal
+
+  var step: u32 = 1
+  while @game_in(@deal +% step).moved is not none {
+    invariant step > 0
+    invariant every deal: u32 {
+      if 0 < deal -% @deal < step { @game_in(deal).moved is not none }
+    }
+
+    step += 1
+  }
+
+  @at_deal(@deal +% step)
 }

@@ -114,9 +114,10 @@ test "a game whose hints weren't counted still can't be unaided after it has bee
   expect back == begun and back.hints() is none
 }
 
-test "nothing is set aside for a deal that wasn't begun, or was finished with no hints" {
+test "nothing is set aside for a deal that wasn't begun" {
   notes = Notes { house: :cottage }.recording(finished(["Hall, west to east"], 0))
-  expect notes.dealt_again().at_deal(7).set_aside.is_empty()
+  expect notes.dealt_again().at_deal(7).set_aside
+    == [SetAside { deal: 1, runs: ["Hall, west to east"], moved: 0 }]
 }
 
 test "the deal after the last is the first" {
