@@ -1,6 +1,7 @@
 // "Back to your earlier game".
-import test_tabs { css, open_tab }
-import ./steps { expect_game, lengths, measure, move_wardrobe }
+import random
+import test_tabs { BrowserTab, css, open_tab }
+import ./steps { copied_link, expect_game, finish_quickly, lengths, measure, move_wardrobe }
 
 with test_tabs
 
@@ -27,4 +28,49 @@ test "the button takes each measured game in turn, until the others are finished
   expect tab.texts(css(".hint-count")) == ["1 hint"]
   tab.click(back)
   expect lengths(tab) == ["42 ft"] and not tab.is_visible(back)
+}
+
+fn deal_on_screen(tab: BrowserTab) -> Int {
+  copied_link(tab).cut_last('=').1?.to_int() else panic("a link ends with its deal")
+}
+
+test "after any links and moves, the button leads to every unfinished game with a measurement" {
+  set_time_limit(120s)
+  var rng = random.new(each(0..6))
+  var measured = Set<Int>(), finished = Set<Int>()
+
+  // The other unfinished games with a measurement, from the one that was left longest ago.
+  var deal = 1, waiting = List<Int>()
+  tab = open_tab("/")
+  for _ in 0..12 {
+    var next = rng.below(5)
+    if not finished.has(deal) {
+      if rng.below(3) == 0 and not measured.has(deal) { tab.click("Give me a hint") }
+      tab.press("escape")
+      if rng.below(3) > 0 and measured.add(deal) {
+        tab.click("Hall")
+        tab.click("Hall, west to east")
+      }
+
+      if rng.below(5) == 0 and finished.add(deal) { finish_quickly(tab) }
+    }
+
+    if finished.has(deal) and rng.below(2) == 0 {
+      tab.click("Play again")
+      next = deal
+      while finished.has(next) { next += 1 }
+    } else {
+      tab.visit("/?house=cottage&deal={next}")
+    }
+
+    if measured.has(deal) and not finished.has(deal) { waiting.push(deal) }
+    waiting.retain(other => other != next)
+    deal = next
+    expect tab.is_visible(back) == not waiting.is_empty()
+  }
+
+  for earlier in waiting {
+    tab.click(back)
+    expect deal_on_screen(tab) == earlier and tab.is_visible("4 measurements left")
+  }
 }

@@ -3,7 +3,7 @@ import test_tabs { BoundingBox, BrowserTab, css, open_blank_tab, open_tab, role,
 import ./rules/diary { Notes }
 import ./rules/houses { House }
 import ./steps {
-  cottage_records, enter, expect_game, is_inside, lengths, measure, move_wardrobe, open_saved,
+  copied_link, cottage_records, enter, expect_game, is_inside, lengths, measure, move_wardrobe, open_saved,
   prove_nursery,
 }
 
@@ -13,12 +13,6 @@ const site = "https://page.test"
 const phone = BoundingBox { x: 0.0, y: 0.0, width: 360.0, height: 640.0 }
 const bad_link = "That link doesn’t lead to a house"
 const fresh_start = "Your saved games couldn’t be read, so the page has started afresh."
-
-fn copied_link(tab: BrowserTab) -> Text {
-  tab.set_clipboard("")
-  tab.click("Copy link")
-  tab.copied() else panic("the clipboard was set")
-}
 
 test "a link opens an ordinary game, whatever else is in the address" {
   set_time_limit(120s)

@@ -21,6 +21,12 @@ pub fn expect_game(tab: BrowserTab, title: Str, left: Int) {
   expect tab.texts(css("h2")) == [title] and tab.is_visible("{left} measurements left")
 }
 
+pub fn copied_link(tab: BrowserTab) -> Text {
+  tab.set_clipboard("")
+  tab.click("Copy link")
+  tab.copied() else panic("the clipboard was set")
+}
+
 // An attribute of something on the sketch, in feet.
 pub fn feet(tab: BrowserTab, selector: Str, name: Str) -> F64 {
   units = tab.attribute(css(selector), name)?.to_float() else panic("that isn't a number")
@@ -38,6 +44,13 @@ pub fn move_wardrobe(tab: BrowserTab, room: Str) {
   wait(4s)
   tab.click("See the real plan")
   wait(2s)
+}
+
+// This doesn't wait for the wardrobe to slide, or for the sketch to stretch.
+pub fn finish_quickly(tab: BrowserTab) {
+  tab.click("Parlor wardrobe")
+  tab.click("Move it")
+  tab.press("escape")
 }
 
 pub fn enter(tab: BrowserTab, title: Str) {
