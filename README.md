@@ -12,10 +12,6 @@ It's written in Stet, whose pages are experimental. It has only been tried in Ch
     stet test --scripts    # also runs the three scripts in site/test, with Python 3.10 or later
     slow/two_plans.sh      # runs two_plans.py with a full play of the four larger houses too
 
-## Open questions
-
-- **Should "Houses" list the games that a link has set aside?** For now one comes back only by its own link, or when "Play again" reaches its deal.
-
 ## The rules it keeps
 
 These must always hold:
@@ -29,6 +25,7 @@ These must always hold:
 - A link gives a friend the very plan that the player had.
 - A link tells nothing but the house and the deal, whenever it's copied.
 - Once the player has moved a wardrobe in a deal, they can never measure or move in that deal again, within the limits below.
+- The player can get back to every unfinished game that they've measured in, without knowing its number.
 
 The owner allows these:
 
@@ -54,6 +51,7 @@ The owner allows these:
 - **A link loses no game, and no hint.** If the house is on that deal already, its game stays as it is. Otherwise that game is set aside, and an unfinished one goes on where it left off when the house comes back to its deal.
 - **A finished deal stays finished.** Its link shows its ending, real plan and report as they were, and changes no record.
 - **"Play again" goes up to the next deal that isn't finished,** with 0 after 4294967295. If that one is under way, it goes on where it left off.
+- **"Back to your earlier game"** is at the top of the notebook, during a game and after it, while the house on the screen has another unfinished game with a measurement in it. It acts as that game's link would. Of several, it takes the one that has been set aside longest, so pressing it again and again comes to each.
 - **A link acts once.** It's taken out of the address, so a reload opens whatever was last played.
 - **A link with a part that's missing or wrong** saves nothing. The page opens as it would without it, and says "That link doesn't lead to a house" until that's dismissed or the page is reloaded.
 
@@ -82,6 +80,7 @@ A house is *possible* if it gives the readings so far and is as the help describ
 - **A counted hint stays counted,** even if the house goes to another deal and comes back. Asking again before the next measurement adds nothing. The unaided record is the fewest measurements in a proved game that's known to have no hints, and a new deal keeps it. Spotting a game that was begun before hints were counted is only tested.
 - **A link adds only a house and a deal to the page's address.** Those two read back as the same house and deal, and nothing is accepted for them but a house's name and digits up to 4294967295. That the address itself tells nothing more, and finding the two parts in a link, are only tested.
 - **Following a link goes to its house and deal, and loses no game.** The house keeps its records, and the other houses keep their games. If the house is on that deal already, its game isn't changed. A game has the same measurements, hints and ending when its deal comes back, whatever is played meanwhile. Which house a later reload opens isn't proved.
+- **There's an earlier game to go back to just when another of the house's games is unfinished and has a measurement,** and it's one of those. That it's the one that has waited longest, so that each gets its turn, is only tested.
 
 Claims in `app.stet` cover the whole page, and rest on Stet's experimental model of pages.
 

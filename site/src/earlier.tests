@@ -1,7 +1,11 @@
 // "Back to your earlier game".
 import random
-import test_tabs { BrowserTab, css, open_tab }
-import ./steps { copied_link, expect_game, finish_quickly, lengths, measure, move_wardrobe }
+import test_tabs { BoundingBox, BrowserTab, css, open_tab }
+import ./rules/diary { Notes, SetAside }
+import ./steps {
+  copied_link, enter, expect_game, finish_quickly, is_inside, lengths, measure, measure_quickly,
+  move_wardrobe, open_saved,
+}
 
 with test_tabs
 
@@ -20,7 +24,7 @@ test "the button takes each measured game in turn, until the others are finished
   for length in ["46 ft", "42 ft", "46 ft"] {
     tab.click(back)
     expect_game(tab, "Wren Cottage", 4)
-    expect lengths(tab) == [length]
+    expect lengths(tab) == [length] and tab.is_focused(back)
   }
 
   measure(tab, "Nursery", "Bedroom to Nursery")
@@ -28,6 +32,37 @@ test "the button takes each measured game in turn, until the others are finished
   expect tab.texts(css(".hint-count")) == ["1 hint"]
   tab.click(back)
   expect lengths(tab) == ["42 ft"] and not tab.is_visible(back)
+}
+
+const earlier = SetAside { deal: 1, runs: ["Hall, west to east"] }
+
+test "the button is for the house on the screen, and puts away a picked room as a link would" {
+  tab = open_saved(Notes { house: :cottage, deal: 7, set_aside: [earlier] })
+  enter(tab, "Tallow Farm")
+  expect not tab.is_visible(back)
+  enter(tab, "Wren Cottage")
+  tab.click("Dairy")
+  tab.click(back)
+  expect lengths(tab) == ["46 ft"] and tab.count(css(".handle")) == 0
+}
+
+test "on a phone, the button is in sight during a game and after it, and takes any kind of press" {
+  set_time_limit(120s)
+  (moved, press) = (each(none, some(0)), each("mouse", "touch", "enter", "space"))
+  notes = Notes { house: :cottage, deal: 7, moved, set_aside: [earlier] }
+  tab = open_saved(notes, has_touch: true)
+  tab.resize(360, 640)
+  button = tab.bounding_box(back)
+  expect is_inside(button, tab.bounding_box(css(".notebook")))
+  expect is_inside(button, BoundingBox { x: 0.0, y: 0.0, width: 360.0, height: 640.0 })
+  expect not tab.overflows_horizontally(css("html"))
+  match press {
+    "mouse" => tab.click(back)
+    "touch" => tab.tap(back)
+    key => tab.press_in(back, key)
+  }
+
+  expect lengths(tab) == ["46 ft"]
 }
 
 fn deal_on_screen(tab: BrowserTab) -> Int {
@@ -48,8 +83,7 @@ test "after any links and moves, the button leads to every unfinished game with 
       if rng.below(3) == 0 and not measured.has(deal) { tab.click("Give me a hint") }
       tab.press("escape")
       if rng.below(3) > 0 and measured.add(deal) {
-        tab.click("Hall")
-        tab.click("Hall, west to east")
+        measure_quickly(tab, "Hall", "Hall, west to east")
       }
 
       if rng.below(5) == 0 and finished.add(deal) { finish_quickly(tab) }
@@ -69,8 +103,8 @@ test "after any links and moves, the button leads to every unfinished game with 
     expect tab.is_visible(back) == not waiting.is_empty()
   }
 
-  for earlier in waiting {
+  for expected in waiting {
     tab.click(back)
-    expect deal_on_screen(tab) == earlier and tab.is_visible("4 measurements left")
+    expect deal_on_screen(tab) == expected and tab.is_visible("4 measurements left")
   }
 }

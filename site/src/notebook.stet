@@ -5,18 +5,20 @@ import ./ending { Ending }
 import ./help { Example }
 import ./reckoning { Sums, Wardrobes }
 import ./report { Report }
+import ./rules/link { Link }
 import ./rules/sketch { Sketch }
 import ./rules/surveyor { Advice }
 import ./visit
 
 pub view Notebook() {
   task show_next_step {
-    restart on choosing.room, visit.game.moved, visit.house
+    restart on choosing.room, visit.game.moved, visit.house, visit.deal
 
     Window.scroll("notebook", 0, 0)
   }
 
   <aside id="notebook" class="notebook" aria-label="Notebook" tabindex="-1">
+    if visit.earlier_deal is some(deal) { <WayBack deal={deal}/> }
     <section class="next-step">
       if choosing.room is some(room) { <RunChoices room={room}/> } else { <Prompt/> }
     </section>
@@ -25,6 +27,17 @@ pub view Notebook() {
     <Sums/>
     <Measurements/>
   </aside>
+}
+
+view WayBack(deal: u32) {
+  fn go_back() {
+    choosing.clear()
+    visit.follow(Link { house: visit.house, deal })
+  }
+
+  <div class="way-back">
+    <button on.click={go_back()}><Icon name={icons.undo_2}/>"Back to your earlier game"</button>
+  </div>
 }
 
 view Prompt() {

@@ -46,9 +46,14 @@ pub fn move_wardrobe(tab: BrowserTab, room: Str) {
   wait(2s)
 }
 
-// This doesn't wait for the wardrobe to slide, or for the sketch to stretch.
+// These two wait for no animation, and use no pointer, so that a long test needn't use Chromium.
+pub fn measure_quickly(tab: BrowserTab, room: Str, run: Str) {
+  tab.fire_event(room, "click")
+  tab.fire_event(run, "click")
+}
+
 pub fn finish_quickly(tab: BrowserTab) {
-  tab.click("Parlor wardrobe")
+  tab.fire_event("Parlor wardrobe", "click")
   tab.click("Move it")
   tab.press("escape")
 }

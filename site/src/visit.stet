@@ -27,6 +27,7 @@ pub var house: House = @saved.value.last_house
 
 live notes = @diary.notes(@house)
 pub live deal = @notes.deal
+pub live earlier_deal = @notes.earlier_deal()
 pub live hint_count = @notes.hints()?.size
 live dealt = dealt_game()
 pub live game = saved_game()

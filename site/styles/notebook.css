@@ -116,5 +116,8 @@
   .why .link { min-height: 2.1rem }
 }
 
+.way-back { display: grid; padding: 0.4rem; border-bottom: 1px solid var(--rule) }
+.way-back button { white-space: normal }
+
 .next-step .row { margin-top: 0.7rem }
-.next-step .row button:not(.primary) { border: 1px solid #d8c38a; background: #fffdf6 }
+.next-step .row button:not(.primary), .way-back button { border: 1px solid #d8c38a; background: #fffdf6 }

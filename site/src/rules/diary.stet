@@ -16,7 +16,7 @@ pub data Notes {
   is_found: Bool = false,        // This and all below it outlast a new deal.
   fewest: Int? = none,           // The fewest measurements that have proved where the room is.
   fewest_unaided: Int? = none,   // The same, in a game with no hints.
-  set_aside: List<SetAside> = [],
+  set_aside: List<SetAside> = [],  // The one that was left longest ago is first.
 }
 
 Notes is Json
@@ -34,6 +34,8 @@ SetAside is Json
 fn SetAside.is_begun(self) -> Bool {
   not @runs.is_empty() or @moved is not none or @hinted_at is some([_, ..])
 }
+
+pub fn SetAside.is_under_way(self) -> Bool { not @runs.is_empty() and @moved is none }
 
 pub data Diary { last_house: House = House.cottage, pages: List<Notes> = [] }
 Diary is Json
@@ -257,6 +259,22 @@ pub proof fn play_leaves_other_deals(notes: Notes, played: Game, deal: u32) {
   claim every later in [notes.recording(played), notes.counting_hint()] {
     later.game_in(deal) == notes.game_in(deal)
   }
+}
+
+// The deal that "Back to your earlier game" leads to. The game that it leaves goes to the end of
+// the line, so each one gets its turn.
+pub fn Notes.earlier_deal(self) -> u32? {
+  claim if result is some(deal) { deal != @deal and @game_in(deal).is_under_way() }
+  claim if result is none {
+    every deal: u32 { deal == @deal or not @game_in(deal).is_under_way() }
+  }
+
+  @set_aside.first_where(game => @is_waiting(game))?.deal
+}
+
+// A save that was edited by hand may list a deal twice, and then only one of them counts.
+fn Notes.is_waiting(self, game: SetAside) -> Bool {
+  game.is_under_way() and game.deal != @deal and @game_in(game.deal) == game
 }
 
 pub fn Notes.dealt_again(self) -> Notes {

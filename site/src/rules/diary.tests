@@ -67,15 +67,18 @@ test "the unaided record is the shortest proof that had no hint" {
 }
 
 type Deal = u32 where it < 3
-type Step = go_to(Deal) | play_again | measure | ask_for_hint | finish
+type Step = go_to(Deal) | play_again | go_back | measure | ask_for_hint | finish
 
 test "however a house goes from deal to deal, each keeps its game, and Play again finds one to play" (
   steps: List<Step>,
 ) {
   var notes = Notes { house: :cottage }
   var deal: u32 = 1, finished_deals = Set<u32>(), taken = Map<u32, Int>(), hinted = Set<u32>()
+
+  // The other deals that are under way, from the one that was left longest ago.
+  var waiting = List<u32>()
   for step in steps {
-    is_finished = finished_deals.has(deal)
+    (before, is_finished) = (deal, finished_deals.has(deal))
     match step {
       :go_to(next) => {
         notes = notes.at_deal(next)
@@ -84,6 +87,10 @@ test "however a house goes from deal to deal, each keeps its game, and Play agai
       :play_again if is_finished => {
         notes = notes.dealt_again()
         while finished_deals.has(deal) { deal += 1 }
+      }
+      :go_back if waiting is [first, ..] => {
+        notes = notes.at_deal(notes.earlier_deal() else panic("a game is waiting"))
+        deal = first
       }
       :measure if not is_finished => {
         notes = Notes { ..notes, runs: notes.runs + ["in {deal}"], hinted_at: notes.hints() }
@@ -100,8 +107,10 @@ test "however a house goes from deal to deal, each keeps its game, and Play agai
       else => {}
     }
 
+    if taken.has(before) and not finished_deals.has(before) { waiting.push(before) }
+    waiting.retain(other => other != deal)
     notes = json.decode<Notes>(json.encode(notes))
-    expect notes.deal == deal
+    expect notes.deal == deal and notes.earlier_deal() == waiting.first()
     expect notes.moved == if finished_deals.has(deal) { some(Int(deal)) } else { none }
     expect notes.runs == List.filled_by(taken.get(deal) else 0, _ => "in {deal}")
     expect notes.is_unaided() == not hinted.has(deal)
