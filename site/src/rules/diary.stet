@@ -58,7 +58,8 @@ pub fn Diary.write(edit self, notes: Notes, seen: Notes) -> Bool {
     house == notes.house or @notes(house) == (old self).notes(house)
   }
 
-  claim @last_house == old @last_house
+  // A reload opens the house where something last happened.
+  claim @last_house == if result and notes != seen { notes.house } else { old @last_house }
 
   if @notes(notes.house) != seen { return false }
   @pages.retain(other => other.house != notes.house)
