@@ -52,8 +52,12 @@ The owner allows these:
 - **A finished deal stays finished.** Its link shows its ending, real plan and report as they were, and changes no record.
 - **"Play again" goes up to the next deal that isn't finished,** with 0 after 4294967295. If that one is under way, it goes on where it left off.
 - **"Back to your earlier game"** is at the top of the notebook, during a game and after it, while the house on the screen has another unfinished game with a measurement in it. It acts as that game's link would. Of several, it takes the one that has been set aside longest, so pressing it again and again comes to each.
-- **A link acts once.** It's taken out of the address, so a reload opens whatever was last played.
+- **A link acts once.** It's taken out of the address, so a reload doesn't follow it again.
 - **A link with a part that's missing or wrong** saves nothing. The page opens as it would without it, and says "That link doesn't lead to a house" until that's dismissed or the page is reloaded.
+
+### Saving
+
+- **A reload opens the house** where the player last measured, was given a new hint, moved a wardrobe or changed deal, or that they last entered, whichever came last, in any tab. Tabs that are open keep their own house. In a game whose hints weren't counted, a hint is new unless that tab has just given it.
 
 ### Proved
 
@@ -79,7 +83,8 @@ A house is *possible* if it gives the readings so far and is as the help describ
 - **The measurements that "Why?" picks are the player's own, and alone give the very same line.** That it leaves out the ones that aren't needed is only tested.
 - **A counted hint stays counted,** even if the house goes to another deal and comes back. Asking again before the next measurement adds nothing. The unaided record is the fewest measurements in a proved game that's known to have no hints, and a new deal keeps it. Spotting a game that was begun before hints were counted is only tested.
 - **A link adds only a house and a deal to the page's address.** Those two read back as the same house and deal, and nothing is accepted for them but a house's name and digits up to 4294967295. That the address itself tells nothing more, and finding the two parts in a link, are only tested.
-- **Following a link goes to its house and deal, and loses no game.** The house keeps its records, and the other houses keep their games. If the house is on that deal already, its game isn't changed. A game has the same measurements, hints and ending when its deal comes back, whatever is played meanwhile. Which house a later reload opens isn't proved.
+- **Following a link goes to its house and deal, and loses no game.** The house keeps its records, and the other houses keep their games. If the house is on that deal already, its game isn't changed. A game has the same measurements, hints and ending when its deal comes back, whatever is played meanwhile.
+- **Each change to a house's game or deal, and each link, marks that house as the one to open.** A move that's refused doesn't. Entering a house, a hint in a game that doesn't count them, and the reload itself are only tested.
 - **There's an earlier game to go back to just when another of the house's games is unfinished and has a measurement,** and it's one of those. That it's the one that has waited longest, so that each gets its turn, is only tested.
 
 Claims in `app.stet` cover the whole page, and rest on Stet's experimental model of pages.

@@ -67,8 +67,19 @@ pub fn move_wardrobe(gap: Int) {
   if played.move_wardrobe(gap) and save(@notes.recording(played)) { @looked_into = @deal }
 }
 
+// A game whose hints aren't counted saves none, so only this tab can tell a new one from a repeat.
+var last_uncounted_hint: Notes? = none
+
 // Returns false if this tab was behind another, and then the hint mustn't be shown.
-pub fn count_hint() -> Bool { @game.moved is none and save(@notes.counting_hint()) }
+pub fn count_hint() -> Bool {
+  if @game.moved is not none or not save(@notes.counting_hint()) { return false }
+  if @hint_count is none and @last_uncounted_hint != @notes {
+    @last_uncounted_hint = @notes
+    enter(@house)
+  }
+
+  true
+}
 
 pub fn dismiss_notice() { @shows_fresh_start = false }
 

@@ -64,6 +64,7 @@ pub fn Diary.write(edit self, notes: Notes, seen: Notes) -> Bool {
   if @notes(notes.house) != seen { return false }
   @pages.retain(other => other.house != notes.house)
   @pages.push(notes)
+  if notes != seen { @last_house = notes.house }
   true
 }
 
