@@ -1,6 +1,12 @@
 // Saving again after the browser has been full.
+import json
+import random
 import test_tabs { css, open_tab }
-import ./steps { cottage_records, enter, expect_game, lengths, measure, move_wardrobe }
+import ./rules/diary { Diary }
+import ./rules/houses { House }
+import ./steps {
+  cottage_records, enter, expect_game, lengths, measure, measure_quickly, move_wardrobe,
+}
 
 with test_tabs
 
@@ -28,4 +34,51 @@ test "a tab whose save failed saves it all once there's room, though another has
   enter(tab, "Tallow Farm")
   expect_game(tab, "Tallow Farm", 5)
   expect lengths(tab) == ["25 ft"]
+}
+
+// No run here makes another's length known.
+table runs_in(house: House) -> List<Text> {
+  :cottage => ["Hall, west to east", "Hall, north to south", "Dairy, west to east", "Parlor, west to east"]
+  else     => ["Hall, west to east", "Hall, north to south", "Dairy, north to south", "Dairy, west to east"]
+}
+
+data Player { house: House = House.cottage, unsaved: Map<House, List<Text>> = Map() }
+
+test "however two tabs play while the browser fills and empties, a move with room saves all it shows" {
+  set_time_limit(120s)
+  var rng = random.new(each(0..6))
+  var saved = Map<House, List<Text>>(), players = [Player {}, Player {}]
+  tabs = [open_tab("/"), open_tab("/")]
+  for _ in 0..14 {
+    (turn, is_full) = (rng.below(2), rng.below(2) == 0)
+    for tab in tabs { tab.set_storage_full(is_full) }
+    house = players[turn].house
+    shown = players[turn].unsaved.get(house) else saved.get(house) else []
+    if rng.choice(runs_in(house).filter(run => not shown.has(run))) is some(run)
+        and rng.below(3) > 0 {
+      measure_quickly(tabs[turn], run.cut(',').0, run)
+      players[turn].unsaved[house] = shown + [run]
+    } else {
+      players[turn].house = if house == :cottage { :farm } else { :cottage }
+      enter(tabs[turn], players[turn].house.title)
+    }
+
+    if not is_full {
+      for played, runs in replace(edit players[turn].unsaved, Map()) {
+        saved[played] = runs
+        _ = players[1 - turn].unsaved.swap_remove(played)
+      }
+    }
+
+    stored = json.decode<Diary>(tabs[turn].stored(:local, "missing-room") else "\{\}")
+    expect is_full or stored.last_house == players[turn].house
+    for any_house in House.all {
+      expect stored.notes(any_house).runs == (saved.get(any_house) else [])
+    }
+
+    for index, player in players {
+      expect tabs[index].texts(css(".measurements span"))
+        == (player.unsaved.get(player.house) else saved.get(player.house) else [])
+    }
+  }
 }
