@@ -9,8 +9,12 @@ It's written in Stet, whose pages are experimental. It has only been tried in Ch
     stet run --watch       # serves it, with Node 22.15 or later
     stet prove             # proves the claims
     stet test              # runs the tests, some of them in Chromium
-    stet test --scripts    # also runs the three scripts in site/test, with Python 3.10 or later
+    stet test --scripts    # also runs the four scripts in site/test, with Python 3.10 or later
     slow/two_plans.sh      # runs two_plans.py with a full play of the four larger houses too
+
+## Open questions
+
+- **Should an ending that couldn't be saved give way to another tab's moves in the same deal?** For now it does, since the other tab's game wins, and its moves were saved. So the player can then go on in a plan that they've seen, as they can if a reload loses an ending that wasn't saved. Any record that the lost ending set is kept in the first case.
 
 ## The rules it keeps
 
@@ -25,6 +29,7 @@ These must always hold:
 - A link gives a friend the very plan that the player had.
 - A link tells nothing but the house and the deal, whenever it's copied.
 - Once the player has moved a wardrobe in a deal, they can never measure or move in that deal again, within the limits below.
+- When the browser has room, each move that the page accepts is saved.
 - The player can get back to every unfinished game that they've measured in, without knowing its number.
 
 The owner allows these:
@@ -36,6 +41,9 @@ The owner allows these:
 - A hint is given even while the browser can't save, and is counted for as long as the page keeps its unsaved game. A reload then loses the hint along with any unsaved moves, so what's left of that game could be called unaided.
 - A tab that still runs any earlier version can save over what that version doesn't know of: a hint, a game that was set aside, or the ending of a deal that the house has left. So such a game could be called unaided too, or be played again.
 - A finished deal that a house left under an earlier version counts as unfinished, with any hints that were kept. Records stay.
+- "Your changes couldn't be saved" is said just once while saves keep failing.
+- A link can replace a save that can't be read.
+- If another tab has played on in the same house, its game wins over one that couldn't be saved.
 
 ### Showing the working
 
@@ -57,6 +65,8 @@ The owner allows these:
 
 ### Saving
 
+- **Once the browser has room again, a tab's next move saves everything that it shows,** and keeps what other tabs did in other houses. That's so even if the save was erased meanwhile.
+- **If another tab has changed the same house meanwhile,** the house is on that tab's deal, and each game that it played in is as it left it. The first tab keeps its games in the other deals, and the better of each record stays. A hint that it showed still counts, unless the other tab has finished that game.
 - **A reload opens the house** where the player last measured, was given a new hint, moved a wardrobe or changed deal, or that they last entered, whichever came last, in any tab. Tabs that are open keep their own house. In a game whose hints weren't counted, a hint is new unless that tab has just given it.
 
 ### Proved
@@ -84,6 +94,7 @@ A house is *possible* if it gives the readings so far and is as the help describ
 - **A counted hint stays counted,** even if the house goes to another deal and comes back. Asking again before the next measurement adds nothing. The unaided record is the fewest measurements in a proved game that's known to have no hints, and a new deal keeps it. Spotting a game that was begun before hints were counted is only tested.
 - **A link adds only a house and a deal to the page's address.** Those two read back as the same house and deal, and nothing is accepted for them but a house's name and digits up to 4294967295. That the address itself tells nothing more, and finding the two parts in a link, are only tested.
 - **Following a link goes to its house and deal, and loses no game.** The house keeps its records, and the other houses keep their games. If the house is on that deal already, its game isn't changed. A game has the same measurements, hints and ending when its deal comes back, whatever is played meanwhile.
+- **Putting unsaved moves together with other tabs' saves loses neither, but for a deal that both played in.** There the saved game's measurements and moved wardrobe win, and it keeps its hints. No saved ending is undone, and the better of each record stays. That the page notices a failed save, and then saves it all, is only tested.
 - **Each change to a house's game or deal, and each link, marks that house as the one to open.** A move that's refused doesn't. Entering a house, a hint in a game that doesn't count them, and the reload itself are only tested.
 - **There's an earlier game to go back to just when another of the house's games is unfinished and has a measurement,** and it's one of those. That it's the one that has waited longest, so that each gets its turn, is only tested.
 
@@ -112,7 +123,7 @@ It's proved that no game is dealt that breaks either of these rules, because eac
 - What "Why?" and the report show, which tapes they light, and which wardrobes each measurement is said to have ruled out. A slow model that tries every run and every pair agrees with the report in every house. Lists of up to ten are seen with their tapes at 360 x 640 and 800 x 390.
 - The report takes under two seconds in four of Great Wyvern's deals, three of them among the slowest found. Those take about half a second on a desktop.
 - While there's doubt there's a hint, and it's never for a length that's known. It says so when there's too little tape to finish its sum.
-- Saving, reloading, and two tabs at once. If a tab has missed another's moves or hints, its next move or hint is dropped, and it shows the newer game. A hint or a choice that another tab has overtaken is put away.
+- Saving, reloading, and two tabs at once, with storage that fills up and has room again, and after Back. If a tab has missed another's moves or hints, its next move or hint is dropped, and it shows the newer game. A hint or a choice that another tab has overtaken is put away.
 - A page that opens on a save that it can't read starts afresh, and says so until that's dismissed or something has been saved, which may be a move, a hint or a change of house. What a link saves as the page opens doesn't count. A page that's already open keeps its games, and saves them again with its next move.
 - A friend who opens a copied link gets the same real plan, in every house. A link acts once, and a wrong one saves nothing. The link is shown and selected at 360 x 640 if the browser refuses to copy, or has no clipboard.
 - Each deal keeps its plan. A saved game is only a deal's number and its moves, so a change to the maps, the builder, the deductions or the hints could change a player's readings, or where a link leads. `deals.tests` pins the first hundred deals of every house, four others, and Ravensmoor Hall's eight.
@@ -124,6 +135,6 @@ It's proved that no game is dealt that breaks either of these rules, because eac
 
 ## The code
 
-In `site/src`, `rules/` has no vars or views. Start at `game.stet`. `bounds.stet` keeps the least and the most that each length could be, `findings.stet` deduces from that, with `slivers.stet` to rule out voids of 1 or 2 ft, and `fit.stet` picks the drawing. `report.stet` makes the report, with `further.stet` to search for further runs. The houses are maps in letters, in `maps.stet`. `drawing/` turns all that into SVG, `working.stet` picks the measurements for "Why?", `visit.stet` and `choosing.stet` hold the state, `links.stet` follows and copies links, and the rest are the page's views and words.
+In `site/src`, `rules/` has no vars or views. Start at `game.stet`. `bounds.stet` keeps the least and the most that each length could be, `findings.stet` deduces from that, with `slivers.stet` to rule out voids of 1 or 2 ft, and `fit.stet` picks the drawing. `report.stet` makes the report, with `further.stet` to search for further runs. The houses are maps in letters, in `maps.stet`. `drawing/` turns all that into SVG, `working.stet` picks the measurements for "Why?", `visit.stet` and `choosing.stet` hold the state, `saving.stet` keeps it in the browser, with `rules/unsaved.stet` for moves that couldn't be saved, `links.stet` follows and copies links, and the rest are the page's views and words.
 
 The page uses Stet's look, icons, dialogs and zoomable frame, and a toast for "Link copied". It leaves out `data_table`, since the notebook has only short lists with nothing to sort or filter. It leaves out tooltips, since findings should stay in the notebook and be readable by touch. The notices for an unreadable save, a wrong link and a link to copy by hand are the look's `alert`, since a toast that stayed would cover part of a phone's screen. "Why?" opens in the notebook and not in a popover or a dialog, which would cover the lit tapes on a phone. It leaves out `shortcuts`, since the only one is Escape.

@@ -14,6 +14,7 @@ import ./rules/houses { House }
 import ./rules/link { Link }
 import ./rules/report
 import ./rules/surveyor
+import ./saving
 import ./sheet { Sheet, TapeGauge }
 import ./visit
 
@@ -31,6 +32,9 @@ claim before visit.move_wardrobe(gap) { choosing.ask_about(gap) returned true }
 // A hint is counted before it's shown, and nothing else asks the surveyor during a game.
 claim before choosing.show_hint(_) { visit.count_hint() returned true }
 claim never uses surveyor.advise except [choosing.ask_for_hint, House.deal, report.report_on]
+
+// Every save keeps what this tab couldn't save before, and what other tabs have saved.
+claim never uses Storage.set except [saving.change]
 
 // Nothing is ever copied but a link, which has just a house and a deal.
 claim before Clipboard.write(text) { Link.address returned text }

@@ -28,7 +28,7 @@ pub live reasons =
 
 // Another tab may play on while a choice is open. The room stays picked while there's tape for it.
 task drop_stale_choice {
-  restart on visit.deal, visit.game.readings.size, visit.game.moved
+  restart on visit.deal, visit.game.readings, visit.game.moved
 
   @preview = none
   @why = none

@@ -3,8 +3,8 @@ import test_tabs { BoundingBox, BrowserTab, css, open_blank_tab, open_tab, role,
 import ./rules/diary { Notes }
 import ./rules/houses { House }
 import ./steps {
-  copied_link, cottage_records, enter, expect_game, is_inside, lengths, measure, move_wardrobe, open_saved,
-  prove_nursery,
+  copied_link, cottage_records, enter, expect_game, is_inside, lengths, measure, move_wardrobe,
+  open_saved, prove_nursery,
 }
 
 with test_tabs

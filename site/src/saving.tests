@@ -1,7 +1,7 @@
 // Saving again after the browser has been full.
 import json
 import random
-import test_tabs { css, open_tab }
+import test_tabs { BrowserTab, css, open_tab }
 import ./rules/diary { Diary }
 import ./rules/houses { House }
 import ./steps {
@@ -34,6 +34,101 @@ test "a tab whose save failed saves it all once there's room, though another has
   enter(tab, "Tallow Farm")
   expect_game(tab, "Tallow Farm", 5)
   expect lengths(tab) == ["25 ft"]
+}
+
+// The Hall's measurement is saved, and what `play` then does isn't. After that there's room.
+fn open_with_unsaved(play: fn(BrowserTab)) -> BrowserTab {
+  tab = open_tab("/")
+  measure(tab, "Hall", "Hall, west to east")
+  tab.set_storage_full(true)
+  play(tab)
+  tab.set_storage_full(false)
+  tab
+}
+
+test "another tab's game wins over an unsaved one in the same deal, whether or not that's heard" {
+  set_time_limit(120s)
+  tab = open_with_unsaved(it => measure(it, "Dairy", "Dairy, west to east"))
+  is_heard = each(true, false)
+  newer = `{"pages":[{"house":"cottage","runs":["Hall, west to east","Hall, north to south"]}]}`
+  tab.store(:local, "missing-room", newer, is_heard: is_heard)
+  measure(tab, "Nursery", "Bedroom to Nursery")
+  for _ in 0..2 {
+    expect lengths(tab).join(", ") == if is_heard { "46 ft, 9 ft, 37 ft" } else { "46 ft, 9 ft" }
+    tab.reload()
+  }
+}
+
+test "an unsaved hint is put away when another tab's game wins, and still counts" {
+  set_time_limit(120s)
+  tab = open_with_unsaved(it => {
+    measure(it, "Dairy", "Dairy, west to east")
+    it.click("Give me a hint")
+  })
+
+  expect tab.count(css(".hint")) == 1
+  measure(open_tab("/"), "Nursery", "Bedroom to Nursery")
+  expect tab.count(css(".hint")) == 0 and lengths(tab) == ["46 ft", "37 ft"]
+  move_wardrobe(tab, "Nursery")
+  tab.reload()
+  expect tab.is_visible("1 hint") and cottage_records(tab) == ["Proved with 2 of 5"]
+}
+
+test "a look behind a wardrobe ends when another tab's game wins over that unsaved move" {
+  set_time_limit(120s)
+  tab = open_with_unsaved(it => {
+    it.click("Parlor wardrobe")
+    it.click("Move it")
+  })
+
+  expect tab.count(css(".discovery")) == 1
+  move_wardrobe(open_tab("/"), "Nursery")
+  expect tab.count(css(".discovery")) == 0 and tab.is_visible("Found, on a hunch")
+}
+
+test "another tab's link to the same house loses no unsaved ending, record or game" {
+  set_time_limit(120s)
+  tab = open_with_unsaved(it => {
+    measure(it, "Nursery", "Bedroom to Nursery")
+    move_wardrobe(it, "Nursery")
+    it.click("Play again")
+    measure(it, "Hall", "Hall, west to east")
+  })
+
+  measure(open_tab("/?house=cottage&deal=7"), "Hall", "Hall, west to east")
+  expect lengths(tab) == ["42 ft"]
+  tab.click("Back to your earlier game")
+  tab.reload()
+  expect lengths(tab) == ["51 ft"]
+  tab.visit("/?house=cottage&deal=1")
+  expect tab.is_visible("Found, and proved")
+  expect cottage_records(tab) == ["Proved with 2 of 5", "Unaided with 2"]
+  tab.click("Back to your earlier game")
+  expect lengths(tab) == ["42 ft"]
+}
+
+test "unsaved moves are still saved if room was made by erasing the save, or it was spoiled" {
+  set_time_limit(120s)
+  tab = open_with_unsaved(it => measure(it, "Dairy", "Dairy, west to east"))
+  tab.store(:local, "missing-room", each(none, some("[")))
+  if each(true, false) { open_tab("/?house=farm&deal=41").close() }
+  measure(tab, "Nursery", "Bedroom to Nursery")
+  tab.reload()
+  expect lengths(tab) == ["46 ft", "12 ft", "37 ft"]
+}
+
+test "a failed save is told of once while saves keep failing, and again after one has worked" {
+  set_time_limit(120s)
+  tab = open_tab("/")
+  moves = [
+    ("Parlor", true, true), ("Dairy", true, false), ("Hall", false, false), ("Bedroom", true, true),
+  ]
+  for (room, is_full, is_told) in moves {
+    tab.set_storage_full(is_full)
+    measure(tab, room, "{room}, west to east")
+    expect tab.is_visible(notice) == is_told
+    if is_told { tab.click("Dismiss") }
+  }
 }
 
 // No run here makes another's length known.

@@ -1,5 +1,4 @@
 // The game that's being played. Each move is saved, and the game follows from what's saved.
-import storage
 import ./drawing/layout { Layout }
 import ./rules/diary { Diary, Notes }
 import ./rules/game { Game }
@@ -7,23 +6,23 @@ import ./rules/houses { House }
 import ./rules/link { Link }
 import ./rules/report { report_on }
 import ./rules/tape { Run }
+import ./saving
 
-live saved = storage.slot("missing-room", Diary {})
-pub live diary = @saved.value
+pub live diary = saving.diary
 
 // Only a page that opens on an unreadable save starts afresh. One that's open keeps what it had.
-pub var shows_fresh_start = @saved.is_unreadable
+pub var shows_fresh_start = saving.is_unreadable
 
 // What a link saved as the page opened. The player hadn't had time to read the notice then.
 var saved_by_link: Diary? = none
 
 task drop_notice_once_saved {
-  run while not @saved.is_unreadable and @saved_by_link != @diary
+  run while not saving.is_unreadable and @saved_by_link != @diary
 
   dismiss_notice()
 }
 
-pub var house: House = @saved.value.last_house
+pub var house: House = @diary.last_house
 
 live notes = @diary.notes(@house)
 pub live deal = @notes.deal
@@ -32,13 +31,14 @@ pub live hint_count = @notes.hints()?.size
 live dealt = dealt_game()
 pub live game = saved_game()
 
-// The deal whose wardrobe the player is looking behind. Another tab may start the next meanwhile.
-var looked_into: u32? = none
-pub live is_looking = @looked_into == @deal
+// The deal and the wardrobe that the player is looking behind. Another tab may go to another deal
+// meanwhile, or play on in place of a move that couldn't be saved.
+var looked_into: (u32, Int?)? = none
+pub live is_looking = @looked_into == (@deal, @game.moved)
 
-// A link may bring that deal back, and then it shows the real plan.
+// The look mustn't come back with that game.
 task drop_stale_look {
-  restart on @deal
+  run while not @is_looking
 
   stop_looking()
 }
@@ -64,7 +64,7 @@ pub fn measure(run: Run) {
 
 pub fn move_wardrobe(gap: Int) {
   var played = copy @game
-  if played.move_wardrobe(gap) and save(@notes.recording(played)) { @looked_into = @deal }
+  if played.move_wardrobe(gap) and save(@notes.recording(played)) { @looked_into = (@deal, gap) }
 }
 
 // A game whose hints aren't counted saves none, so only this tab can tell a new one from a repeat.
@@ -90,11 +90,11 @@ pub fn deal_again() { _ = save(@notes.dealt_again()) }
 pub fn enter(next: House) {
   @house = next
   @looked_into = none
-  @saved.change(it => it.last_house = next)
+  saving.change(it => it.last_house = next)
 }
 
 pub fn follow(link: Link) {
-  @saved.change(it => it.follow(link))
+  saving.change(it => it.follow(link))
   @saved_by_link = @diary
   @house = link.house
 }
@@ -104,5 +104,5 @@ fn save(changed: Notes) -> Bool {
   proved require changed.keeps_endings(@notes)
 
   seen = copy @notes
-  @saved.change(it => it.write(changed, seen))
+  saving.change(it => it.write(changed, seen))
 }

@@ -89,17 +89,18 @@ class Chromium:
 
 
 class Tab:
-    """A tab with storage of its own, which holds a game that hasn't been started."""
+    """A tab with storage of its own, or `context`'s. Given a house, it opens on a new game there."""
 
-    def __init__(self, chromium, url, house, deal):
-        self.context = chromium.call("Target.createBrowserContext")
+    def __init__(self, chromium, url, house=None, deal=None, context=None):
+        self.context = context or chromium.call("Target.createBrowserContext")
         target = chromium.call("Target.createTarget", url="about:blank", **self.context)
         session = chromium.call("Target.attachToTarget", flatten=True, **target)["sessionId"]
         self.call = functools.partial(chromium.call, session=session)
-        saved = json.dumps({"last_house": house, "pages": [{"house": house, "deal": deal}]})
         self.call("Page.enable")
-        self.call("Page.addScriptToEvaluateOnNewDocument",
-                  source=f"localStorage.setItem('missing-room', {json.dumps(saved)})")
+        if house:
+            saved = json.dumps({"last_house": house, "pages": [{"house": house, "deal": deal}]})
+            self.call("Page.addScriptToEvaluateOnNewDocument",
+                      source=f"localStorage.setItem('missing-room', {json.dumps(saved)})")
         self.call("Emulation.setFocusEmulationEnabled", enabled=True)
         self.call("Page.navigate", url=url)
 

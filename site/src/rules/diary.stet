@@ -12,10 +12,10 @@ pub data Notes {
   deal: u32 = 1,
   runs: List<Text> = [],  // These are the runs' titles.
   moved: Int? = none,
-  hinted_at: List<Int>? = none,  // For each hint, how many runs came before it. See `hints`.
-  is_found: Bool = false,        // This and all below it outlast a new deal.
-  fewest: Int? = none,           // The fewest measurements that have proved where the room is.
-  fewest_unaided: Int? = none,   // The same, in a game with no hints.
+  hinted_at: List<Int>? = none,    // For each hint, how many runs came before it. See `hints`.
+  is_found: Bool = false,          // This and all below it outlast a new deal.
+  fewest: Int? = none,             // The fewest measurements that have proved where the room is.
+  fewest_unaided: Int? = none,     // The same, in a game with no hints.
   set_aside: List<SetAside> = [],  // The one that was left longest ago is first.
 }
 
@@ -31,7 +31,7 @@ pub data SetAside {
 
 SetAside is Json
 
-fn SetAside.is_begun(self) -> Bool {
+pub fn SetAside.is_begun(self) -> Bool {
   not @runs.is_empty() or @moved is not none or @hinted_at is some([_, ..])
 }
 
@@ -88,6 +88,8 @@ pub fn Notes.game_in(self, deal: u32) -> SetAside {
 
   @set_aside.first_where(game => game.deal == deal and game.is_begun()) else SetAside { deal }
 }
+
+pub fn Notes.deals(self) -> List<u32> { @set_aside.map(game => game.deal) + [@deal] }
 
 // Whether each deal in which a wardrobe had been moved still has the same moves and hints.
 pub spec fn Notes.keeps_endings(self, before: Notes) -> Bool {

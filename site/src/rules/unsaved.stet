@@ -1,0 +1,117 @@
+// Putting what a tab couldn't save together with what other tabs have saved since.
+import ./diary { Diary, Notes, SetAside }
+import ./houses { House }
+
+// `base` is what the browser held when it refused `mine`.
+pub data Unsaved { base: Diary, mine: Diary }
+
+pub fn Unsaved.merged_with(self, saved: Diary) -> Diary {
+  claim if saved == @base { result == @mine } else { result.last_house == saved.last_house }
+  claim every house: House {
+    result.notes(house)
+      == merged_notes(@base.notes(house), @mine.notes(house), @theirs(saved, house))
+  }
+
+  if saved == @base { return @mine }
+  pages = House.all.map(house => {
+    merged_notes(@base.notes(house), @mine.notes(house), @theirs(saved, house))
+  })
+
+  Diary { last_house: saved.last_house, pages }
+}
+
+// No tab takes a house out of the diary. If one has gone, the save was erased, maybe to make room.
+pub fn Unsaved.theirs(self, saved: Diary, house: House) -> Notes {
+  saved.pages.first_where(notes => notes.house == house) else @base.notes(house)
+}
+
+pub fn merged_notes(base: Notes, mine: Notes, theirs: Notes) -> Notes {
+  // A house that only one side has touched is as that side left it.
+  claim if theirs == base { result == mine }
+  claim if mine == base { result == theirs }
+
+  // Otherwise the other tab's game stays on the screen, and each deal is settled by itself.
+  claim if theirs != base { result.house == theirs.house and result.deal == theirs.deal }
+  claim every deal: u32 {
+    result.game_in(deal)
+      == merged_game(base.game_in(deal), mine.game_in(deal), theirs.game_in(deal))
+  }
+
+  if theirs == base { return mine }
+  if mine == base { return theirs }
+  deals = theirs.deals() + mine.deals().filter(deal => not theirs.deals().has(deal))
+  games = deals.map(deal => game_in(deal, base, mine, theirs))
+  set_aside = games.filter(game => game.deal != theirs.deal and game.is_begun())
+  prove every game in set_aside { game == game_in(game.deal, base, mine, theirs) }
+  prove every deal: u32 {
+    if deal != theirs.deal and game_in(deal, base, mine, theirs).is_begun() {
+      deals.has(deal)
+        and games.has(game_in(deal, base, mine, theirs))
+        and set_aside.has(game_in(deal, base, mine, theirs))
+    }
+  }
+
+  shown = game_in(theirs.deal, base, mine, theirs)
+  Notes {
+    ..theirs,
+    runs: shown.runs,
+    moved: shown.moved,
+    hinted_at: shown.hinted_at,
+    is_found: mine.is_found or theirs.is_found,
+    fewest: best(mine.fewest, theirs.fewest),
+    fewest_unaided: best(mine.fewest_unaided, theirs.fewest_unaided),
+    set_aside,
+  }
+}
+
+fn game_in(deal: u32, base: Notes, mine: Notes, theirs: Notes) -> SetAside {
+  claim result.deal == deal and (result.is_begun() or result == SetAside { deal })
+  claim if result.is_begun() { mine.deals().has(deal) or theirs.deals().has(deal) }
+
+  merged_game(base.game_in(deal), mine.game_in(deal), theirs.game_in(deal))
+}
+
+pub fn merged_game(base: SetAside, mine: SetAside, theirs: SetAside) -> SetAside {
+  // This tab's game is kept, unless another tab has played on in it.
+  claim if theirs == base { result == mine }
+  claim if theirs != base { result.runs == theirs.runs and result.moved == theirs.moved }
+
+  // Even then, the player has seen this tab's hints, so they count in a game that goes on.
+  claim if theirs != base and theirs.moved is not none { result == theirs }
+  claim if theirs != base and theirs.hinted_at is some(hints) {
+    result.hinted_at is some(kept) and kept.starts_with(hints)
+  }
+
+  claim if mine != base and theirs.moved is none and mine.hinted_at is some([_, ..]) {
+    result.hinted_at is not some([])
+  }
+
+  if theirs == base { return mine }
+  if mine == base or theirs.moved is not none { return theirs }
+  hints = theirs.hinted_at else return theirs
+  SetAside { ..theirs, hinted_at: hints + (mine.hinted_at else []).filter(at => not hints.has(at)) }
+}
+
+fn best(one: Int?, other: Int?) -> Int? { [one, other].filter_map(record => record).min() }
+
+// No ending that's saved is undone.
+pub proof fn keeps_saved_endings(base: Notes, mine: Notes, theirs: Notes) {
+  require mine.keeps_endings(base) and theirs.house == base.house
+  claim merged_notes(base, mine, theirs).keeps_endings(theirs)
+}
+
+// No record is lost or made up, where both tabs have played in a house.
+pub proof fn keeps_records(base: Notes, mine: Notes, theirs: Notes) {
+  require mine != base and theirs != base
+
+  spec merged = merged_notes(base, mine, theirs)
+  claim merged.is_found == (mine.is_found or theirs.is_found)
+  claim is_best(merged.fewest, mine.fewest, theirs.fewest)
+  claim is_best(merged.fewest_unaided, mine.fewest_unaided, theirs.fewest_unaided)
+}
+
+pub spec fn is_best(record: Int?, one: Int?, other: Int?) -> Bool {
+  (record == one or record == other) and every side in [one, other] {
+    if side is some(used) { record is some(kept) and kept <= used }
+  }
+}
