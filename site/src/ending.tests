@@ -1,5 +1,5 @@
-import test_tabs { css, open_tab }
-import ./steps { drawn_size, measure, move_wardrobe, prove_nursery }
+import test_tabs { BoundingBox, BrowserTab, css, open_tab, wait }
+import ./steps { drawn_size, is_inside, measure, move_wardrobe, prove_nursery }
 
 with test_tabs
 
@@ -54,4 +54,28 @@ test "each wardrobe shows what's really behind it" {
   expect tab.texts(css("dialog h2")) == [title] and tab.count(css(".secret-room")) == 0
   tab.press("escape")
   expect tab.count(css(".secret-room")) == 1
+}
+
+// The picture, the title and the button are whole, in the window and in the dialog, and apart.
+fn expect_discovery_in_sight(tab: BrowserTab, width: Int, height: Int) {
+  window = BoundingBox { x: 0.0, y: 0.0, width: F64(width), height: F64(height) }
+  dialog = tab.bounding_box(css(".discovery"))
+  (picture, title) = (tab.bounding_box(css(".scene")), tab.bounding_box(css(".discovery h2")))
+  button = tab.bounding_box("See the real plan")
+  expect is_inside(dialog, window)
+  for part in [picture, title, button] { expect is_inside(part, dialog) }
+  expect not picture.overlaps(title) and not picture.overlaps(button) and not title.overlaps(button)
+}
+
+test "on a phone held sideways, the discovery opens with its picture, title and button in sight" {
+  set_time_limit(120s)
+  (width, height) = each((800, 390), (667, 375), (568, 320))
+  (room, title) = each(("Nursery", "The birthday present"), ("Parlor", "A bricked-up chimney"))
+  tab = open_tab("/")
+  tab.resize(width, height)
+  tab.click("{room} wardrobe")
+  tab.click("Move it")
+  wait(4s)
+  expect tab.texts(css("dialog h2")) == [title]
+  expect_discovery_in_sight(tab, width, height)
 }
