@@ -1,5 +1,8 @@
 import test_tabs { BoundingBox, BrowserTab, css, open_tab, wait }
-import ./steps { drawn_size, is_inside, measure, move_wardrobe, prove_nursery }
+import ./rules/diary { Notes }
+import ./rules/houses { House }
+import ./steps { drawn_size, is_inside, measure, move_wardrobe, open_saved, prove_nursery }
+import ./stories { Behind }
 
 with test_tabs
 
@@ -78,4 +81,45 @@ test "on a phone held sideways, the discovery opens with its picture, title and 
   wait(4s)
   expect tab.texts(css("dialog h2")) == [title]
   expect_discovery_in_sight(tab, width, height)
+}
+
+// A deal of this house, and a wardrobe in it that has this behind it.
+fn hiding(house: House, wanted: Behind) -> (u32, Text) {
+  for deal in 0..100 {
+    var played = house.deal(deal)
+    wardrobes = played.sketch().wardrobes()
+    expect played.move_wardrobe(wardrobes[0])
+    real = played.revealed() else panic("a wardrobe was moved")
+    gap = wardrobes.first_where(other => stories.behind(real, other) == wanted) else continue
+    return (u32(deal), real.sketch.gap_name(gap))
+  }
+
+  panic("no deal hides that")
+}
+
+const windows = [
+  (568, 320), (640, 320), (667, 375), (800, 390), (932, 430), (1280, 320), (568, 480), (1024, 500),
+  (1024, 560), (600, 600), (1024, 620), (1280, 800), (360, 640), (320, 568),
+]
+
+test "whatever is behind the wardrobe, all of the discovery is in sight, in any window" {
+  set_time_limit(120s)
+  behind = each(Behind.all)
+  house = if behind == :room { each(House.all) } else { House.cottage }
+  (deal, wardrobe) = hiding(house, behind)
+  tab = open_saved(Notes { house, deal }, has_touch: true)
+  tab.set_reduced_motion(true)
+  tab.resize(568, 320)
+  tab.click("Move the {wardrobe}")
+  tab.click("Move it")
+  wait(1s)
+  for (width, height) in windows {
+    tab.resize(width, height)
+    expect_discovery_in_sight(tab, width, height)
+    expect is_inside(tab.bounding_box(css(".story p")), tab.bounding_box(css(".discovery")))
+
+    // The picture isn't squashed, or shrunk to a stamp.
+    picture = tab.bounding_box(css(".scene"))
+    expect picture.width >= 240.0 and (picture.width * 280.0 / 480.0 - picture.height).abs() < 1.0
+  }
 }
