@@ -52,6 +52,10 @@ The owner allows these:
 - **A hint counts once it's shown.** Asking again before the next measurement is the same hint. The count is saved with the game, and a deal that hasn't been played starts at none. A proof with no hints is unaided, and "Houses" keeps the fewest measurements in one. A game that was begun before hints were counted says so, and can't be unaided.
 - **Lit tapes and their list are on the screen together.** In a short, wide window, the notebook is beside the sketch. The notebook scrolls while the sketch stays in sight, unless the window is both under 30 rem high and under 34 rem wide. A zoomed sketch goes back to showing it all if a tape that has just been lit is cut off.
 
+### The discovery
+
+- **It opens with its whole picture, its title and "See the real plan" in sight,** whatever is behind the wardrobe, down to 568 x 320. In a short, wide window, the story is beside the picture.
+
 ### Links
 
 - **"Copy link"** is there during a game and after it, and costs no tape. It copies the page's address, with `?house=cottage&deal=7` for the house and deal on the screen in place of any query or fragment, and says "Link copied". If the browser won't copy, the page shows the link instead, until that's dismissed or the house or deal changes. That's the only time that a deal's number is on the page.
@@ -121,6 +125,7 @@ It's proved that no game is dealt that breaks either of these rules, because eac
 - The page gives nothing else away. In each house, two deals that measure the same have the same HTML, through hints, previews, "Why?" and confirmations, until a wardrobe is moved. At the gate, the four larger houses take all of their measurements, but try only one hint, room, "Why?" and wardrobe.
 - When the keyboard gives the focus to a room, a wardrobe or a handle whose middle is outside the frame, the sketch pans to it at the same zoom, and again if a stretch ends with it outside. Otherwise the focus moves nothing, and nor does a press by mouse or finger.
 - What "Why?" and the report show, which tapes they light, and which wardrobes each measurement is said to have ruled out. A slow model that tries every run and every pair agrees with the report in every house. Lists of up to ten are seen with their tapes at 360 x 640 and 800 x 390.
+- Each of the eleven discoveries is whole in fourteen windows, from 568 x 320 and 320 x 568 up.
 - The report takes under two seconds in four of Great Wyvern's deals, three of them among the slowest found. Those take about half a second on a desktop.
 - While there's doubt there's a hint, and it's never for a length that's known. It says so when there's too little tape to finish its sum.
 - Saving, reloading, and two tabs at once, with storage that fills up and has room again, and after Back. If a tab has missed another's moves or hints, its next move or hint is dropped, and it shows the newer game. A hint or a choice that another tab has overtaken is put away.

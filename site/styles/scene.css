@@ -1,12 +1,26 @@
 /* The view behind the wardrobe. Each part rests where its animation ends. */
 dialog.discovery {
-  width: min(44rem, 94vw, 110dvh);
+  /* The picture is 12 by 7, and leaves room below it for the story. */
+  width: min(44rem, 94vw, (100dvh - 16.5rem) * 12 / 7);
   max-width: none;
   padding: 0;
   border: 0;
 
   .story { margin: 0; padding: 1rem 1.5rem 1.4rem; text-align: center; animation: appear 0.8s 2s backwards }
   p { max-width: 32rem; margin: 0.4rem auto 1rem; font-size: 1.1rem }
+}
+
+/* In a short, wide window, the story goes beside the picture. */
+@media (orientation: landscape) and (max-height: 34rem) {
+  dialog.discovery {
+    width: min(96vw, 15rem + (100dvh - 3rem) * 12 / 7, 52rem);
+
+    &[open] { display: grid; grid-template-columns: minmax(0, 1fr) 15rem; align-items: center; gap: 0 }
+    .scene { margin: 0 }
+    .story { padding: 0.6rem 0.75rem }
+    h2 { font-size: 1.25rem }
+    p { margin: 0.3rem auto 0.6rem; font-size: 1rem; line-height: 1.3 }
+  }
 }
 
 .scene { display: block; width: 100% }
