@@ -297,7 +297,6 @@ pub fn Notes.dealt_again(self) -> Notes {
 
   var step: u32 = 1
   while @game_in(@deal +% step).moved is not none {
-    invariant step > 0
     invariant every deal: u32 {
       if 0 < deal -% @deal < step { @game_in(deal).moved is not none }
     }
