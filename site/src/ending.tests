@@ -123,3 +123,15 @@ test "whatever is behind the wardrobe, all of the discovery is in sight, in any 
     expect picture.width >= 240.0 and (picture.width * 280.0 / 480.0 - picture.height).abs() < 1.0
   }
 }
+
+test "in a window that's too small for all of the discovery, its picture keeps a useful size" {
+  set_time_limit(120s)
+  tab = open_tab("/")
+  tab.click("Nursery wardrobe")
+  tab.click("Move it")
+  wait(4s)
+  for (width, height) in [(320, 256), (320, 400), (480, 320)] {
+    tab.resize(width, height)
+    expect tab.bounding_box(css(".scene")).width >= 240.0
+  }
+}

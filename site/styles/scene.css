@@ -1,7 +1,7 @@
 /* The view behind the wardrobe. Each part rests where its animation ends. */
 dialog.discovery {
   /* The picture is 12 by 7, and leaves room below it for the story. */
-  width: min(44rem, 94vw, (100dvh - 16.5rem) * 12 / 7);
+  width: min(44rem, 94vw, max(22rem, (100dvh - 16.5rem) * 12 / 7));
   max-width: none;
   padding: 0;
   border: 0;
@@ -11,7 +11,7 @@ dialog.discovery {
 }
 
 /* In a short, wide window, the story goes beside the picture. */
-@media (orientation: landscape) and (max-height: 34rem) {
+@media (min-width: 34rem) and (max-height: 34rem) {
   dialog.discovery {
     width: min(96vw, 15rem + (100dvh - 3rem) * 12 / 7, 52rem);
 
