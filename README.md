@@ -14,7 +14,7 @@ It's written in Stet, whose pages are experimental. It has only been tried in Ch
 
 ## Open questions
 
-- **Should an ending that couldn't be saved give way to another tab's moves in the same deal?** For now it does, since the other tab's game wins, and its moves were saved. So the player can then go on in a plan that they've seen, as they can if a reload loses an ending that wasn't saved. Any record that the lost ending set is kept in the first case.
+- **Should an ending that couldn't be saved give way to another tab's measurement or hint in the same deal?** For now it does, since the other tab's game wins. The player can then go on in a plan that they've seen, as they can if a reload loses an ending that wasn't saved. A record that the ending set stays.
 
 ## The rules it keeps
 
@@ -90,7 +90,7 @@ A house is *possible* if it gives the readings so far and is as the help describ
 - **The deductions rule out just what the readings do.** A wardrobe is a suspect if and only if it hides the room in some possible house, so the real room is never ruled out. Each range takes in every possible house, and each of its ends is met in one, so no wardrobe's range ends at 1 or 2 ft. A length that they call known is the real one.
 - **A guess is never called a proof.** The ending is "proved" just when the wardrobe is the right one and no possible house has the room elsewhere. Otherwise the right one is a hunch, and any other is a miss. The lengths that are then revealed are the real ones.
 - **A game's tape is limited,** and after one wardrobe has been moved, nothing more can be measured or moved in that game.
-- **A plan that has been seen isn't played again.** No change that the page makes to a house alters the measurements, the hints or the moved wardrobe of a finished deal, and a finished game replays as finished. "Play again" goes up to the first other deal that isn't finished.
+- **A plan that has been seen isn't played again.** No move, hint, link or "Play again" alters the measurements, the hints or the moved wardrobe of a finished deal, and a finished game replays as finished. An ending that wasn't saved can still be lost, as the open question says. "Play again" goes up to the first other deal that isn't finished.
 - **A saved game replays as the game that was recorded,** provided that no two runs share a title, which is only tested. Nothing that's saved can lengthen the tape. Saving one house leaves the others alone, and is refused if what's saved for that house has changed meanwhile.
 - **What the report marks as a proof is one.** Each of its lengths is real, and is one of the player's or a further run. No possible house that gives them has the room elsewhere, and without any one of them, one does. There's a report just when a wardrobe has been moved. Which proof is picked, where there are several, is only tested. It needn't be the shortest, or fit in the tape.
 - **The further runs settle the game, with none to spare.** Their lengths are real. There are none if there was no doubt, one if one would do, and otherwise two if two would. If there are more, they needn't be the fewest.
@@ -98,7 +98,7 @@ A house is *possible* if it gives the readings so far and is as the help describ
 - **A counted hint stays counted,** even if the house goes to another deal and comes back. Asking again before the next measurement adds nothing. The unaided record is the fewest measurements in a proved game that's known to have no hints, and a new deal keeps it. Spotting a game that was begun before hints were counted is only tested.
 - **A link adds only a house and a deal to the page's address.** Those two read back as the same house and deal, and nothing is accepted for them but a house's name and digits up to 4294967295. That the address itself tells nothing more, and finding the two parts in a link, are only tested.
 - **Following a link goes to its house and deal, and loses no game.** The house keeps its records, and the other houses keep their games. If the house is on that deal already, its game isn't changed. A game has the same measurements, hints and ending when its deal comes back, whatever is played meanwhile.
-- **Putting unsaved moves together with other tabs' saves loses neither, but for a deal that both played in.** There the saved game's measurements and moved wardrobe win, and it keeps its hints. No saved ending is undone, and the better of each record stays. That the page notices a failed save, and then saves it all, is only tested.
+- **Putting unsaved moves together with other tabs' saves loses neither, but for a deal that both played in.** There the saved game's measurements and moved wardrobe win, and it keeps its hints. No saved ending is undone, given that the unsaved moves undid none, and the better of each record stays. That the page notices a failed save, and then saves it all, is only tested.
 - **Each change to a house's game or deal, and each link, marks that house as the one to open.** A move that's refused doesn't. Entering a house, a hint in a game that doesn't count them, and the reload itself are only tested.
 - **There's an earlier game to go back to just when another of the house's games is unfinished and has a measurement,** and it's one of those. That it's the one that has waited longest, so that each gets its turn, is only tested.
 
@@ -107,6 +107,7 @@ Claims in `app.stet` cover the whole page, and rest on Stet's experimental model
 - **Only four steps on the page can build a plan, measure it or move a wardrobe.** They are dealing the game, replaying the saved moves, and the player's own measuring and moving. So nothing else can peek by trying a move on a copy of the game, or by dealing it again. That those four give nothing away is only tested.
 - **The page moves a wardrobe only after it has asked about that one, and the player has said yes.** That the question names that wardrobe, and that it's then the one that's saved and drawn as moved, is only tested. That test covers every wardrobe of every house, as a suspect, ruled out and certain.
 - **The step that shows a hint comes only after the step that counts it.** Only the hint button, dealing and the report can work out a hint. That the button shows it in no other way, and that the count is really kept, are only tested.
+- **Just one step on the page writes to the browser's storage.** What it writes there is only tested.
 - **The page puts nothing but a link on the clipboard.** That it's for the house and deal on the screen is only tested, and so is the link that's shown for copying by hand.
 
 ### Checked on every deal

@@ -22,6 +22,9 @@ pub fn Unsaved.merged_with(self, saved: Diary) -> Diary {
 
 // No tab takes a house out of the diary. If one has gone, the save was erased, maybe to make room.
 pub fn Unsaved.theirs(self, saved: Diary, house: House) -> Notes {
+  spec is_there = any notes in saved.pages { notes.house == house }
+  claim result == if is_there { saved.notes(house) } else { @base.notes(house) }
+
   saved.pages.first_where(notes => notes.house == house) else @base.notes(house)
 }
 
@@ -39,19 +42,20 @@ pub fn merged_notes(base: Notes, mine: Notes, theirs: Notes) -> Notes {
 
   if theirs == base { return mine }
   if mine == base { return theirs }
-  deals = theirs.deals() + mine.deals().filter(deal => not theirs.deals().has(deal))
-  games = deals.map(deal => game_in(deal, base, mine, theirs))
+  their_deals = theirs.deals()
+  deals = their_deals + mine.deals().filter(deal => not their_deals.has(deal))
+  games = deals.map(deal => settled(deal, base, mine, theirs))
   set_aside = games.filter(game => game.deal != theirs.deal and game.is_begun())
-  prove every game in set_aside { game == game_in(game.deal, base, mine, theirs) }
+  prove every game in set_aside { game == settled(game.deal, base, mine, theirs) }
   prove every deal: u32 {
-    if deal != theirs.deal and game_in(deal, base, mine, theirs).is_begun() {
+    if deal != theirs.deal and settled(deal, base, mine, theirs).is_begun() {
       deals.has(deal)
-        and games.has(game_in(deal, base, mine, theirs))
-        and set_aside.has(game_in(deal, base, mine, theirs))
+        and games.has(settled(deal, base, mine, theirs))
+        and set_aside.has(settled(deal, base, mine, theirs))
     }
   }
 
-  shown = game_in(theirs.deal, base, mine, theirs)
+  shown = settled(theirs.deal, base, mine, theirs)
   Notes {
     ..theirs,
     runs: shown.runs,
@@ -64,7 +68,7 @@ pub fn merged_notes(base: Notes, mine: Notes, theirs: Notes) -> Notes {
   }
 }
 
-fn game_in(deal: u32, base: Notes, mine: Notes, theirs: Notes) -> SetAside {
+fn settled(deal: u32, base: Notes, mine: Notes, theirs: Notes) -> SetAside {
   claim result.deal == deal and (result.is_begun() or result == SetAside { deal })
   claim if result.is_begun() { mine.deals().has(deal) or theirs.deals().has(deal) }
 
