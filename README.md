@@ -12,10 +12,6 @@ It's written in Stet, whose pages are experimental. It has only been tried in Ch
     stet test --scripts    # also runs the four scripts in site/test, with Python 3.10 or later
     slow/two_plans.sh      # runs two_plans.py with a full play of the four larger houses too
 
-## Open questions
-
-- **Should an ending that couldn't be saved give way to another tab's measurement or hint in the same deal?** For now it does, since the other tab's game wins. The player can then go on in a plan that they've seen, as they can if a reload loses an ending that wasn't saved. A record that the ending set stays.
-
 ## The rules it keeps
 
 These must always hold:
@@ -44,6 +40,7 @@ The owner allows these:
 - "Your changes couldn't be saved" is said just once while saves keep failing.
 - A link can replace a save that can't be read.
 - If another tab has played on in the same house, its game wins over one that couldn't be saved.
+- An ending that couldn't be saved gives way to another tab's measurement or hint in the same deal, so the player can go on in a plan that they've seen. A record that the ending set stays.
 
 ### Showing the working
 
@@ -90,7 +87,7 @@ A house is *possible* if it gives the readings so far and is as the help describ
 - **The deductions rule out just what the readings do.** A wardrobe is a suspect if and only if it hides the room in some possible house, so the real room is never ruled out. Each range takes in every possible house, and each of its ends is met in one, so no wardrobe's range ends at 1 or 2 ft. A length that they call known is the real one.
 - **A guess is never called a proof.** The ending is "proved" just when the wardrobe is the right one and no possible house has the room elsewhere. Otherwise the right one is a hunch, and any other is a miss. The lengths that are then revealed are the real ones.
 - **A game's tape is limited,** and after one wardrobe has been moved, nothing more can be measured or moved in that game.
-- **A plan that has been seen isn't played again.** No move, hint, link or "Play again" alters the measurements, the hints or the moved wardrobe of a finished deal, and a finished game replays as finished. An ending that wasn't saved can still be lost, as the open question says. "Play again" goes up to the first other deal that isn't finished.
+- **A plan that has been seen isn't played again.** No move, hint, link or "Play again" alters the measurements, the hints or the moved wardrobe of a finished deal, and a finished game replays as finished. An ending that wasn't saved can still be lost, as the owner allows. "Play again" goes up to the first other deal that isn't finished.
 - **A saved game replays as the game that was recorded,** provided that no two runs share a title, which is only tested. Nothing that's saved can lengthen the tape. Saving one house leaves the others alone, and is refused if what's saved for that house has changed meanwhile.
 - **What the report marks as a proof is one.** Each of its lengths is real, and is one of the player's or a further run. No possible house that gives them has the room elsewhere, and without any one of them, one does. There's a report just when a wardrobe has been moved. Which proof is picked, where there are several, is only tested. It needn't be the shortest, or fit in the tape.
 - **The further runs settle the game, with none to spare.** Their lengths are real. There are none if there was no doubt, one if one would do, and otherwise two if two would. If there are more, they needn't be the fewest.
