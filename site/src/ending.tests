@@ -135,3 +135,27 @@ test "in a window that's too small for all of the discovery, its picture keeps a
     expect tab.bounding_box(css(".scene")).width >= 240.0
   }
 }
+
+test "a miss at a plain wall leaves the house's earlier find in the album" {
+  set_time_limit(120s)
+  tab = open_tab("/")
+  move_wardrobe(tab, "Nursery")
+  tab.click("Play again")
+  tab.click("Nursery wardrobe")
+  tab.click("Move it")
+  expect tab.texts(css("dialog h2")) == ["Only a wall"]
+  tab.press("escape")
+  expect tab.is_visible("The wrong wardrobe")
+  expect tab.is_visible("The room was behind the Parlor wardrobe all along.")
+  expect steps.cottage_records(tab) == ["Found on a hunch"]
+}
+
+test "the last house's ending offers no house to go on to" {
+  set_time_limit(120s)
+  tab = open_tab("/")
+  steps.enter(tab, "Great Wyvern")
+  move_wardrobe(tab, "Nursery")
+  expect tab.is_visible("Found, on a hunch")
+  expect tab.is_visible("It could have been behind any of 8 wardrobes.")
+  expect tab.texts(css(".next-step button")) == ["Play again"]
+}

@@ -86,3 +86,17 @@ test "picking a room brings its choices into sight on a phone" {
   wait(1s)
   expect tab.bounding_box(css(".notebook")).y < tab.bounding_box("Cancel").y < 760.0
 }
+
+test "a hint that finishes a sum leads to a question that says the room has to be there" {
+  tab = open_tab("/")
+  measure(tab, "Hall", "Hall, west to east")
+  tab.click("Give me a hint")
+  expect tab.texts(css(".hint"))
+    == ["Try “Bedroom to Nursery”. It would test the Nursery wardrobe."]
+  tab.click("Bedroom to Nursery")
+  wait(2s)
+  tab.click("Nursery wardrobe")
+  expect tab.texts(css("dialog h2")) == ["Move the Nursery wardrobe?"]
+  expect tab.texts(css("dialog p"))
+    == ["By your measurements, the room has to be behind it. You only get to move one."]
+}

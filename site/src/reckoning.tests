@@ -32,3 +32,15 @@ test "the sketch opens a void where a room's worth of feet is missing" {
   expect drawn_size(tab, "Bedroom").0 + 1.0 + drawn_size(tab, "Nursery").0 == 37.0
   expect feet(tab, ".wardrobe-void[data-gap='Nursery wardrobe'] rect", "width") == 8.0
 }
+
+test "a wardrobe's line gives a range, one length or a plain wall, and then its verdict" {
+  set_time_limit(120s)
+  tab = open_tab("/?house=cottage&deal=2")
+  measure(tab, "Bedroom", "Bedroom, north to south")
+  measure(tab, "Nursery", "Nursery, north to south")
+  steps.prove_nursery(tab)
+  expect steps.lengths(tab) == ["12 ft", "17 ft", "51 ft", "51 ft"]
+  expect tab.texts(css(".wardrobe-room")) == ["Parlor", "Bedroom", "Nursery"]
+  expect tab.texts(css(".wardrobe-depth"))
+    == ["9–31 ft, a room!", "5 ft, no room", "plain wall, no room"]
+}

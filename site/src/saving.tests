@@ -177,3 +177,68 @@ test "however two tabs play while the browser fills and empties, a move with roo
     }
   }
 }
+
+// Every version reads what another has written, so this text mustn't change.
+const three_games = `{"last_house":"cottage","pages":[{"house":"cottage","deal":7,"runs":["Hall, west to east"],"hinted_at":[1],"is_found":true,"fewest":2,"fewest_unaided":2,"set_aside":[{"deal":1,"runs":["Hall, west to east","Bedroom to Nursery"],"moved":3,"hinted_at":[]},{"deal":2,"runs":["Hall, west to east"],"hinted_at":[]}]}]}`
+
+test "three games in one house are written to the browser as they always were" {
+  set_time_limit(120s)
+  tab = open_tab("/")
+  steps.prove_nursery(tab)
+  expect lengths(tab) == ["46 ft", "37 ft"]
+  move_wardrobe(tab, "Nursery")
+  tab.click("Play again")
+  measure(tab, "Hall", "Hall, west to east")
+  expect lengths(tab) == ["51 ft"]
+  tab.visit("/?house=cottage&deal=7")
+  measure(tab, "Hall", "Hall, west to east")
+  expect lengths(tab) == ["42 ft"]
+  tab.click("Give me a hint")
+  expect tab.stored(:local, "missing-room") == three_games
+}
+
+test "that text opens with its three games, their hints and the records" {
+  set_time_limit(120s)
+  tab = test_tabs.open_blank_tab()
+  tab.store(:local, "missing-room", three_games)
+  tab.visit("/")
+  expect lengths(tab) == ["42 ft"]
+  expect cottage_records(tab) == ["Proved with 2 of 5", "Unaided with 2"]
+  tab.visit("/?house=cottage&deal=1")
+  expect tab.is_visible("Found, and proved") and tab.is_visible("No hints")
+  for length in ["51 ft", "42 ft"] {
+    tab.click("Back to your earlier game")
+    expect lengths(tab) == [length]
+  }
+
+  move_wardrobe(tab, "Parlor")
+  expect tab.texts(css(".hint-count")) == ["1 hint"]
+}
+
+test "a game with no count of hints is written without one, or with null once it's set aside" {
+  tab = steps.open_old_save(`{"house":"cottage","runs":["Hall, west to east"]}`)
+  tab.visit("/?house=farm&deal=2")
+  expect tab.stored(:local, "missing-room")
+    == `{"last_house":"farm","pages":[{"house":"cottage","deal":1,"runs":["Hall, west to east"],"is_found":false,"set_aside":[]},{"house":"farm","deal":2,"runs":[],"is_found":false,"set_aside":[]}]}`
+  tab.visit("/?house=cottage&deal=7")
+  expect tab.stored(:local, "missing-room")
+    == `{"last_house":"cottage","pages":[{"house":"farm","deal":2,"runs":[],"is_found":false,"set_aside":[]},{"house":"cottage","deal":7,"runs":[],"hinted_at":[],"is_found":false,"set_aside":[{"deal":1,"runs":["Hall, west to east"],"hinted_at":null}]}]}`
+}
+
+test "an unsaved ending gives way to another tab's measurement, and its records stay" {
+  set_time_limit(120s)
+  tab = open_with_unsaved(it => {
+    measure(it, "Nursery", "Bedroom to Nursery")
+    move_wardrobe(it, "Nursery")
+  })
+
+  expect tab.is_visible("Found, and proved")
+  measure(open_tab("/"), "Dairy", "Dairy, west to east")
+  expect_game(tab, "Wren Cottage", 3)
+  expect lengths(tab) == ["46 ft", "12 ft"] and not tab.is_visible("Found, and proved")
+  measure(tab, "Hall", "Hall, north to south")
+  tab.reload()
+  expect_game(tab, "Wren Cottage", 2)
+  expect lengths(tab) == ["46 ft", "12 ft", "9 ft"]
+  expect cottage_records(tab) == ["Proved with 2 of 5", "Unaided with 2"]
+}
