@@ -1,9 +1,8 @@
-import json
 import test_tabs { css, open_tab, wait }
-import ./rules/diary { Diary, Notes }
+import ./rules/diary { Notes }
 import ./rules/houses { House, draft_of }
 import ./rules/surveyor { advise }
-import ./steps { open_saved }
+import ./steps { open_saved, saved_diary }
 import ./words { Verdict }
 
 with test_tabs
@@ -58,6 +57,5 @@ test "in every house, the wardrobe that moves is the one asked about, whatever i
   tab.click("Move it")
   tab.press("escape")
   expect tab.attribute(css("g:has(> .moved)"), "transform") == place
-  saved = json.decode<Diary>(tab.stored(:local, "missing-room") else panic("the move is saved"))
-  expect saved.notes(house).moved == gap
+  expect saved_diary(tab).notes(house).moved == gap
 }

@@ -1,7 +1,9 @@
 import test_tabs { BoundingBox, BrowserTab, css, open_tab, wait }
 import ./rules/diary { Notes }
 import ./rules/houses { House }
-import ./steps { drawn_size, is_inside, measure, move_wardrobe, open_saved, prove_nursery }
+import ./steps {
+  cottage_records, drawn_size, enter, is_inside, measure, move_wardrobe, open_saved, prove_nursery,
+}
 import ./stories { Behind }
 
 with test_tabs
@@ -147,13 +149,13 @@ test "a miss at a plain wall leaves the house's earlier find in the album" {
   tab.press("escape")
   expect tab.is_visible("The wrong wardrobe")
   expect tab.is_visible("The room was behind the Parlor wardrobe all along.")
-  expect steps.cottage_records(tab) == ["Found on a hunch"]
+  expect cottage_records(tab) == ["Found on a hunch"]
 }
 
 test "the last house's ending offers no house to go on to" {
   set_time_limit(120s)
   tab = open_tab("/")
-  steps.enter(tab, "Great Wyvern")
+  enter(tab, "Great Wyvern")
   move_wardrobe(tab, "Nursery")
   expect tab.is_visible("Found, on a hunch")
   expect tab.is_visible("It could have been behind any of 8 wardrobes.")

@@ -1,6 +1,6 @@
 // A finished deal stays finished.
 import test_tabs { css, open_tab }
-import ./steps { cottage_records, expect_game, lengths, measure, move_wardrobe, open_old_save }
+import ./steps { cottage_records, expect_game, lengths, measure, move_wardrobe, open_with, save_of }
 
 with test_tabs
 
@@ -44,7 +44,9 @@ test "Play again passes over each finished deal, and goes on from the last to th
 
 test "a finished game whose hints weren't counted still says so when its deal comes back" {
   set_time_limit(120s)
-  tab = open_old_save(`{"house":"cottage","deal":1,"runs":["Hall, west to east"],"is_found":false}`)
+  tab = open_with(
+    save_of(`{"house":"cottage","deal":1,"runs":["Hall, west to east"],"is_found":false}`)
+  )
   measure(tab, "Nursery", "Bedroom to Nursery")
   move_wardrobe(tab, "Nursery")
   for deal in [7, 1] { tab.visit("/?house=cottage&deal={deal}") }
@@ -57,7 +59,7 @@ test "a finished deal that an earlier version left can be played once more, with
   set_time_limit(120s)
   (set_aside, hints) = each(("", "No hints"), (`{"deal":1,"runs":[],"hinted_at":[0]}`, "1 hint"))
   playing = `{"house":"cottage","deal":2,"runs":["Hall, west to east"],"hinted_at":[],"set_aside":`
-  tab = open_old_save("{playing}[{set_aside}]\}")
+  tab = open_with(save_of("{playing}[{set_aside}]\}"))
   expect_game(tab, "Wren Cottage", 4)
   expect lengths(tab) == ["51 ft"]
   tab.visit("/?house=cottage&deal=1")

@@ -1,16 +1,9 @@
 import test_tabs { BrowserTab, css, open_blank_tab, open_tab, role, wait }
-import ./steps { measure }
+import ./steps { measure, move_wardrobe, open_with, save_elsewhere, saved_text }
 
 with test_tabs
 
 const notice = "Your saved games couldn’t be read, so the page has started afresh."
-
-fn open_with(save: Str) -> BrowserTab {
-  tab = open_blank_tab()
-  tab.store(:local, "missing-room", save)
-  tab.visit("/")
-  tab
-}
 
 test "an unreadable save starts afresh with a notice, which goes once a move is saved" {
   tab = open_with("\{")
@@ -59,7 +52,7 @@ test "the notice stays through whatever saves nothing, and goes in every tab wit
   match each("measure", "hint", "move") {
     "measure" => measure(tab, "Hall", "Hall to Dairy")
     "hint" => tab.click("Give me a hint")
-    else => steps.move_wardrobe(tab, "Parlor")
+    else => move_wardrobe(tab, "Parlor")
   }
 
   expect not tab.is_visible(notice) and not other.is_visible(notice)
@@ -69,20 +62,20 @@ test "the notice stays if the move couldn't be saved" {
   tab = open_with("\{")
   tab.set_storage_full(true)
   measure(tab, "Hall", "Hall, west to east")
-  expect tab.stored(:local, "missing-room") == "\{" and tab.is_visible("4 measurements left")
+  expect saved_text(tab) == "\{" and tab.is_visible("4 measurements left")
   expect tab.is_visible(notice)
 }
 
 test "dismissing the notice saves nothing" {
   tab = open_with("\{")
   tab.click("Dismiss")
-  expect not tab.is_visible(notice) and tab.stored(:local, "missing-room") == "\{"
+  expect not tab.is_visible(notice) and saved_text(tab) == "\{"
 }
 
 test "a page that's open when its save is spoiled keeps its games, and so has no notice" {
   tab = open_with(each("\{", "\{\}"))
   measure(tab, "Hall", "Hall, west to east")
-  tab.store(:local, "missing-room", "[")
+  save_elsewhere(tab, "[")
   wait(1s)
   expect tab.is_visible("4 measurements left") and not tab.is_visible(notice)
   measure(tab, "Hall", "Hall, north to south")

@@ -1,6 +1,8 @@
 // Counting hints, and the unaided record.
 import test_tabs { BrowserTab, css, open_tab, role }
-import ./steps { cottage_records, measure, move_wardrobe, open_old_save, prove_nursery }
+import ./steps {
+  cottage_records, measure, move_wardrobe, open_with, prove_nursery, save_elsewhere, save_of,
+}
 
 with test_tabs
 
@@ -58,7 +60,9 @@ test "hints add up across a change of house and two tabs, and each house has its
 
 test "a game that was begun before hints were counted can't be unaided, but the next can" {
   set_time_limit(120s)
-  tab = open_old_save(`{"house":"cottage","deal":1,"runs":["Hall, west to east"],"is_found":false}`)
+  tab = open_with(
+    save_of(`{"house":"cottage","deal":1,"runs":["Hall, west to east"],"is_found":false}`)
+  )
   expect tab.is_visible("4 measurements left") and tab.count(role(:alert)) == 0
   if each(true, false) { glance_at_hint(tab) }
   measure(tab, "Nursery", "Bedroom to Nursery")
@@ -71,13 +75,13 @@ test "a game that was begun before hints were counted can't be unaided, but the 
 }
 
 test "an old save's hints weren't counted if it has a moved wardrobe" {
-  tab = open_old_save(`{"house":"cottage","deal":1,"runs":[],"moved":0,"is_found":false}`)
+  tab = open_with(save_of(`{"house":"cottage","deal":1,"runs":[],"moved":0,"is_found":false}`))
   expect hints_reported(tab) == "Hints weren’t counted"
 }
 
 test "an old save whose game hasn't begun starts at no hints, and keeps its record" {
   set_time_limit(120s)
-  tab = open_old_save(`{"house":"cottage","deal":1,"runs":[],"is_found":true,"fewest":1}`)
+  tab = open_with(save_of(`{"house":"cottage","deal":1,"runs":[],"is_found":true,"fewest":1}`))
   prove_nursery(tab)
   move_wardrobe(tab, "Nursery")
   expect hints_reported(tab) == "No hints"
@@ -88,8 +92,8 @@ test "a tab that missed another's hint doesn't wipe it out" {
   set_time_limit(120s)
   tab = open_tab("/")
   measure(tab, "Hall", "Hall, west to east")
-  hinted = `{"pages":[{"house":"cottage","runs":["Hall, west to east"],"hinted_at":[1]}]}`
-  tab.store(:local, "missing-room", hinted, is_heard: false)
+  hinted = save_of(`{"house":"cottage","runs":["Hall, west to east"],"hinted_at":[1]}`)
+  save_elsewhere(tab, hinted, is_heard: false)
 
   // The first try is dropped, and brings the tab up to date.
   for _ in 0..2 { measure(tab, "Nursery", "Bedroom to Nursery") }
@@ -101,8 +105,8 @@ test "a tab shows no hint but one that has been counted, whatever another tab do
   tab = open_tab("/")
   is_heard = each(true, false)
   if is_heard { tab.click("Give me a hint") }
-  newer = `{"pages":[{"house":"cottage","deal":2,"runs":["Hall, west to east"],"hinted_at":[]}]}`
-  tab.store(:local, "missing-room", newer, is_heard: is_heard)
+  newer = save_of(`{"house":"cottage","deal":2,"runs":["Hall, west to east"],"hinted_at":[]}`)
+  save_elsewhere(tab, newer, is_heard: is_heard)
   if not is_heard { tab.click("Give me a hint") }
   expect tab.is_visible("4 measurements left") and tab.count(css(".hint, .hinted")) == 0
   move_wardrobe(tab, "Parlor")

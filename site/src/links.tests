@@ -4,7 +4,7 @@ import ./rules/diary { Notes }
 import ./rules/houses { House }
 import ./steps {
   copied_link, cottage_records, enter, expect_game, is_inside, lengths, measure, move_wardrobe,
-  open_saved, prove_nursery,
+  open_saved, open_with, prove_nursery, saved_text,
 }
 
 with test_tabs
@@ -83,11 +83,11 @@ test "a link with a part that's missing or wrong gets a notice, and leaves the s
   )
   tab = open_tab("/")
   measure(tab, "Hall", "Hall, west to east")
-  saved = tab.stored(:local, "missing-room")
+  saved = saved_text(tab)
   tab.visit("/?{query}")
   expect_game(tab, "Wren Cottage", 4)
   expect tab.is_visible(bad_link) == (query != "from=mail")
-  expect tab.stored(:local, "missing-room") == saved
+  expect saved_text(tab) == saved
 }
 
 test "a bad link's notice stays through play until it's dismissed" {
@@ -173,15 +173,8 @@ test "a link opens its deal when nothing can be saved" {
   expect lengths(tab) == ["42 ft"]
 }
 
-fn open_on_unreadable_save(address: Str) -> BrowserTab {
-  tab = open_blank_tab()
-  tab.store(:local, "missing-room", "\{")
-  tab.visit(address)
-  tab
-}
-
 test "a link doesn't hide that the save couldn't be read" {
-  tab = open_on_unreadable_save("/?house=cottage&deal=7")
+  tab = open_with("\{", address: "/?house=cottage&deal=7")
   wait(1s)
   expect tab.is_visible(fresh_start)
   measure(tab, "Hall", "Hall, west to east")
@@ -190,10 +183,10 @@ test "a link doesn't hide that the save couldn't be read" {
 
 test "a bad link and an unreadable save each get a notice, which covers nothing on a phone" {
   set_time_limit(120s)
-  tab = open_on_unreadable_save("/?deal=7")
+  tab = open_with("\{", address: "/?deal=7")
   tab.resize(360, 640)
   expect tab.texts(role(:alert)) == [fresh_start, bad_link]
-  expect tab.stored(:local, "missing-room") == "\{"
+  expect saved_text(tab) == "\{"
   [first, second] = tab.bounding_boxes(role(:alert)) else panic("there are two notices")
   expect not first.overlaps(second) and not second.overlaps(tab.bounding_box(css("main")))
   expect not tab.overflows_horizontally(css("html"))

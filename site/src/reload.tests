@@ -1,7 +1,7 @@
 // Which house a reload opens.
 import test_tabs { css, open_tab }
 import ./rules/diary { Notes, SetAside }
-import ./steps { enter, expect_game, finish_quickly, measure, open_saved }
+import ./steps { enter, expect_game, finish_quickly, measure, open_saved, save_elsewhere, save_of }
 
 with test_tabs
 
@@ -68,8 +68,8 @@ test "a reload opens the house of the last thing that counts, and open tabs keep
       tab.click("Not yet")
     }
     :stale_move => {
-      newer = `{"last_house":"farm","pages":[{"house":"cottage","moved":0}]}`
-      tab.store(:local, "missing-room", newer, is_heard: false)
+      newer = save_of(`{"house":"cottage","moved":0}`, last_house: :farm)
+      save_elsewhere(tab, newer, is_heard: false)
       finish_quickly(tab)
     }
   }

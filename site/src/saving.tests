@@ -1,11 +1,10 @@
 // Saving again after the browser has been full.
-import json
 import random
 import test_tabs { BrowserTab, css, open_tab }
-import ./rules/diary { Diary }
 import ./rules/houses { House }
 import ./steps {
-  cottage_records, enter, expect_game, lengths, measure, measure_quickly, move_wardrobe,
+  cottage_records, enter, expect_game, lengths, measure, measure_quickly, move_wardrobe, open_with,
+  prove_nursery, save_elsewhere, save_of, saved_diary, saved_text,
 }
 
 with test_tabs
@@ -50,8 +49,8 @@ test "another tab's game wins over an unsaved one in the same deal, whether or n
   set_time_limit(120s)
   tab = open_with_unsaved(it => measure(it, "Dairy", "Dairy, west to east"))
   is_heard = each(true, false)
-  newer = `{"pages":[{"house":"cottage","runs":["Hall, west to east","Hall, north to south"]}]}`
-  tab.store(:local, "missing-room", newer, is_heard: is_heard)
+  newer = save_of(`{"house":"cottage","runs":["Hall, west to east","Hall, north to south"]}`)
+  save_elsewhere(tab, newer, is_heard: is_heard)
   measure(tab, "Nursery", "Bedroom to Nursery")
   for _ in 0..2 {
     expect lengths(tab).join(", ") == if is_heard { "46 ft, 9 ft, 37 ft" } else { "46 ft, 9 ft" }
@@ -110,7 +109,7 @@ test "another tab's link to the same house loses no unsaved ending, record or ga
 test "unsaved moves are still saved if room was made by erasing the save, or it was spoiled" {
   set_time_limit(120s)
   tab = open_with_unsaved(it => measure(it, "Dairy", "Dairy, west to east"))
-  tab.store(:local, "missing-room", each(none, some("[")))
+  save_elsewhere(tab, each(none, some("[")))
   if each(true, false) { open_tab("/?house=farm&deal=41").close() }
   measure(tab, "Nursery", "Bedroom to Nursery")
   tab.reload()
@@ -165,7 +164,7 @@ test "however two tabs play while the browser fills and empties, a move with roo
       }
     }
 
-    stored = json.decode<Diary>(tabs[turn].stored(:local, "missing-room") else "\{\}")
+    stored = saved_diary(tabs[turn])
     expect is_full or stored.last_house == players[turn].house
     for any_house in House.all {
       expect stored.notes(any_house).runs == (saved.get(any_house) else [])
@@ -184,7 +183,7 @@ const three_games = `{"last_house":"cottage","pages":[{"house":"cottage","deal":
 test "three games in one house are written to the browser as they always were" {
   set_time_limit(120s)
   tab = open_tab("/")
-  steps.prove_nursery(tab)
+  prove_nursery(tab)
   expect lengths(tab) == ["46 ft", "37 ft"]
   move_wardrobe(tab, "Nursery")
   tab.click("Play again")
@@ -194,14 +193,12 @@ test "three games in one house are written to the browser as they always were" {
   measure(tab, "Hall", "Hall, west to east")
   expect lengths(tab) == ["42 ft"]
   tab.click("Give me a hint")
-  expect tab.stored(:local, "missing-room") == three_games
+  expect saved_text(tab) == three_games
 }
 
 test "that text opens with its three games, their hints and the records" {
   set_time_limit(120s)
-  tab = test_tabs.open_blank_tab()
-  tab.store(:local, "missing-room", three_games)
-  tab.visit("/")
+  tab = open_with(three_games)
   expect lengths(tab) == ["42 ft"]
   expect cottage_records(tab) == ["Proved with 2 of 5", "Unaided with 2"]
   tab.visit("/?house=cottage&deal=1")
@@ -216,12 +213,12 @@ test "that text opens with its three games, their hints and the records" {
 }
 
 test "a game with no count of hints is written without one, or with null once it's set aside" {
-  tab = steps.open_old_save(`{"house":"cottage","runs":["Hall, west to east"]}`)
+  tab = open_with(save_of(`{"house":"cottage","runs":["Hall, west to east"]}`))
   tab.visit("/?house=farm&deal=2")
-  expect tab.stored(:local, "missing-room")
+  expect saved_text(tab)
     == `{"last_house":"farm","pages":[{"house":"cottage","deal":1,"runs":["Hall, west to east"],"is_found":false,"set_aside":[]},{"house":"farm","deal":2,"runs":[],"is_found":false,"set_aside":[]}]}`
   tab.visit("/?house=cottage&deal=7")
-  expect tab.stored(:local, "missing-room")
+  expect saved_text(tab)
     == `{"last_house":"cottage","pages":[{"house":"farm","deal":2,"runs":[],"is_found":false,"set_aside":[]},{"house":"cottage","deal":7,"runs":[],"hinted_at":[],"is_found":false,"set_aside":[{"deal":1,"runs":["Hall, west to east"],"hinted_at":null}]}]}`
 }
 

@@ -8,6 +8,7 @@
 import json
 import test_tabs { BoundingBox, BrowserTab, css, open_blank_tab, wait }
 import ./rules/diary { Diary, Notes }
+import ./rules/houses { House }
 
 pub fn measure(tab: BrowserTab, room: Str, run: Str) {
   tab.click(room)
@@ -68,21 +69,6 @@ pub fn prove_nursery(tab: BrowserTab) {
   measure(tab, "Nursery", "Bedroom to Nursery")
 }
 
-pub fn open_saved(notes: Notes, has_touch: Bool = false) -> BrowserTab {
-  tab = open_blank_tab()
-  if has_touch { tab.add_touch_screen() }
-  tab.store(:local, "missing-room", json.encode(Diary { last_house: notes.house, pages: [notes] }))
-  tab.visit("/")
-  tab
-}
-
-pub fn open_old_save(notes: Str) -> BrowserTab {
-  tab = open_blank_tab()
-  tab.store(:local, "missing-room", `{"last_house":"cottage","pages":[` + notes + "]\}")
-  tab.visit("/")
-  tab
-}
-
 // Chromium scrolls by whole pixels, so an edge may be out by a part of one.
 pub fn is_inside(box: BoundingBox, frame: BoundingBox) -> Bool {
   frame.x - 1.0 < box.x
@@ -107,4 +93,35 @@ pub fn expect_in_sight(tab: BrowserTab, list: Str, width: Int, height: Int) {
   expect is_inside(tab.bounding_box(css(list)), notebook)
   tapes = tab.bounding_boxes(css(".tape.lit"))
   expect tapes.size == tab.count(css("{list} > li")) and tapes.all(tape => is_inside(tape, frame))
+}
+
+// This is written out here, so that the tests notice if the page's key changes.
+const save_key = "missing-room"
+
+pub fn saved_text(tab: BrowserTab) -> Text? { tab.stored(:local, save_key) }
+
+pub fn saved_diary(tab: BrowserTab) -> Diary { json.decode<Diary>(saved_text(tab) else "\{\}") }
+
+// A whole save, from the JSON of its houses' notes.
+pub fn save_of(pages: Str, last_house: House = House.cottage) -> Text {
+  "\{\"last_house\":\"{last_house.name}\",\"pages\":[{pages}]\}"
+}
+
+// Replaces the save, as another tab would. A tab that was frozen, or in the back/forward cache,
+// doesn't hear of that.
+pub fn save_elsewhere(tab: BrowserTab, save: Str?, is_heard: Bool = true) {
+  tab.store(:local, save_key, save, is_heard: is_heard)
+}
+
+// Opens the page in a browser that holds this text as its save.
+pub fn open_with(save: Str, address: Str = "/", has_touch: Bool = false) -> BrowserTab {
+  tab = open_blank_tab()
+  if has_touch { tab.add_touch_screen() }
+  save_elsewhere(tab, save)
+  tab.visit(address)
+  tab
+}
+
+pub fn open_saved(notes: Notes, has_touch: Bool = false) -> BrowserTab {
+  open_with(save_of(json.encode(notes), last_house: notes.house), has_touch: has_touch)
 }

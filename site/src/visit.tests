@@ -1,5 +1,5 @@
 import test_tabs { BrowserTab, css, open_tab, wait }
-import ./steps { drawn_size, prove_nursery }
+import ./steps { drawn_size, open_with, prove_nursery, save_elsewhere, save_of }
 
 with test_tabs
 
@@ -125,12 +125,10 @@ test "the game goes on when nothing can be saved" {
 
 // This is the very text that the first version of the page saved.
 test "an earlier version's save opens with the same readings and the same ending" {
-  tab = test_tabs.open_blank_tab()
   cottage = `{"house":"cottage","deal":1,"runs":["Hall, west to east","Bedroom to Nursery"],"moved":3,"is_found":true,"fewest":2}`
   farm =
     `{"house":"farm","deal":3,"runs":["Parlor to Hall","Dairy, north to south"],"is_found":false}`
-  tab.store(:local, "missing-room", `{"last_house":"farm","pages":[` + "{cottage},{farm}]\}")
-  tab.visit("/")
+  tab = open_with(save_of("{cottage},{farm}", last_house: :farm))
   expect tab.texts(css(".measurements li"))
     == ["Parlor to Hall 62 ft", "Dairy, north to south 16 ft"]
   tab.click("Houses")
@@ -138,14 +136,9 @@ test "an earlier version's save opens with the same readings and the same ending
   expect tab.texts(css(".reading")) == ["46", "37"] and tab.is_visible("Found, and proved")
 }
 
-// A tab that was frozen, or in the back/forward cache, misses what other tabs save.
-fn save_unheard(tab: BrowserTab, notes: Str) {
-  tab.store(:local, "missing-room", "\{\"pages\":[{notes}]\}", is_heard: false)
-}
-
 test "a tab that missed another's measurement doesn't give that tape back" {
   tab = open_tab("/")
-  save_unheard(tab, `{"house":"cottage","runs":["Hall, west to east"]}`)
+  save_elsewhere(tab, save_of(`{"house":"cottage","runs":["Hall, west to east"]}`), is_heard: false)
   steps.measure(tab, "Nursery", "Bedroom to Nursery")
   tab.reload()
   expect tab.texts(css(".reading")) == ["46"]
@@ -153,7 +146,7 @@ test "a tab that missed another's measurement doesn't give that tape back" {
 
 test "a tab that missed the ending can't measure, or move a second wardrobe" {
   tab = open_tab("/")
-  save_unheard(tab, `{"house":"cottage","moved":0}`)
+  save_elsewhere(tab, save_of(`{"house":"cottage","moved":0}`), is_heard: false)
   if each(true, false) {
     steps.measure(tab, "Hall", "Hall, west to east")
   } else {
@@ -169,7 +162,11 @@ test "a tab that missed the ending can't measure, or move a second wardrobe" {
 test "a tab that missed a new deal doesn't start that deal again" {
   tab = open_tab("/")
   steps.move_wardrobe(tab, "Parlor")
-  save_unheard(tab, `{"house":"cottage","deal":2,"runs":["Hall, west to east"]}`)
+  save_elsewhere(
+    tab,
+    save_of(`{"house":"cottage","deal":2,"runs":["Hall, west to east"]}`),
+    is_heard: false,
+  )
   tab.click("Play again")
   expect tab.texts(css(".reading")) == ["51"]
 }

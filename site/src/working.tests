@@ -4,7 +4,9 @@ import ./rules/diary { Notes }
 import ./rules/houses { House }
 import ./rules/surveyor { survey }
 import ./rules/tape { all_runs }
-import ./steps { drawn_size, is_inside, measure, move_wardrobe, open_saved }
+import ./steps {
+  drawn_size, expect_in_sight, measure, move_wardrobe, open_saved, save_elsewhere, save_of,
+}
 
 with test_tabs
 
@@ -99,11 +101,10 @@ test "a second press, a room, or a change of game or measurements closes Why?" {
     }
     :other_measures => measure(other, "Dairy", "Dairy, west to east")
     :other_moves => move_wardrobe(other, "Parlor")
-    :other_deals => tab.store(
-      :local,
-      "missing-room",
-      `{"pages":[{"house":"cottage","deal":2,"runs":["Hall, north to south","Bedroom, north to south","Nursery, north to south"]}]}`,
-    )
+    :other_deals => {
+      newer = `{"house":"cottage","deal":2,"runs":["Hall, north to south","Bedroom, north to south","Nursery, north to south"]}`
+      save_elsewhere(tab, save_of(newer))
+    }
   }
 
   expect tab.count(css(".why")) == 0
@@ -133,7 +134,7 @@ test "on a phone, the list and its lit tapes are on the screen together, and so 
   tab.tap("Zoom in")
   tab.tap("Why? Bedroom wardrobe")
   wait(1s)
-  steps.expect_in_sight(tab, ".why .lengths", width, height)
+  expect_in_sight(tab, ".why .lengths", width, height)
   tab.tap("See the notebook’s rules")
   wait(1s)
   (help, heading) = (tab.bounding_box(css(".help")), tab.bounding_box(css(".help h3")))
@@ -153,7 +154,7 @@ test "Why? leaves the zoom alone if its tapes are in the frame" {
   zoomed = tab.bounding_box(css(".sketch"))
   tab.click("Why? Bedroom wardrobe")
   wait(1s)
-  steps.expect_in_sight(tab, ".why .lengths", 1280, 800)
+  expect_in_sight(tab, ".why .lengths", 1280, 800)
   expect tab.bounding_box(css(".sketch")) == zoomed
 }
 
@@ -164,7 +165,7 @@ test "a second Why? with the same tapes brings them back into the frame too" {
   tab.click("Zoom in")
   tab.click("Why? Nursery wardrobe")
   wait(1s)
-  steps.expect_in_sight(tab, ".why .lengths", 1280, 800)
+  expect_in_sight(tab, ".why .lengths", 1280, 800)
 }
 
 test "no line has a Why? before anything is measured" {
@@ -184,7 +185,7 @@ test "a Why? that takes all ten of Great Wyvern's measurements still fits a phon
   tab.click("Why? Armory wardrobe")
   wait(1s)
   expect listed(tab).size == 10
-  steps.expect_in_sight(tab, ".why .lengths", width, height)
+  expect_in_sight(tab, ".why .lengths", width, height)
 }
 
 test "in every house, each Why? lists what's left by crossing out from the last to the first" {
