@@ -1,5 +1,5 @@
 import test_tabs { css, open_tab, wait }
-import ./steps { measure, move_wardrobe, prove_nursery }
+import ./steps { enter, measure, move_wardrobe, prove_nursery }
 
 with test_tabs
 
@@ -18,12 +18,10 @@ test "the album keeps each house's progress, and the page reopens at the last on
 
 test "leaving a large house for a small one puts the tape away" {
   tab = open_tab("/")
-  tab.click("Houses")
-  tab.click(css(".house b", text: "Great Wyvern"))
+  enter(tab, "Great Wyvern")
   expect tab.is_visible("Courtyard")
   tab.click("Porch")
-  tab.click("Houses")
-  tab.click(css(".house b", text: "Wren Cottage"))
+  enter(tab, "Wren Cottage")
   expect tab.count(css(".handle")) == 0 and tab.count(css(".floor")) == 6
 }
 

@@ -1,5 +1,5 @@
-import test_tabs { BoundingBox, css, open_tab, wait }
-import ./steps { drawn_size, is_inside, measure }
+import test_tabs { css, open_tab, wait }
+import ./steps { drawn_size, is_inside, lengths, measure, open_touch_screen, window_box }
 
 with test_tabs
 
@@ -36,7 +36,7 @@ test "the sketch stretches to each measurement" {
   expect drawn_size(tab, "Hall") == (46.0, 9.0) and drawn_size(tab, "Dairy").0 == 12.0
   expect tab.texts(css(".room-size[data-room=Dairy]")) == ["12 × ?"]
   expect tab.texts(css(".reading")) == ["46", "9", "59"]
-  expect tab.texts(css(".measurements b")) == ["46 ft", "9 ft", "59 ft"]
+  expect lengths(tab) == ["46 ft", "9 ft", "59 ft"]
   expect tab.is_visible("2 measurements left")
 
   // The last tape spans the whole house, whose middle is at the origin.
@@ -166,10 +166,7 @@ test "holding a key on any control of the sketch does just what one press does" 
 }
 
 test "a game can be played by touch, and fits a phone" {
-  tab = test_tabs.open_blank_tab()
-  tab.add_touch_screen()
-  tab.resize(360, 740)
-  tab.visit("/")
+  tab = open_touch_screen(360, 740)
   tab.tap("Hall")
   tab.tap("Pull the tape: Hall to Dairy")
   expect tab.texts(css(".reading")) == ["59"]
@@ -181,7 +178,7 @@ test "the sketch and the notebook share the window, side by side if it's short a
   (width, height) = each((800, 390), (568, 320), (1100, 420), (360, 640), (360, 560))
   tab = open_tab("/")
   tab.resize(width, height)
-  window = BoundingBox { x: 0.0, y: 0.0, width: F64(width), height: F64(height) }
+  window = window_box(width, height)
   (sketch, notebook) = (tab.bounding_box(css(".sketch")), tab.bounding_box(css(".notebook")))
   expect is_inside(sketch, window) and is_inside(notebook, window) and not sketch.overlaps(notebook)
   expect (sketch.x + sketch.width <= notebook.x) == (width > height)

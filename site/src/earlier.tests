@@ -1,10 +1,10 @@
 // "Back to your earlier game".
 import random
-import test_tabs { BoundingBox, BrowserTab, css, open_tab }
+import test_tabs { BrowserTab, css, open_tab }
 import ./rules/diary { Notes, SetAside }
 import ./steps {
   copied_link, enter, expect_game, finish_quickly, is_inside, lengths, measure, measure_quickly,
-  move_wardrobe, open_saved,
+  move_wardrobe, open_saved, window_box,
 }
 
 with test_tabs
@@ -54,7 +54,7 @@ test "on a phone, the button is in sight during a game and after it, and takes a
   tab.resize(360, 640)
   button = tab.bounding_box(back)
   expect is_inside(button, tab.bounding_box(css(".notebook")))
-  expect is_inside(button, BoundingBox { x: 0.0, y: 0.0, width: 360.0, height: 640.0 })
+  expect is_inside(button, window_box(360, 640))
   expect not tab.overflows_horizontally(css("html"))
   match press {
     "mouse" => tab.click(back)

@@ -1,8 +1,9 @@
-import test_tabs { BoundingBox, BrowserTab, css, open_tab, wait }
+import test_tabs { BrowserTab, css, open_tab, wait }
 import ./rules/diary { Notes }
 import ./rules/houses { House }
 import ./steps {
   cottage_records, drawn_size, enter, is_inside, measure, move_wardrobe, open_saved, prove_nursery,
+  window_box,
 }
 import ./stories { Behind }
 
@@ -63,7 +64,7 @@ test "each wardrobe shows what's really behind it" {
 
 // The picture, the title and the button are whole, in the window and in the dialog, and apart.
 fn expect_discovery_in_sight(tab: BrowserTab, width: Int, height: Int) {
-  window = BoundingBox { x: 0.0, y: 0.0, width: F64(width), height: F64(height) }
+  window = window_box(width, height)
   dialog = tab.bounding_box(css(".discovery"))
   (picture, title) = (tab.bounding_box(css(".scene")), tab.bounding_box(css(".discovery h2")))
   button = tab.bounding_box("See the real plan")

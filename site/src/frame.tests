@@ -1,7 +1,7 @@
 import test_tabs { BoundingBox, BrowserTab, css, wait }
 import ./rules/diary { Notes }
 import ./rules/houses { House }
-import ./steps { open_saved }
+import ./steps { enter, open_saved, open_touch_screen, window_box }
 
 with test_tabs
 
@@ -97,7 +97,7 @@ test "in a short window, the focus is in the window too" {
   set_time_limit(120s)
   width = each(640, 480)
   tab = open_zoomed(:cottage, width, 360, 2)
-  window = BoundingBox { x: 0.0, y: 0.0, width: F64(width), height: 360.0 }
+  window = window_box(width, 360)
   for _ in 0..6 + 3 {
     tab.press("tab")
     expect is_focus_in_frame(tab) and has_middle_of(window, tab.bounding_box(css(":focus")))
@@ -116,10 +116,7 @@ test "Tab pans no further than a drag could" {
 
 test "a mouse or a finger doesn't move the sketch to the room that it presses" {
   set_time_limit(120s)
-  tab = test_tabs.open_blank_tab()
-  tab.add_touch_screen()
-  tab.resize(1280, 800)
-  tab.visit("/")
+  tab = open_touch_screen(1280, 800)
   tab.press_in("Zoom in", "enter")
   before = sketch_box(tab)
   expect not has_middle_of(tab.bounding_box(css(".sheet")), tab.bounding_box("Nursery"))
@@ -182,7 +179,6 @@ test "another house opens with all of its sketch showing" {
   set_time_limit(120s)
   tab = open_zoomed(:manor, 1280, 800, 2)
   tab.press("tab")
-  tab.click("Houses")
-  tab.click(css(".house b", text: "Wren Cottage"))
+  enter(tab, "Wren Cottage")
   expect sketch_box(tab).width <= tab.bounding_box(css(".sheet")).width
 }

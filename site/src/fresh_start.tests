@@ -1,4 +1,4 @@
-import test_tabs { BrowserTab, css, open_blank_tab, open_tab, role, wait }
+import test_tabs { BrowserTab, css, open_tab, role, wait }
 import ./steps { measure, move_wardrobe, open_with, save_elsewhere, saved_text }
 
 with test_tabs

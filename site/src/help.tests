@@ -1,11 +1,11 @@
-import random
 import test_tabs { BrowserTab, css, open_tab, wait }
 import ./pencil { Rules, Working }
 import ./rules/diary { Notes }
 import ./rules/game { Game }
 import ./rules/houses { House }
+import ./rules/random_play { random_runs }
 import ./rules/tape { all_runs }
-import ./steps { open_saved }
+import ./steps { lengths, open_saved }
 
 with test_tabs
 
@@ -16,7 +16,7 @@ fn read_help(tab: BrowserTab) -> Text {
 
 test "the help gives what clears the farm's Dairy wardrobe, once the Hall is measured" {
   tab = open_saved(Notes { house: :farm, deal: 2, runs: ["Hall, west to east"] })
-  expect tab.texts(css(".measurements b")) == ["20 ft"]
+  expect lengths(tab) == ["20 ft"]
   expect tab.texts(css(".is-cleared span")) == ["Dairy", "up to 5 ft, no room"]
 
   // The Hall takes 21 ft. The Kitchen takes 9 of those and the Dairy's doorway 6, which leaves 6.
@@ -30,7 +30,7 @@ test "the help gives what clears the farm's Dairy wardrobe, once the Hall is mea
 
 test "the help gives what clears the rectory's Kitchen wardrobe, once the Nursery is measured" {
   tab = open_saved(Notes { house: :rectory, deal: 1, runs: ["Nursery, north to south"] })
-  expect tab.texts(css(".measurements b")) == ["12 ft"]
+  expect lengths(tab) == ["12 ft"]
   expect tab.texts(css(".is-cleared span"))[..2] == ["Kitchen", "up to 5 ft, no room"]
 
   // The Nursery takes 13 ft. The Kitchen and the Pantry each share 3 of those, which leaves 7.
@@ -90,9 +90,9 @@ test "a player with a pencil and the help gets the notebook's suspects and range
   house = each(House.all)
   rules = Rules(read_help(open_tab("/")))
   for deal in 0..2 {
-    var played = house.deal(deal), rng = random.new(deal)
+    var played = house.deal(deal)
     var working = Working(rules, played.sketch(), played.drawing())
-    for run in rng.sample(all_runs(played.sketch()), house.allowance) {
+    for run in random_runs(played, house.allowance, deal) {
       expect played.measure(run)
       working.note(played.readings[played.readings.size - 1], rules)
       expect_same_findings(played, working, rules)

@@ -1,7 +1,8 @@
 // Counting hints, and the unaided record.
 import test_tabs { BrowserTab, css, open_tab, role }
 import ./steps {
-  cottage_records, measure, move_wardrobe, open_with, prove_nursery, save_elsewhere, save_of,
+  cottage_records, enter, lengths, measure, move_wardrobe, open_with, prove_nursery, save_elsewhere,
+  save_of,
 }
 
 with test_tabs
@@ -32,7 +33,7 @@ test "a hint that's asked for twice is one hint, and the next game can still be 
   expect hints_reported(tab) == "1 hint" and cottage_records(tab) == ["Proved with 2 of 5"]
   prove_second_deal(tab)
   tab.click("Why? Parlor wardrobe")
-  expect tab.texts(css(".measurements b")) == ["11 ft", "51 ft", "37 ft"]
+  expect lengths(tab) == ["11 ft", "51 ft", "37 ft"]
   move_wardrobe(tab, "Parlor")
   expect hints_reported(tab) == "No hints"
     and tab.texts(css(".proof .lengths b")) == ["51 ft", "37 ft"]
@@ -47,12 +48,10 @@ test "hints add up across a change of house and two tabs, and each house has its
   for tab in [one, other] { glance_at_hint(tab) }
   measure(one, "Hall", "Hall, west to east")
   glance_at_hint(other)
-  one.click("Houses")
-  one.click(css(".house b", text: "Tallow Farm"))
+  enter(one, "Tallow Farm")
   move_wardrobe(one, "Dairy")
   expect hints_reported(one) == "No hints"
-  one.click("Houses")
-  one.click(css(".house b", text: "Wren Cottage"))
+  enter(one, "Wren Cottage")
   glance_at_hint(one)
   move_wardrobe(one, "Parlor")
   for tab in [one, other] { expect hints_reported(tab) == "2 hints" }

@@ -1,16 +1,15 @@
 // Opening a link, and copying one. A browser that won't copy is in site/test/uncopied_link.py.
-import test_tabs { BoundingBox, BrowserTab, css, open_blank_tab, open_tab, role, wait }
+import test_tabs { BrowserTab, css, open_blank_tab, open_tab, role, wait }
 import ./rules/diary { Notes }
 import ./rules/houses { House }
 import ./steps {
   copied_link, cottage_records, enter, expect_game, is_inside, lengths, measure, move_wardrobe,
-  open_saved, open_with, prove_nursery, saved_text,
+  open_saved, open_touch_screen, open_with, prove_nursery, saved_text, window_box,
 }
 
 with test_tabs
 
 const site = "https://page.test"
-const phone = BoundingBox { x: 0.0, y: 0.0, width: 360.0, height: 640.0 }
 const bad_link = "That link doesn’t lead to a house"
 const fresh_start = "Your saved games couldn’t be read, so the page has started afresh."
 
@@ -228,10 +227,7 @@ test "a friend who opens the link gets the very same plan, though they were on a
 
 test "on a phone, a link is copied by touch or by keyboard, and the toast covers no button" {
   set_time_limit(120s)
-  tab = open_blank_tab()
-  tab.add_touch_screen()
-  tab.resize(360, 640)
-  tab.visit("/")
+  tab = open_touch_screen(360, 640)
   match each("touch", "enter", "space") {
     "touch" => tab.tap("Copy link")
     key => tab.press_in("Copy link", key)
@@ -239,7 +235,7 @@ test "on a phone, a link is copied by touch or by keyboard, and the toast covers
 
   wait(1s)
   expect tab.copied() == "{site}/?house=cottage&deal=1" and tab.is_visible("Link copied")
-  toast = tab.bounding_box(css(".toast"))
+  (toast, phone) = (tab.bounding_box(css(".toast")), window_box(360, 640))
   expect is_inside(toast, phone) and is_inside(tab.bounding_box("Copy link"), phone)
   expect not tab.bounding_boxes(css(".masthead button, main button")).any(it => it.overlaps(toast))
   expect not tab.overflows_horizontally(css("html"))

@@ -1,5 +1,4 @@
 // Measures the SVG of every house with a ruler, and compares that with the real plan.
-import random
 import test_tabs { BrowserTab, css }
 import ./rules/deals { real_plan }
 import ./rules/diary { Notes }
@@ -7,11 +6,11 @@ import ./rules/findings { Findings }
 import ./rules/game { Game }
 import ./rules/houses { House }
 import ./rules/plan { Plan }
+import ./rules/random_play { measured_at_random }
 import ./rules/sketch { Axis, Gap, Walls }
 import ./rules/sums { find_sums }
 import ./rules/surveyor { survey }
-import ./rules/tape { all_runs }
-import ./steps { open_saved }
+import ./steps { lengths, open_saved }
 
 with test_tabs
 
@@ -69,12 +68,12 @@ fn expect_tapes(tab: BrowserTab, played: Game, real: Plan, floors: [Rect]) {
   runs = played.readings.map(reading => reading.run)
 
   // A tape crosses each of its rooms, and 1 ft of wall between each and the next.
-  lengths = runs.map(run => {
+  real_feet = runs.map(run => {
     run.rooms.sum(room => real.sketch.rooms[room].walls.along(run.axis).length(real.at)) - 1
   })
 
-  expect tab.texts(css(".sketch .reading")) == lengths.map(feet => "{feet}")
-  expect tab.texts(css(".measurements b")) == lengths.map(feet => "{feet} ft")
+  expect tab.texts(css(".sketch .reading")) == real_feet.map(feet => "{feet}")
+  expect lengths(tab) == real_feet.map(feet => "{feet} ft")
   expect tab.count(css(".gauge .spent")) == runs.size
   for index, run in runs {
     ends = coordinates(tab, "{nth(".tape", index)} .tape-face", "d")
@@ -84,7 +83,7 @@ fn expect_tapes(tab: BrowserTab, played: Game, real: Plan, floors: [Rect]) {
     }
 
     (length, side) = (tape.along(run.axis), tape.along(run.axis.other()))
-    expect length.feet() == lengths[index] and side.feet() == 0
+    expect length.feet() == real_feet[index] and side.feet() == 0
     expect length.start == floors[run.first_room()].along(run.axis).start
     expect length.end == floors[run.last_room()].along(run.axis).end
     for room in run.rooms {
@@ -213,18 +212,17 @@ fn expect_page(tab: BrowserTab, played: Game, found: Findings, real: Plan) {
   expect_sums(tab, played, real)
 }
 
-fn measured_at_random(take played: Game, seed: Int) -> Game {
-  var rng = random.new(seed)
-  for run in rng.sample(all_runs(played.sketch()), played.allowance) { expect played.measure(run) }
-  played
-}
-
 test "every house is drawn and labeled as it was measured" {
   set_time_limit(300s)
   house = each(House.all)
   (deal, follows_hints) = each((house.first_deal, true), (20, false), (21, false))
   dealt = house.deal(deal)
-  played = if follows_hints { survey(dealt) } else { measured_at_random(dealt, deal) }
+  played = if follows_hints {
+    survey(dealt)
+  } else {
+    measured_at_random(dealt, house.allowance, deal)
+  }
+
   tab = open_saved(Notes { house, deal: u32(deal) }.recording(played))
   expect_page(tab, played, played.findings(), real_plan(dealt))
 }

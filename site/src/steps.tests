@@ -69,6 +69,18 @@ pub fn prove_nursery(tab: BrowserTab) {
   measure(tab, "Nursery", "Bedroom to Nursery")
 }
 
+pub fn open_touch_screen(width: Int, height: Int) -> BrowserTab {
+  tab = open_blank_tab()
+  tab.add_touch_screen()
+  tab.resize(width, height)
+  tab.visit("/")
+  tab
+}
+
+pub fn window_box(width: Int, height: Int) -> BoundingBox {
+  BoundingBox { x: 0.0, y: 0.0, width: F64(width), height: F64(height) }
+}
+
 // Chromium scrolls by whole pixels, so an edge may be out by a part of one.
 pub fn is_inside(box: BoundingBox, frame: BoundingBox) -> Bool {
   frame.x - 1.0 < box.x
@@ -87,7 +99,7 @@ pub fn cottage_records(tab: BrowserTab) -> List<Text> {
 
 // The whole of this list is in the notebook's window, and each lit tape is in the sketch's frame.
 pub fn expect_in_sight(tab: BrowserTab, list: Str, width: Int, height: Int) {
-  window = BoundingBox { x: 0.0, y: 0.0, width: F64(width), height: F64(height) }
+  window = window_box(width, height)
   (frame, notebook) = (tab.bounding_box(css(".sheet")), tab.bounding_box(css(".notebook")))
   expect is_inside(frame, window) and is_inside(notebook, window)
   expect is_inside(tab.bounding_box(css(list)), notebook)

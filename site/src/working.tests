@@ -1,11 +1,11 @@
-import random
-import test_tabs { BrowserTab, css, open_blank_tab, open_tab, wait }
+import test_tabs { BrowserTab, css, open_tab, wait }
 import ./rules/diary { Notes }
 import ./rules/houses { House }
+import ./rules/random_play { measured_at_random }
 import ./rules/surveyor { survey }
-import ./rules/tape { all_runs }
 import ./steps {
-  drawn_size, expect_in_sight, measure, move_wardrobe, open_saved, save_elsewhere, save_of,
+  drawn_size, enter, expect_in_sight, measure, move_wardrobe, open_saved, open_touch_screen,
+  save_elsewhere, save_of,
 }
 
 with test_tabs
@@ -95,10 +95,7 @@ test "a second press, a room, or a change of game or measurements closes Why?" {
     :second_press => tab.click("Why? Bedroom wardrobe")
     :room => tab.click("Hall")
     :hint => tab.click("Give me a hint")
-    :house => {
-      tab.click("Houses")
-      tab.click(css(".house b", text: "Tallow Farm"))
-    }
+    :house => enter(tab, "Tallow Farm")
     :other_measures => measure(other, "Dairy", "Dairy, west to east")
     :other_moves => move_wardrobe(other, "Parlor")
     :other_deals => {
@@ -125,10 +122,7 @@ test "Why? works by keyboard, and Escape goes back one step at a time" {
 test "on a phone, the list and its lit tapes are on the screen together, and so are the rules" {
   set_time_limit(120s)
   (width, height) = each((360, 640), (800, 390))
-  tab = open_blank_tab()
-  tab.add_touch_screen()
-  tab.resize(width, height)
-  tab.visit("/")
+  tab = open_touch_screen(width, height)
   for room in ["Hall", "Bedroom", "Nursery"] { measure(tab, room, "{room}, north to south") }
   tab.tap("Hall")
   tab.tap("Zoom in")
@@ -191,9 +185,8 @@ test "a Why? that takes all ten of Great Wyvern's measurements still fits a phon
 test "in every house, each Why? lists what's left by crossing out from the last to the first" {
   set_time_limit(120s)
   house = each(House.all)
-  var played = house.deal(7), rng = random.new(7)
-  sketch = copy played.sketch()
-  for run in rng.sample(all_runs(sketch), house.allowance) { expect played.measure(run) }
+  played = measured_at_random(house.deal(7), house.allowance, 7)
+  sketch = played.sketch()
   tab = open_saved(Notes { house, deal: 7 }.recording(played))
   lines = tab.texts(css(".wardrobe-depth"))
   expect 0 < tab.count(css("[aria-expanded]")) == lines.count(line => line != "unknown")

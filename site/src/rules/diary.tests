@@ -1,5 +1,5 @@
-import random
 import ./lodge { lodge_plan, measured }
+import ./random_play { measured_at_random }
 
 fn finished(titles: [Str], gap: Int) -> Game {
   var played = measured(lodge_plan(), titles)
@@ -33,10 +33,8 @@ test "a game that goes through JSON comes back the same, in any house" (
 ) {
   set_time_limit(120s)
   dealt = house.deal(deal)
-  var played = copy dealt, rng = random.new(deal), diary = Diary {}
-  for run in rng.sample(all_runs(dealt.sketch()), Int(used) % (house.allowance + 1)) {
-    expect played.measure(run)
-  }
+  var played = measured_at_random(dealt, Int(used) % (house.allowance + 1), deal)
+  var diary = Diary {}
 
   // Some of these aren't wardrobes, which leaves the game under way.
   _ = played.move_wardrobe(choice % 16)

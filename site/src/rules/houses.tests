@@ -1,5 +1,6 @@
 import ./deals { real_plan }
 import ./lengths { Positions, Span }
+import ./random_play { measured_at_random, random_runs }
 import ./sketch { Sketch }
 import ./sums { find_sums }
 import ./surveyor { advise }
@@ -103,9 +104,9 @@ test "whatever is measured, no spaces overlap and each sum's gaps hold what it m
   seed: u32,
 ) {
   set_time_limit(120s)
-  var visit = house.deal(seed), rng = random.new(seed)
+  var visit = house.deal(seed)
   drawn = draft_of(house).sketch()
-  for run in rng.sample(all_runs(drawn), house.allowance) {
+  for run in random_runs(visit, house.allowance, seed) {
     expect visit.measure(run)
     expect_no_overlap(drawn, visit.drawing())
   }
@@ -123,11 +124,11 @@ test "whatever is measured, no spaces overlap and each sum's gaps hold what it m
 test "after any readings that leave doubt, there's a hint, and its length isn't known yet" (
   house: House,
   seed: u32,
+  used: u8,
 ) {
   set_time_limit(120s)
-  var visit = house.deal(seed), rng = random.new(seed)
+  var visit = measured_at_random(house.deal(seed), Int(used) % house.allowance, seed)
   drawn = draft_of(house).sketch()
-  for run in rng.sample(all_runs(drawn), rng.below(house.allowance)) { expect visit.measure(run) }
   found = visit.findings()
   advice = advise(drawn, found)
   expect (advice is none) == found.is_certain()

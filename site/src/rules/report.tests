@@ -1,8 +1,8 @@
-import random
 import ./houses { House }
+import ./random_play { measured_at_random }
 import ./tape { all_runs }
 
-fn ended(house: House, deal: Int, titles: [Str]) -> Game {
+fn measured(house: House, deal: Int, titles: [Str]) -> Game {
   var played = house.deal(deal)
   sketch = copy played.sketch()
   for title in titles {
@@ -11,15 +11,12 @@ fn ended(house: House, deal: Int, titles: [Str]) -> Game {
     expect played.measure(run)
   }
 
-  expect report_on(played) is none and played.move_wardrobe(sketch.wardrobes()[0])
   played
 }
 
-fn ended_at_random(house: House, deal: Int, used: Int) -> Game {
-  sketch = copy house.deal(deal).sketch()
-  var rng = random.new(deal)
-  titles = rng.sample(all_runs(sketch), used).map(run => run.title(sketch))
-  ended(house, deal, titles.map(title => title[..]))
+fn ended(take played: Game) -> Game {
+  expect report_on(played) is none and played.move_wardrobe(played.sketch().wardrobes()[0])
+  played
 }
 
 fn feet_of(readings: [Reading]) -> List<Int> { readings.map(reading => reading.feet) }
@@ -33,7 +30,7 @@ test "the report says what each reading ruled out, and leaves the idle ones out 
     "Hall, west to east",
     "Bedroom to Nursery",
   ]
-  report = report_of(ended(:cottage, 1, titles))
+  report = report_of(ended(measured(:cottage, 1, titles)))
   expect report.ruled_out == [[], [2], [], [0]]
   expect report.further.is_empty() and feet_of(report.proof) == [46, 37]
 }
@@ -79,11 +76,11 @@ test "in every house, the further runs are as few as trying them all finds" {
   set_time_limit(300s)
   house = each(House.all)
   (deal, used) = each((3, 0), (9, 2), (4, house.allowance), (9, house.allowance))
-  _ = expect_sound_report(ended_at_random(house, deal, used))
+  _ = expect_sound_report(ended(measured_at_random(house.deal(deal), used, deal)))
 }
 
 test "where no two runs would do, the further runs have none to spare and fit the tape" {
   set_time_limit(300s)
   (house, deal) = each((House.rectory, 1), (House.inn, 0), (House.manor, 14))
-  expect 3 <= expect_sound_report(ended(house, deal, [])).further.size <= house.allowance
+  expect 3 <= expect_sound_report(ended(house.deal(deal))).further.size <= house.allowance
 }
