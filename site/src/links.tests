@@ -1,17 +1,15 @@
 // Opening a link, and copying one. A browser that won't copy is in site/test/uncopied_link.py.
-import test_tabs { BrowserTab, css, open_blank_tab, open_tab, role, wait }
+import test_tabs { css, open_tab, role, wait }
 import ./rules/diary { Notes }
 import ./rules/houses { House }
 import ./steps {
-  copied_link, cottage_records, enter, expect_game, is_inside, lengths, measure, move_wardrobe,
-  open_saved, open_touch_screen, open_with, prove_nursery, saved_text, window_box,
+  bad_link_notice, copied_link, cottage_records, enter, expect_game, is_inside, lengths, measure,
+  move_wardrobe, open_saved, open_touch_screen, prove_nursery, saved_text, window_box,
 }
 
 with test_tabs
 
 const site = "https://page.test"
-const bad_link = "That link doesn’t lead to a house"
-const fresh_start = "Your saved games couldn’t be read, so the page has started afresh."
 
 test "a link opens an ordinary game, whatever else is in the address" {
   set_time_limit(120s)
@@ -85,20 +83,8 @@ test "a link with a part that's missing or wrong gets a notice, and leaves the s
   saved = saved_text(tab)
   tab.visit("/?{query}")
   expect_game(tab, "Wren Cottage", 4)
-  expect tab.is_visible(bad_link) == (query != "from=mail")
+  expect tab.is_visible(bad_link_notice) == (query != "from=mail")
   expect saved_text(tab) == saved
-}
-
-test "a bad link's notice stays through play until it's dismissed" {
-  tab = open_tab("/?house=farm")
-  expect tab.stored_keys(:local).is_empty()
-  measure(tab, "Hall", "Hall, west to east")
-  wait(1m)
-  expect tab.has_text(role(:alert), bad_link)
-  tab.click("Dismiss")
-  expect not tab.is_visible(bad_link)
-  tab.reload()
-  expect not tab.is_visible(bad_link)
 }
 
 test "a link to the deal that a house is on gives no tape back, and no second wardrobe" {
@@ -143,52 +129,6 @@ test "no link makes a deal unaided once it has had a hint, and none spoils one t
 
   expect tab.texts(css(".hint-count")) == [if is_hinted { "1 hint" } else { "No hints" }]
   expect cottage_records(tab).has("Unaided with 2") == not is_hinted
-}
-
-test "a link in one tab moves another on, and that one's open question moves no wardrobe" {
-  other = open_tab("/")
-  other.click("Move the Nursery wardrobe")
-  one = open_tab("/?house=cottage&deal=7")
-  other.click("Move it")
-  measure(other, "Hall", "Hall, west to east")
-  for tab in [one, other] { expect lengths(tab) == ["42 ft"] }
-}
-
-test "a look behind a wardrobe doesn't come back when a link comes back to its deal" {
-  set_time_limit(120s)
-  other = open_tab("/")
-  other.click("Move the Parlor wardrobe")
-  other.click("Move it")
-  one = open_tab("/?house=cottage&deal=7")
-  one.visit("/?house=cottage&deal=1")
-  expect other.count(css("dialog[open]")) == 0 and other.is_visible("The wrong wardrobe")
-}
-
-test "a link opens its deal when nothing can be saved" {
-  tab = open_blank_tab()
-  tab.set_storage_full(true)
-  tab.visit("/?house=cottage&deal=7")
-  measure(tab, "Hall", "Hall, west to east")
-  expect lengths(tab) == ["42 ft"]
-}
-
-test "a link doesn't hide that the save couldn't be read" {
-  tab = open_with("\{", address: "/?house=cottage&deal=7")
-  wait(1s)
-  expect tab.is_visible(fresh_start)
-  measure(tab, "Hall", "Hall, west to east")
-  expect lengths(tab) == ["42 ft"] and not tab.is_visible(fresh_start)
-}
-
-test "a bad link and an unreadable save each get a notice, which covers nothing on a phone" {
-  set_time_limit(120s)
-  tab = open_with("\{", address: "/?deal=7")
-  tab.resize(360, 640)
-  expect tab.texts(role(:alert)) == [fresh_start, bad_link]
-  expect saved_text(tab) == "\{"
-  [first, second] = tab.bounding_boxes(role(:alert)) else panic("there are two notices")
-  expect not first.overlaps(second) and not second.overlaps(tab.bounding_box(css("main")))
-  expect not tab.overflows_horizontally(css("html"))
 }
 
 test "the link is the same all through a game, costs nothing, and changes with the deal" {

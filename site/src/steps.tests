@@ -10,6 +10,10 @@ import test_tabs { BoundingBox, BrowserTab, css, open_blank_tab, wait }
 import ./rules/diary { Diary, Notes }
 import ./rules/houses { House }
 
+pub const fresh_start_notice = "Your saved games couldn’t be read, so the page has started afresh."
+pub const bad_link_notice = "That link doesn’t lead to a house"
+pub const unsaved_notice = "Your changes couldn't be saved on this device."
+
 pub fn measure(tab: BrowserTab, room: Str, run: Str) {
   tab.click(room)
   tab.click("Pull the tape: {run}")
@@ -68,6 +72,21 @@ pub fn prove_nursery(tab: BrowserTab) {
   measure(tab, "Hall", "Hall, west to east")
   measure(tab, "Nursery", "Bedroom to Nursery")
 }
+
+pub fn prove_second_deal(tab: BrowserTab) {
+  tab.click("Play again")
+  measure(tab, "Dairy", "Dairy, west to east")
+  measure(tab, "Hall", "Hall, west to east")
+  measure(tab, "Parlor", "Parlor to Kitchen")
+}
+
+pub fn glance_at_hint(tab: BrowserTab) {
+  tab.click("Give me a hint")
+  expect tab.count(css(".hint")) == 1
+  tab.click("Cancel")
+}
+
+pub fn hints_reported(tab: BrowserTab) -> Text { tab.texts(css(".report .hint-count")).join("") }
 
 pub fn open_touch_screen(width: Int, height: Int) -> BrowserTab {
   tab = open_blank_tab()

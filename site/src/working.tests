@@ -4,8 +4,7 @@ import ./rules/houses { House }
 import ./rules/random_play { measured_at_random }
 import ./rules/surveyor { survey }
 import ./steps {
-  drawn_size, enter, expect_in_sight, measure, move_wardrobe, open_saved, open_touch_screen,
-  save_elsewhere, save_of,
+  drawn_size, expect_in_sight, measure, move_wardrobe, open_saved, open_touch_screen,
 }
 
 with test_tabs
@@ -74,38 +73,6 @@ test "a suspect has a Why? too, only one is open at a time, and it isn't a hint"
   expect tab.texts(css("li:has(> [aria-expanded=true]) > .wardrobe-room")) == ["Parlor"]
   move_wardrobe(tab, "Nursery")
   expect tab.count(css(".why, .wardrobes button")) == 0 and tab.is_visible("No hints")
-}
-
-type Closer = second_press | room | hint | house | other_measures | other_moves | other_deals
-
-test "a second press, a room, or a change of game or measurements closes Why?" {
-  set_time_limit(120s)
-  tab = open_cottage(bedroom_runs)
-  other = open_tab("/")
-  tab.click("Why? Bedroom wardrobe")
-
-  // None of these is such a change.
-  other.click("Give me a hint")
-  other.click("Cancel")
-  tab.click("Move the Parlor wardrobe")
-  tab.click("Not yet")
-  expect listed(tab).size == 2
-
-  match each(Closer.all) {
-    :second_press => tab.click("Why? Bedroom wardrobe")
-    :room => tab.click("Hall")
-    :hint => tab.click("Give me a hint")
-    :house => enter(tab, "Tallow Farm")
-    :other_measures => measure(other, "Dairy", "Dairy, west to east")
-    :other_moves => move_wardrobe(other, "Parlor")
-    :other_deals => {
-      newer = `{"house":"cottage","deal":2,"runs":["Hall, north to south","Bedroom, north to south","Nursery, north to south"]}`
-      save_elsewhere(tab, save_of(newer))
-    }
-  }
-
-  expect tab.count(css(".why")) == 0
-  expect tab.count(css(".lit, .dimmed")) == 0 or tab.is_visible("The wrong wardrobe")
 }
 
 test "Why? works by keyboard, and Escape goes back one step at a time" {

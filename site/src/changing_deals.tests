@@ -1,17 +1,68 @@
-// "Back to your earlier game".
+// Going from deal to deal in one house, by "Play again" and "Back to your earlier game".
 import random
-import test_tabs { BrowserTab, css, open_tab }
+import test_tabs { BrowserTab, css, open_tab, wait }
 import ./rules/diary { Notes, SetAside }
 import ./steps {
-  copied_link, enter, expect_game, finish_quickly, is_inside, lengths, measure, measure_quickly,
-  move_wardrobe, open_saved, window_box,
+  copied_link, cottage_records, drawn_size, enter, expect_game, finish_quickly, is_inside, lengths,
+  measure, measure_quickly, move_wardrobe, open_saved, prove_nursery, window_box,
 }
 
 with test_tabs
 
+test "playing again starts from the very same sketch, of a different plan" {
+  tab = open_tab("/")
+  rooms = ["Parlor", "Kitchen", "Hall", "Dairy", "Bedroom", "Nursery"]
+  first = rooms.map(room => drawn_size(tab, room))
+  move_wardrobe(tab, "Parlor")
+  tab.click("Play again")
+  wait(2s)
+  expect rooms.map(room => drawn_size(tab, room)) == first
+  prove_nursery(tab)
+  expect tab.texts(css(".reading")) == ["51", "51"]
+  expect tab.texts(css(".is-cleared span")) == ["Nursery", "plain wall, no room"]
+}
+
+test "a finished deal's link shows its ending and its report, with nothing left to play" {
+  set_time_limit(120s)
+  tab = open_tab("/")
+  measure(tab, "Hall", "Hall, west to east")
+  move_wardrobe(tab, "Parlor")
+  ending = tab.screen()
+  tab.click("Play again")
+  tab.visit("/?house=cottage&deal=1")
+  for _ in 0..2 {
+    expect tab.is_visible("The wrong wardrobe") and tab.is_visible("No hints")
+    expect tab.texts(css(".further-runs li")) == ["Bedroom to Nursery not taken 37 ft"]
+    expect tab.screen() == ending
+    expect tab.count(css(".sketch [role=button], .wardrobes button")) == 0
+    expect cottage_records(tab) == ["Still missing"]
+    tab.reload()
+  }
+
+  tab.click("Play again")
+  expect_game(tab, "Wren Cottage", 5)
+  measure(tab, "Hall", "Hall, west to east")
+  expect lengths(tab) == ["51 ft"]
+}
+
+test "Play again passes over each finished deal, and goes on from the last to the first" {
+  set_time_limit(120s)
+  tab = open_tab("/")
+  for deal in [0, 4_294_967_295] {
+    move_wardrobe(tab, "Parlor")
+    tab.visit("/?house=cottage&deal={deal}")
+  }
+
+  move_wardrobe(tab, "Parlor")
+  tab.click("Play again")
+  expect_game(tab, "Wren Cottage", 5)
+  measure(tab, "Hall", "Hall, west to east")
+  expect lengths(tab) == ["51 ft"]
+}
+
 const back = "Back to your earlier game"
 
-test "the button takes each measured game in turn, until the others are finished" {
+test "the way back takes each measured game in turn, until the others are finished" {
   set_time_limit(120s)
   tab = open_tab("/")
   measure(tab, "Hall", "Hall, west to east")
@@ -36,7 +87,7 @@ test "the button takes each measured game in turn, until the others are finished
 
 const earlier = SetAside { deal: 1, runs: ["Hall, west to east"] }
 
-test "the button is for the house on the screen, and puts away a picked room as a link would" {
+test "the way back is for the house on the screen, and puts away a picked room as a link would" {
   tab = open_saved(Notes { house: :cottage, deal: 7, set_aside: [earlier] })
   enter(tab, "Tallow Farm")
   expect not tab.is_visible(back)
@@ -46,7 +97,7 @@ test "the button is for the house on the screen, and puts away a picked room as 
   expect lengths(tab) == ["46 ft"] and tab.count(css(".handle")) == 0
 }
 
-test "on a phone, the button is in sight during a game and after it, and takes any kind of press" {
+test "on a phone, the way back is in sight during a game and after it, and takes any press" {
   set_time_limit(120s)
   (moved, press) = (each(none, some(0)), each("mouse", "touch", "enter", "space"))
   notes = Notes { house: :cottage, deal: 7, moved, set_aside: [earlier] }
@@ -69,7 +120,7 @@ fn deal_on_screen(tab: BrowserTab) -> Int {
   copied_link(tab).cut_last('=').1?.to_int() else panic("a link ends with its deal")
 }
 
-test "after any links and moves, the button leads to every unfinished game with a measurement" {
+test "after any links and moves, the way back leads to every unfinished game with a measurement" {
   set_time_limit(120s)
   var rng = random.new(each(0..6))
   var measured = Set<Int>(), finished = Set<Int>()
