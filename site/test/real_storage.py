@@ -7,7 +7,7 @@ import sys
 
 sys.dont_write_bytecode = True
 
-from two_plans import Tab, Twins, chosen, open_site, soon
+from browser import Tab, chosen, expect_soon, open_site
 
 FILL = """
 for (let size = 1 << 20, count = 0; size >= 1; ) {
@@ -17,20 +17,15 @@ MAKE_ROOM = "Object.keys(localStorage).filter(key => +key >= 0).forEach(key => d
 NOTICE = "document.body.textContent.includes(`couldn't be saved`)"
 
 
-def expect(condition, what):
-    if not soon(condition):
-        sys.exit(f"It isn't so that {what}.")
-
-
-def measure(player, room, run):
-    taken = len(player.tabs[0].each(".measurements li", "true"))
-    player.press(room, chosen(room))
-    player.press(f"Pull the tape: {run}", f".measurements li:nth-child({taken + 1})")
+def measure(tab, room, run):
+    taken = len(tab.each(".measurements li", "true"))
+    tab.press(room, chosen(room))
+    tab.press(f"Pull the tape: {run}", f".measurements li:nth-child({taken + 1})")
 
 
 def expect_game(tab, house, lengths):
-    expect(lambda: tab.each("h2, .measurements b", "it.textContent") == [house, *lengths],
-           f"{house} is on the screen, with {lengths}")
+    expect_soon(lambda: tab.each("h2, .measurements b", "it.textContent") == [house, *lengths],
+                f"{house} is on the screen, with {lengths}")
 
 
 def reload(tab):
@@ -40,16 +35,16 @@ def reload(tab):
 
 with open_site() as (chromium, url):
     tab = Tab(chromium, url)
-    player = Twins([tab], "full storage")
-    measure(player, "Hall", "Hall, west to east")
+    measure(tab, "Hall", "Hall, west to east")
     tab.run(FILL)
-    measure(player, "Dairy", "Dairy, west to east")
-    expect(lambda: tab.run(NOTICE), "the page says that it couldn't save")
+    measure(tab, "Dairy", "Dairy, west to east")
+    expect_soon(lambda: tab.run(NOTICE), "the page says that it couldn't save")
     tab.run(MAKE_ROOM)
     other = Tab(chromium, f"{url}?house=farm&deal=41", context=tab.context)
-    measure(Twins([other], "the second tab"), "Apple Store", "Apple Store, north to south")
-    expect(lambda: "Apple Store" in tab.run("localStorage['missing-room']"), "the farm was saved")
-    measure(player, "Nursery", "Bedroom to Nursery")
+    measure(other, "Apple Store", "Apple Store, north to south")
+    expect_soon(lambda: "Apple Store" in tab.run("localStorage['missing-room']"),
+                "the farm was saved")
+    measure(tab, "Nursery", "Bedroom to Nursery")
     reload(tab)
     expect_game(tab, "Wren Cottage", ["46 ft", "12 ft", "37 ft"])
     tab.call("Page.navigate", url=f"{url}?house=farm&deal=41")
@@ -57,13 +52,12 @@ with open_site() as (chromium, url):
     print("full storage: both tabs' games were kept")
 
     tab = Tab(chromium, url)
-    player = Twins([tab], "Back")
-    measure(player, "Hall", "Hall, west to east")
+    measure(tab, "Hall", "Hall, west to east")
     tab.call("Page.navigate", url=f"{url}?house=farm&deal=41")
     expect_game(tab, "Tallow Farm", [])
     tab.run("history.back()")
     expect_game(tab, "Wren Cottage", ["46 ft"])
-    measure(player, "Nursery", "Bedroom to Nursery")
+    measure(tab, "Nursery", "Bedroom to Nursery")
     reload(tab)
     expect_game(tab, "Wren Cottage", ["46 ft", "37 ft"])
     print("Back: the reload opened the house that was last measured in")

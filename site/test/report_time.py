@@ -7,7 +7,7 @@ import sys
 
 sys.dont_write_bytecode = True
 
-from two_plans import Tab, Twins, open_site
+from browser import Tab, open_site
 
 MOST_SECONDS = 2
 
@@ -24,12 +24,11 @@ def seconds_worked(tab):
 with open_site() as (chromium, url):
     for deal in DEALS:
         tab = Tab(chromium, url, "manor", deal)
-        player = Twins([tab], f"deal {deal}")
-        player.press("Library wardrobe", "dialog[open]")
+        tab.press("Library wardrobe", "dialog[open]")
         tab.call("Performance.enable", timeDomain="threadTicks")
         before = seconds_worked(tab)
-        player.press("Move it", ".discovery")
-        player.press("See the real plan", ".further-runs")
+        tab.press("Move it", ".discovery")
+        tab.press("See the real plan", ".further-runs")
         seconds = seconds_worked(tab) - before
         print(f"deal {deal}: the report took {seconds:.2f} s")
         if not 0 < seconds < MOST_SECONDS:

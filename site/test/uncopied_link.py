@@ -7,7 +7,7 @@ import sys
 
 sys.dont_write_bytecode = True
 
-from two_plans import Tab, Twins, open_site, soon
+from browser import Tab, expect, expect_soon, open_site
 
 WIDTH, HEIGHT = 360, 640
 
@@ -16,25 +16,19 @@ IS_WHOLE = "it.scrollWidth <= it.clientWidth && it.scrollHeight <= it.clientHeig
 NO_LINK = "body:not(:has(textarea))"
 
 
-def expect(condition, what):
-    if not condition:
-        sys.exit(f"It isn't so that {what}.")
-
-
 def box(tab, selector):
     return tab.each(selector, "it.getBoundingClientRect().toJSON()")[0]
 
 
-def enter(player, position):
-    player.press("Houses", ".album")
-    player.tabs[0].each(f".house:nth-child({position})", "it.click()")
-    player.settle("choosing a house", "body:not(:has(.album))")
+def enter(tab, position):
+    tab.press("Houses", ".album")
+    tab.each(f".house:nth-child({position})", "it.click()")
+    tab.wait_for("body:not(:has(.album))", "choosing a house")
 
 
-def expect_shown(player, link):
-    tab = player.tabs[0]
-    player.press("Copy link", "textarea")
-    expect(soon(lambda: tab.each("textarea:focus", SELECTED) == [link]), f"{link} is selected")
+def expect_shown(tab, link):
+    tab.press("Copy link", "textarea")
+    expect_soon(lambda: tab.each("textarea:focus", SELECTED) == [link], f"{link} is selected")
     expect("Link copied" not in tab.run("document.body.textContent"), "it isn't called copied")
     field = box(tab, "textarea")
     expect(field["left"] >= 0 and field["right"] <= WIDTH, "the link is within the window's sides")
@@ -49,24 +43,23 @@ with open_site() as (chromium, url):
         tab = Tab(chromium, f"{page}?from=mail#top", "cottage", 1)
         tab.call("Emulation.setDeviceMetricsOverride",
                  width=WIDTH, height=HEIGHT, deviceScaleFactor=1, mobile=True)
-        player = Twins([tab], refusal)
         if refusal == "denied":
             chromium.call("Browser.setPermission", permission={"name": "clipboard-write"},
                           setting="denied", **tab.context)
         else:
             tab.run("delete Navigator.prototype.clipboard")  # As on a site without https.
 
-        expect_shown(player, f"{page}?house=cottage&deal=1")
-        enter(player, 8)
-        player.settle("leaving the cottage", NO_LINK)
-        expect_shown(player, f"{page}?house=manor&deal=3")
-        player.press("Dismiss", NO_LINK)
+        expect_shown(tab, f"{page}?house=cottage&deal=1")
+        enter(tab, 8)
+        tab.wait_for(NO_LINK, "leaving the cottage")
+        expect_shown(tab, f"{page}?house=manor&deal=3")
+        tab.press("Dismiss", NO_LINK)
 
-        expect_shown(player, f"{page}?house=manor&deal=3")
-        player.press("Library wardrobe", "dialog[open]")
-        player.press("Move it", ".discovery")
-        player.press("See the real plan", ".report")
-        player.press("Play again", NO_LINK)
-        expect_shown(player, f"{page}?house=manor&deal=4")
+        expect_shown(tab, f"{page}?house=manor&deal=3")
+        tab.press("Library wardrobe", "dialog[open]")
+        tab.press("Move it", ".discovery")
+        tab.press("See the real plan", ".report")
+        tab.press("Play again", NO_LINK)
+        expect_shown(tab, f"{page}?house=manor&deal=4")
         print(f"{refusal}: the link was shown")
         chromium.call("Target.disposeBrowserContext", **tab.context)
