@@ -1,11 +1,11 @@
 // Choosing what to do: a room and then where to pull the tape from there, a wardrobe to ask "Why?"
 // about, or one to move.
 import widgets/dialog
+import ./reasons { reasons_for }
 import ./rules/surveyor { Advice, advise }
 import ./rules/tape { Run, all_runs }
 import ./visit
 import ./words
-import ./working
 
 pub var room: Int? = none
 
@@ -23,8 +23,7 @@ pub var hint: Advice? = none
 // The wardrobe whose "Why?" is open, and the readings that it lists. No room is picked meanwhile.
 pub var why: Int? = none
 
-pub live reasons =
-  @why.map(gap => working.behind_line(gap, visit.game.sketch(), visit.game.readings))
+pub live reasons = @why.map(gap => reasons_for(gap, visit.game.sketch(), visit.game.readings))
 
 // Another tab may play on while a choice is open. The room stays picked while there's tape for it.
 task drop_stale_choice {

@@ -1,5 +1,5 @@
 import test_tabs { BrowserTab, css, open_tab, wait }
-import ./pencil { Rules, Working }
+import ./pencil { Jottings, Rules }
 import ./rules/diary { Notes }
 import ./rules/game { Game }
 import ./rules/houses { House }
@@ -69,11 +69,11 @@ test "on a small phone, the help opens at its top and scrolls only downward" {
   }
 }
 
-fn expect_same_findings(played: Game, working: Working, rules: Rules) {
+fn expect_same_findings(played: Game, jottings: Jottings, rules: Rules) {
   (sketch, found) = (played.sketch(), played.findings())
-  var suspects = List<Int>(), cases = List<Working>()
+  var suspects = List<Int>(), cases = List<Jottings>()
   for wardrobe in sketch.wardrobes() {
-    possible = working.cases(sketch.gaps, sketch.gaps[wardrobe], rules)
+    possible = jottings.cases(sketch.gaps, sketch.gaps[wardrobe], rules)
     if not possible.is_empty() { suspects.push(wardrobe) }
     cases += possible
   }
@@ -91,11 +91,11 @@ test "a player with a pencil and the help gets the notebook's suspects and range
   rules = Rules(read_help(open_tab("/")))
   for deal in 0..2 {
     var played = house.deal(deal)
-    var working = Working(rules, played.sketch(), played.drawing())
+    var jottings = Jottings(rules, played.sketch(), played.drawing())
     for run in random_runs(played, house.allowance, deal) {
       expect played.measure(run)
-      working.note(played.readings[played.readings.size - 1], rules)
-      expect_same_findings(played, working, rules)
+      jottings.note(played.readings[played.readings.size - 1], rules)
+      expect_same_findings(played, jottings, rules)
     }
   }
 }

@@ -41,13 +41,13 @@ fn figure_after(words: Str, help: Str) -> Int? {
 }
 
 // For each two marks, how far beyond the first the second could be.
-pub type Working { most: List<List<Int>> }
+pub type Jottings { most: List<List<Int>> }
 
-pub fn Working.range(self, span: Span) -> (Int, Int) {
+pub fn Jottings.range(self, span: Span) -> (Int, Int) {
   (-@most[span.to][span.from], @most[span.from][span.to])
 }
 
-fn Working.at_most(edit self, from: Int, to: Int, feet: Int) {
+fn Jottings.at_most(edit self, from: Int, to: Int, feet: Int) {
   if @most[from][to] <= feet { return }
   for a in 0..mark_count {
     for b in 0..mark_count {
@@ -56,10 +56,10 @@ fn Working.at_most(edit self, from: Int, to: Int, feet: Int) {
   }
 }
 
-fn Working.at_least(edit self, from: Int, to: Int, feet: Int) { @at_most(to, from, -feet) }
+fn Jottings.at_least(edit self, from: Int, to: Int, feet: Int) { @at_most(to, from, -feet) }
 
 // Returns false if the span can't have such a length.
-fn Working.suppose(edit self, span: Span, least: Int, most: Int) -> Bool {
+fn Jottings.suppose(edit self, span: Span, least: Int, most: Int) -> Bool {
   (shortest, longest) = @range(span)
   if most < shortest or longest < least { return false }
   @at_least(span.from, span.to, least)
@@ -86,28 +86,28 @@ fn adjoin(sketch: Sketch, drawn: Positions, first: Int, second: Int, axis: Axis)
 }
 
 // What follows from the sketch, as it's drawn before anything has been measured.
-pub fn Working.new(rules: Rules, sketch: Sketch, drawn: Positions) -> Working {
+pub fn Jottings.new(rules: Rules, sketch: Sketch, drawn: Positions) -> Jottings {
   rows = List.filled_by(mark_count, a => List.filled_by(mark_count, b => if a == b {
     0
   } else {
     endless
   }))
 
-  var working = Working { most: rows }
+  var jottings = Jottings { most: rows }
   for axis in Axis.all {
     if sketch.courtyard is some(walls) {
-      working.at_least(walls.along(axis).from, walls.along(axis).to, rules.least_courtyard)
+      jottings.at_least(walls.along(axis).from, walls.along(axis).to, rules.least_courtyard)
     }
 
     for first, room in sketch.rooms {
-      working.at_least(room.walls.along(axis).from, room.walls.along(axis).to, rules.least_room)
+      jottings.at_least(room.walls.along(axis).from, room.walls.along(axis).to, rules.least_room)
       for second, other in sketch.rooms {
         (start, end) = (outline(sketch, first, axis).from, outline(sketch, second, axis).to)
-        working.at_most(start, end, rules.most_house)
+        jottings.at_most(start, end, rules.most_house)
         if not adjoin(sketch, drawn, first, second, axis) { continue }
         (a, b) = (room.walls.along(axis.other()), other.walls.along(axis.other()))
-        working.at_least(a.from, b.to, rules.least_shared)
-        working.at_least(b.from, a.to, rules.least_shared)
+        jottings.at_least(a.from, b.to, rules.least_shared)
+        jottings.at_least(b.from, a.to, rules.least_shared)
       }
     }
   }
@@ -115,26 +115,26 @@ pub fn Working.new(rules: Rules, sketch: Sketch, drawn: Positions) -> Working {
   for line in sketch.sightlines {
     for room in line.rooms {
       wall = sketch.rooms[room].walls.along(line.axis.other())
-      working.at_least(wall.from, line.mark, rules.least_clearance)
-      working.at_least(line.mark, wall.to, rules.least_clearance)
+      jottings.at_least(wall.from, line.mark, rules.least_clearance)
+      jottings.at_least(line.mark, wall.to, rules.least_clearance)
     }
   }
 
-  working
+  jottings
 }
 
-pub fn Working.note(edit self, reading: Reading, rules: Rules) {
+pub fn Jottings.note(edit self, reading: Reading, rules: Rules) {
   feet = reading.feet + rules.wall
   expect @suppose(reading.run.span, feet, feet)
 }
 
 // Every way to fill these gaps that adds up, with the room behind `secret`.
-pub fn Working.cases(self, gaps: [Gap], secret: Gap, rules: Rules) -> List<Working> {
+pub fn Jottings.cases(self, gaps: [Gap], secret: Gap, rules: Rules) -> List<Jottings> {
   gap = gaps.first() else return [self]
   var depths: List<(Int, Int)> = [(rules.least_nook, rules.most_nook)]
   if gap.front == :wardrobe { depths.push((0, 0)) }
   if gap == secret { depths = [(rules.least_secret, endless)] }
-  var found = List<Working>()
+  var found = List<Jottings>()
   for (least, most) in depths {
     var supposed = copy self
     if supposed.suppose(gap.depth(), least, most) {

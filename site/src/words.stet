@@ -48,13 +48,13 @@ pub fn chances(gap: Int, found: Findings) -> Text {
 
 // A wardrobe's line in the notebook, such as "3 ft, no room".
 pub fn line(gap: Int, sketch: Sketch, found: Findings) -> Text {
-  "{behind(sketch.gaps[gap], found)}{verdict(gap, found).remark}"
+  "{known_depth(sketch.gaps[gap], found)}{verdict(gap, found).remark}"
 }
 
 pub const unknown = "unknown"
 
 // What's known about the space behind a wardrobe.
-pub fn behind(gap: Gap, found: Findings) -> Text {
+pub fn known_depth(gap: Gap, found: Findings) -> Text {
   (least, most) = (found.bounds.least(gap.depth()), found.bounds.most(gap.depth()))
   if most == 0 { return "plain wall" }
   if least == 0 and is_unlimited(most) { unknown } else { taken(gap, found) }

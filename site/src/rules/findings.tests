@@ -2,9 +2,9 @@ import ./game { Game }
 import ./lodge { lodge, lodge_plan, lodge_positions, lodge_run, measured }
 import ./plan { Plan }
 
-fn depth_ranges(visit: Game) -> List<(Int, Int)> {
-  bounds = visit.findings().bounds
-  visit.sketch().gaps.map(gap => (bounds.least(gap.depth()), bounds.most(gap.depth())))
+fn depth_ranges(played: Game) -> List<(Int, Int)> {
+  bounds = played.findings().bounds
+  played.sketch().gaps.map(gap => (bounds.least(gap.depth()), bounds.most(gap.depth())))
 }
 
 test "every wardrobe is a suspect until two routes can be compared" {
@@ -13,15 +13,15 @@ test "every wardrobe is a suspect until two routes can be compared" {
 }
 
 test "a chimney explains only some of 14 missing feet" {
-  visit = measured(lodge_plan(), ["Hall, west to east", "Library to Study"])
-  expect visit.findings().suspects == [0]
-  expect depth_ranges(visit) == [(9, 11), (3, 5), (0, 5)]
+  played = measured(lodge_plan(), ["Hall, west to east", "Library to Study"])
+  expect played.findings().suspects == [0]
+  expect depth_ranges(played) == [(9, 11), (3, 5), (0, 5)]
 }
 
 test "clearing every other wardrobe finds the room too" {
-  visit = measured(lodge_plan(), ["Kitchen, north to south", "Library to Hall"])
-  expect visit.findings().suspects == [0]
-  expect depth_ranges(visit)[2] == (3, 3)
+  played = measured(lodge_plan(), ["Kitchen, north to south", "Library to Hall"])
+  expect played.findings().suspects == [0]
+  expect depth_ranges(played)[2] == (3, 3)
 }
 
 test "a length is known only if it follows from the readings" {
@@ -34,12 +34,12 @@ test "a wardrobe that hides something hides at least 3 ft" {
   real = Plan.checked(lodge(), lodge_positions(12, 10, 9, [3, 4, 9]), 2) else panic("it's sound")
 
   // 7 ft is missing. If the chimney took 5, that would leave the wardrobe only 2.
-  visit = measured(real, ["Hall, west to east", "Library to Study"])
-  expect depth_ranges(visit)[..2] == [(3, 4), (3, 4)]
+  played = measured(real, ["Hall, west to east", "Library to Study"])
+  expect depth_ranges(played)[..2] == [(3, 4), (3, 4)]
 }
 
 test "a wardrobe that has no space for a cupboard is on a plain wall" {
   real = Plan.checked(lodge(), lodge_positions(12, 10, 9, [0, 5, 9]), 2) else panic("it's sound")
-  visit = measured(real, ["Hall, west to east", "Library to Study"])
-  expect depth_ranges(visit)[..2] == [(0, 0), (5, 5)]
+  played = measured(real, ["Hall, west to east", "Library to Study"])
+  expect depth_ranges(played)[..2] == [(0, 0), (5, 5)]
 }

@@ -4,26 +4,26 @@ import ./houses { House }
 import ./lodge { lodge, lodge_plan, lodge_positions, measured }
 import ./plan { Plan }
 
-fn drawn_widths(visit: Game) -> List<Int> {
-  at = visit.drawing()
-  visit.sketch().rooms.map(room => room.walls.across.inside(at))
+fn drawn_widths(played: Game) -> List<Int> {
+  at = played.drawing()
+  played.sketch().rooms.map(room => room.walls.across.inside(at))
 }
 
-fn drawn_gaps(visit: Game) -> List<Int> {
-  at = visit.drawing()
-  visit.sketch().gaps.map(gap => gap.depth().length(at))
+fn drawn_gaps(played: Game) -> List<Int> {
+  at = played.drawing()
+  played.sketch().gaps.map(gap => gap.depth().length(at))
 }
 
 test "one long room stretches its neighbors evenly, and opens no gap" {
-  visit = measured(lodge_plan(), ["Hall, west to east"])
-  expect drawn_widths(visit) == [16, 17, 37, 11]
-  expect drawn_gaps(visit) == [0, 3, 0]
+  played = measured(lodge_plan(), ["Hall, west to east"])
+  expect drawn_widths(played) == [16, 17, 37, 11]
+  expect drawn_gaps(played) == [0, 3, 0]
 }
 
 test "a gap opens when the readings refuse to add up" {
-  visit = measured(lodge_plan(), ["Hall, west to east", "Library to Study"])
-  expect drawn_widths(visit) == [11, 11, 37, 11]
-  expect drawn_gaps(visit) == [9, 5, 0]
+  played = measured(lodge_plan(), ["Hall, west to east", "Library to Study"])
+  expect drawn_widths(played) == [11, 11, 37, 11]
+  expect drawn_gaps(played) == [9, 5, 0]
 }
 
 test "a house with its room elsewhere is drawn the same while it measures the same" {

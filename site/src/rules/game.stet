@@ -1,4 +1,4 @@
-// One visit to one house. The real plan is private to this file until a wardrobe has been moved.
+// One game in one house. The real plan is private to this file until a wardrobe has been moved.
 import ./findings { Findings, are_in_order, deduce, honors, is_possible }
 import ./fit { fit }
 import ./lengths { Positions }

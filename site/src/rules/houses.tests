@@ -104,18 +104,18 @@ test "whatever is measured, no spaces overlap and each sum's gaps hold what it m
   seed: u32,
 ) {
   set_time_limit(120s)
-  var visit = house.deal(seed)
+  var played = house.deal(seed)
   drawn = draft_of(house).sketch()
-  for run in random_runs(visit, house.allowance, seed) {
-    expect visit.measure(run)
-    expect_no_overlap(drawn, visit.drawing())
+  for run in random_runs(played, house.allowance, seed) {
+    expect played.measure(run)
+    expect_no_overlap(drawn, played.drawing())
   }
 
-  expect visit.move_wardrobe(drawn.wardrobes()[0])
-  real = visit.revealed() else panic("a wardrobe was moved")
+  expect played.move_wardrobe(drawn.wardrobes()[0])
+  real = played.revealed() else panic("a wardrobe was moved")
   expect_no_overlap(drawn, real.at)
   depths = drawn.gaps.map(gap => gap.depth().length(real.at))
-  for sum in find_sums(drawn, visit.readings) {
+  for sum in find_sums(drawn, played.readings) {
     expect sum.missing()
       == sum.shorter.gaps.sum(gap => depths[gap]) - sum.longer.gaps.sum(gap => depths[gap])
   }
@@ -127,14 +127,14 @@ test "after any readings that leave doubt, there's a hint, and its length isn't 
   used: u8,
 ) {
   set_time_limit(120s)
-  var visit = measured_at_random(house.deal(seed), Int(used) % house.allowance, seed)
+  var played = measured_at_random(house.deal(seed), Int(used) % house.allowance, seed)
   drawn = draft_of(house).sketch()
-  found = visit.findings()
+  found = played.findings()
   advice = advise(drawn, found)
   expect (advice is none) == found.is_certain()
   if advice is some(hint) {
     expect found.suspects.has(hint.wardrobe) and found.known_inside(hint.run.span) is none
-    expect visit.measure(hint.run)
+    expect played.measure(hint.run)
   }
 }
 

@@ -52,7 +52,7 @@ pub fn lodge_run(title: Str) -> Run {
 
 // A game in which the runs with these titles have been measured.
 pub fn measured(real: Plan, titles: [Str]) -> Game {
-  var visit = Game(real, 6)
-  for title in titles { expect visit.measure(lodge_run(title)) }
-  visit
+  var played = Game(real, 6)
+  for title in titles { expect played.measure(lodge_run(title)) }
+  played
 }

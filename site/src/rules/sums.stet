@@ -1,6 +1,6 @@
 // The sums in the notebook: two ways of measuring one stretch of house, which ought to agree.
 import ./lengths { wall_thickness }
-import ./route { Link, cheapest_route }
+import ./route { Leg, cheapest_route }
 import ./sketch { Sketch }
 import ./tape { Reading }
 
@@ -16,26 +16,26 @@ type Piece = reading(Reading) | gap(Int)
 const gap_cost = 10
 
 pub fn find_sums(sketch: Sketch, readings: [Reading]) -> List<Sum> {
-  var links = List<Link<Piece>>(), sums = List<Sum>()
+  var legs = List<Leg<Piece>>(), sums = List<Sum>()
   for index, gap in sketch.gaps {
-    links.push(Link { span: gap.depth(), cost: gap_cost, source: Piece.gap(index) })
+    legs.push(Leg { span: gap.depth(), cost: gap_cost, source: Piece.gap(index) })
   }
 
   for index, reading in readings {
-    if compare(reading, links) is some((longer, shorter)) {
+    if compare(reading, legs) is some((longer, shorter)) {
       sums.push(Sum { closed_by: index, longer, shorter })
     }
 
-    links.push(Link { span: reading.run.span, cost: 1, source: Piece.reading(reading) })
+    legs.push(Leg { span: reading.run.span, cost: 1, source: Piece.reading(reading) })
   }
 
   sums
 }
 
 // Finds another way between the reading's two walls, and returns both ways, the longer first.
-fn compare(reading: Reading, links: [Link<Piece>]) -> (Way, Way)? {
+fn compare(reading: Reading, legs: [Leg<Piece>]) -> (Way, Way)? {
   var this = Way { readings: [reading] }, other = Way {}
-  for step in try cheapest_route(links, reading.run.span) {
+  for step in try cheapest_route(legs, reading.run.span) {
     // Subtracting a span from one side is the same as adding it to the other.
     edit way = if step.is_forward { other } else { this }
     match step.source {

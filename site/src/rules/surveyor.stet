@@ -2,7 +2,7 @@
 // before it's played, to make sure that the tape is enough.
 import ./findings { Findings }
 import ./game { Game }
-import ./route { Link, cheapest_route }
+import ./route { Leg, cheapest_route }
 import ./sketch { Sketch }
 import ./tape { Run, all_runs }
 
@@ -22,18 +22,18 @@ table cost_of(piece: Piece) -> Size {
 
 pub fn advise(sketch: Sketch, found: Findings) -> Advice? {
   if found.is_certain() { return none }
-  links = all_links(sketch, found)
-  options = found.suspects.filter_map(wardrobe => plan_test(sketch, links, wardrobe))
+  legs = all_legs(sketch, found)
+  options = found.suspects.filter_map(wardrobe => plan_test(sketch, legs, wardrobe))
   options.min_by(
     advice => (100 * advice.count / advice.suspects_tested, advice.count, advice.nooks)
   )
 }
 
-fn all_links(sketch: Sketch, found: Findings) -> List<Link<Piece>> {
-  var links = List<Link<Piece>>()
+fn all_legs(sketch: Sketch, found: Findings) -> List<Leg<Piece>> {
+  var legs = List<Leg<Piece>>()
   for run in all_runs(sketch) {
     source = if found.known_inside(run.span) is none { Piece.unmeasured(run) } else { Piece.known }
-    links.push(Link { span: run.span, cost: cost_of(source), source })
+    legs.push(Leg { span: run.span, cost: cost_of(source), source })
   }
 
   for index, gap in sketch.gaps {
@@ -46,27 +46,27 @@ fn all_links(sketch: Sketch, found: Findings) -> List<Link<Piece>> {
       :nook
     }
 
-    links.push(Link { span: gap.depth(), cost: cost_of(source), source })
+    legs.push(Leg { span: gap.depth(), cost: cost_of(source), source })
   }
 
-  links
+  legs
 }
 
 // Looks for a way round from the front of a wardrobe's gap to its back. If the cheapest has been
 // measured already and settled nothing, she tries again with fewer unknowns in the sum.
-fn plan_test(sketch: Sketch, links: [Link<Piece>], wardrobe: Int) -> Advice? {
+fn plan_test(sketch: Sketch, legs: [Leg<Piece>], wardrobe: Int) -> Advice? {
   depth = sketch.gaps[wardrobe].depth()
-  var usable = links.filter(link => link.span != depth)
+  var usable = legs.filter(leg => leg.span != depth)
   if go_round(sketch, usable, wardrobe) is some(advice) { return advice }
-  usable.retain(link => link.source != :suspect)
+  usable.retain(leg => leg.source != :suspect)
   if go_round(sketch, usable, wardrobe) is some(advice) { return advice }
-  usable.retain(link => link.source != :nook)
+  usable.retain(leg => leg.source != :nook)
   go_round(sketch, usable, wardrobe)
 }
 
-fn go_round(sketch: Sketch, links: [Link<Piece>], wardrobe: Int) -> Advice? {
+fn go_round(sketch: Sketch, legs: [Leg<Piece>], wardrobe: Int) -> Advice? {
   var runs = List<Run>(), suspects_tested = 1, nooks = 0
-  for step in try cheapest_route(links, sketch.gaps[wardrobe].depth()) {
+  for step in try cheapest_route(legs, sketch.gaps[wardrobe].depth()) {
     if step.source is :unmeasured(run) { runs.push(run) }
     if step.source is :suspect { suspects_tested += 1 }
     if step.source is :nook { nooks += 1 }
@@ -76,13 +76,13 @@ fn go_round(sketch: Sketch, links: [Link<Piece>], wardrobe: Int) -> Advice? {
 }
 
 // Follows her own advice for as long as the tape lasts.
-pub fn survey(take visit: Game) -> Game {
+pub fn survey(take played: Game) -> Game {
   // She has the same house and the same tape as the player, and doesn't look behind a wardrobe.
-  claim result.is_same_deal(old visit) and result.moved == (old visit).moved
+  claim result.is_same_deal(old played) and result.moved == (old played).moved
 
-  while advise(visit.sketch(), visit.findings()) is some(advice) {
-    if not visit.measure(advice.run) { break }
+  while advise(played.sketch(), played.findings()) is some(advice) {
+    if not played.measure(advice.run) { break }
   }
 
-  visit
+  played
 }

@@ -1,8 +1,8 @@
 import ./lodge { lodge, lodge_plan, measured }
 
 test "she finishes a sum that's been begun" {
-  visit = measured(lodge_plan(), ["Hall, west to east"])
-  advice = advise(lodge(), visit.findings()) else panic("she has advice")
+  played = measured(lodge_plan(), ["Hall, west to east"])
+  advice = advise(lodge(), played.findings()) else panic("she has advice")
   expect (advice.run.title(lodge()), advice.wardrobe, advice.count) == ("Library to Study", 0, 1)
 }
 

@@ -1,11 +1,11 @@
-// The working behind a wardrobe's line in the notebook. Nothing here can see the real plan.
+// The readings that "Why?" gives for a wardrobe's line. Nothing here can see the real plan.
 import ./rules/findings { deduce }
 import ./rules/sketch { Sketch }
 import ./rules/tape { Reading }
 import ./words
 
 // Goes from the last reading to the first, and drops each one that the line can do without.
-pub fn behind_line(gap: Int, sketch: Sketch, readings: [Reading]) -> List<Reading> {
+pub fn reasons_for(gap: Int, sketch: Sketch, readings: [Reading]) -> List<Reading> {
   claim line_from(result, gap, sketch) == line_from(readings, gap, sketch)
   claim every reading in result { readings.has(reading) }
 

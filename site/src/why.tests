@@ -1,11 +1,13 @@
 import test_tabs { BrowserTab, css, open_tab, wait }
 import ./rules/diary { Notes }
+import ./rules/findings { deduce }
 import ./rules/houses { House }
 import ./rules/random_play { measured_at_random }
 import ./rules/surveyor { survey }
 import ./steps {
   drawn_size, expect_in_sight, measure, move_wardrobe, open_saved, open_touch_screen,
 }
+import ./words
 
 with test_tabs
 
