@@ -3,12 +3,13 @@ import icons { Icon }
 import ./choosing
 import ./ending { Ending }
 import ./help { Example }
-import ./reckoning { Sums, Wardrobes }
 import ./report { Report }
 import ./rules/link { Link }
 import ./rules/sketch { Sketch }
 import ./rules/surveyor { Advice }
+import ./sum_bars { Sums }
 import ./visit
+import ./wardrobes { Wardrobes }
 
 pub view Notebook() {
   task show_next_step {

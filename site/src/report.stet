@@ -1,8 +1,8 @@
 // The report on a game that's over.
-import ./reckoning { Length, Working }
 import ./rules/tape { Reading }
 import ./visit
 import ./words
+import ./working { Length, Working }
 
 pub view Report() {
   report = visit.report else return

@@ -1,5 +1,5 @@
 import test_tabs { css, open_tab }
-import ./steps { drawn_size, feet, lengths, measure, prove_nursery }
+import ./steps { drawn_size, feet, measure }
 
 with test_tabs
 
@@ -31,16 +31,4 @@ test "the sketch opens a void where a room's worth of feet is missing" {
   expect bars.map(bar => (46.0 * bar.width / bars[0].width).round()) == [46.0, 37.0, 9.0]
   expect drawn_size(tab, "Bedroom").0 + 1.0 + drawn_size(tab, "Nursery").0 == 37.0
   expect feet(tab, ".wardrobe-void[data-gap='Nursery wardrobe'] rect", "width") == 8.0
-}
-
-test "a wardrobe's line gives a range, one length or a plain wall, and then its verdict" {
-  set_time_limit(120s)
-  tab = open_tab("/?house=cottage&deal=2")
-  measure(tab, "Bedroom", "Bedroom, north to south")
-  measure(tab, "Nursery", "Nursery, north to south")
-  prove_nursery(tab)
-  expect lengths(tab) == ["12 ft", "17 ft", "51 ft", "51 ft"]
-  expect tab.texts(css(".wardrobe-room")) == ["Parlor", "Bedroom", "Nursery"]
-  expect tab.texts(css(".wardrobe-depth"))
-    == ["9–31 ft, a room!", "5 ft, no room", "plain wall, no room"]
 }
