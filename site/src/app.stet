@@ -2,12 +2,12 @@ import icons { Icon }
 import widgets/dialog
 import widgets/toasts
 import ./album { Album }
-import ./banners { Banners }
 import ./choosing
 import ./ending { Discovery }
 import ./help { Help }
 import ./links
 import ./notebook { Notebook }
+import ./notices { Notices }
 import ./rules/builder
 import ./rules/game { Game }
 import ./rules/houses { House }
@@ -55,7 +55,7 @@ view Page() {
         <Icon name={icons.house}/><span>"Houses"</span>
       </button>
     </header>
-    <Banners/>
+    <Notices/>
     <main>
       <section class="drawing-board" aria-label="Sketch">
         <header><h2>{visit.house.title}</h2><TapeGauge/></header>

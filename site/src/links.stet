@@ -2,46 +2,41 @@
 import browser
 import router
 import widgets/toasts
+import ./notices
 import ./rules/link { Link }
 import ./visit
-
-pub var shows_bad_link = false
 
 task follow_link {
   (house, deal) = (router.query("house"), router.query("deal"))
   if house is none and deal is none { return }
   match Link.read(house else "", deal else "") {
-    some(link) => visit.follow(link)
-    none => @shows_bad_link = true
+    some(link) => {
+      visit.follow(link)
+      notices.overlook_opening_save()
+    }
+    none => notices.show_bad_link()
   }
 
   // A link acts once, so a reload mustn't find it in the address.
   router.replace(Href.on_this_site(router.url.cut('?').0) else "/")
 }
 
-pub fn dismiss_bad_link() { @shows_bad_link = false }
-
-// The link that the browser wouldn't copy.
-pub var uncopied: Text? = none
-
 task drop_stale_link {
   restart on visit.house, visit.deal
 
   copy_link.stop()
-  dismiss_uncopied()
+  notices.dismiss_uncopied()
 }
 
 pub action copy_link() {
   restart if running
 
-  dismiss_uncopied()
+  notices.dismiss_uncopied()
   page = window.location.origin + window.location.pathname
   address = Link { house: visit.house, deal: visit.deal }.address(page)
   if await Clipboard.write(address) {
     toasts.show("Link copied", kind: :success, duration: 3s)
   } else {
-    @uncopied = address
+    notices.show_uncopied(address)
   }
 }
-
-pub fn dismiss_uncopied() { @uncopied = none }

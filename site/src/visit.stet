@@ -1,6 +1,6 @@
 // The game that's being played. Each move is saved, and the game follows from what's saved.
 import ./drawing/layout { Layout }
-import ./rules/diary { Diary, Notes }
+import ./rules/diary { Notes }
 import ./rules/game { Game }
 import ./rules/houses { House }
 import ./rules/link { Link }
@@ -9,18 +9,6 @@ import ./rules/tape { Run }
 import ./saving
 
 pub live diary = saving.diary
-
-// Only a page that opens on an unreadable save starts afresh. One that's open keeps what it had.
-pub var shows_fresh_start = saving.is_unreadable
-
-// What a link saved as the page opened. The player hadn't had time to read the notice then.
-var saved_by_link: Diary? = none
-
-task drop_notice_once_saved {
-  run while not saving.is_unreadable and @saved_by_link != @diary
-
-  dismiss_notice()
-}
 
 pub var house: House = @diary.last_house
 
@@ -81,8 +69,6 @@ pub fn count_hint() -> Bool {
   true
 }
 
-pub fn dismiss_notice() { @shows_fresh_start = false }
-
 pub fn stop_looking() { @looked_into = none }
 
 pub fn deal_again() { _ = save(@notes.dealt_again()) }
@@ -95,7 +81,6 @@ pub fn enter(next: House) {
 
 pub fn follow(link: Link) {
   saving.change(it => it.follow(link))
-  @saved_by_link = @diary
   @house = link.house
 }
 
