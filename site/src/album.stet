@@ -11,8 +11,7 @@ import ./visit
 
 pub view Album(on.close) {
   fn enter(house: House) {
-    choosing.clear()
-    visit.enter(house)
+    choosing.enter(house)
     on.close()
   }
 

@@ -33,6 +33,11 @@ claim before visit.move_wardrobe(gap) { choosing.ask_about(gap) returned true }
 claim before choosing.show_hint(_) { visit.count_hint() returned true }
 claim never uses surveyor.advise except [choosing.ask_for_hint, House.deal, report.report_on]
 
+// However the player leaves a game, any choice that they had made in it is put away first.
+claim before visit.enter(_) { choosing.clear() called }
+claim before visit.follow(_) { choosing.clear() called }
+claim before visit.deal_again() { choosing.clear() called }
+
 // Every save keeps what this tab couldn't save before, and what other tabs have saved.
 claim never uses Storage.set except [saving.change]
 

@@ -1,7 +1,9 @@
 // Choosing what to do: a room and then where to pull the tape from there, a wardrobe to ask "Why?"
-// about, or one to move.
+// about or to move, or another game to go to.
 import widgets/dialog
 import ./reasons { reasons_for }
+import ./rules/houses { House }
+import ./rules/link { Link }
 import ./rules/surveyor { Advice, advise }
 import ./rules/tape { Run, all_runs }
 import ./visit
@@ -64,6 +66,23 @@ pub fn try_out(run: Run?) { @preview = run }
 pub fn measure(run: Run) {
   visit.measure(run)
   clear()
+}
+
+// A choice belongs to one game, so each of these three ways to leave a game puts it away.
+// `drop_stale_choice` isn't enough, since that lets a picked room outlast a change of deal.
+pub fn enter(house: House) {
+  clear()
+  visit.enter(house)
+}
+
+pub fn follow(link: Link) {
+  clear()
+  visit.follow(link)
+}
+
+pub fn play_again() {
+  clear()
+  visit.deal_again()
 }
 
 pub fn clear() {

@@ -1,5 +1,6 @@
 // How a game came out.
 import widgets/dialog
+import ./choosing
 import ./drawing/scene { Scene }
 import ./stories
 import ./visit
@@ -24,11 +25,11 @@ pub view Ending() {
   }
   <div class="row">
     if visit.house.next() is some(next) {
-      <button class.primary={outcome != :missed} on.click={visit.enter(next)}>
+      <button class.primary={outcome != :missed} on.click={choosing.enter(next)}>
         "On to {next.title}"
       </button>
     }
-    <button class.primary={outcome == :missed} on.click={visit.deal_again()}>"Play again"</button>
+    <button class.primary={outcome == :missed} on.click={choosing.play_again()}>"Play again"</button>
   </div>
   <p class="footnote">
     "Playing again keeps the family’s sketch, and hides the room afresh in a new plan."

@@ -2,6 +2,7 @@
 import browser
 import router
 import widgets/toasts
+import ./choosing
 import ./notices
 import ./rules/link { Link }
 import ./visit
@@ -11,7 +12,7 @@ task follow_link {
   if house is none and deal is none { return }
   match Link.read(house else "", deal else "") {
     some(link) => {
-      visit.follow(link)
+      choosing.follow(link)
       notices.overlook_opening_save()
     }
     none => notices.show_bad_link()

@@ -31,10 +31,7 @@ pub view Notebook() {
 }
 
 view WayBack(deal: u32) {
-  fn go_back() {
-    choosing.clear()
-    visit.follow(Link { house: visit.house, deal })
-  }
+  fn go_back() { choosing.follow(Link { house: visit.house, deal }) }
 
   <div class="way-back">
     <button on.click={go_back()}><Icon name={icons.undo_2}/>"Back to your earlier game"</button>

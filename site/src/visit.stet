@@ -63,7 +63,7 @@ pub fn count_hint() -> Bool {
   if @game.moved is not none or not save(@notes.counting_hint()) { return false }
   if @hint_count is none and @last_uncounted_hint != @notes {
     @last_uncounted_hint = @notes
-    enter(@house)
+    mark_for_reload(@house)
   }
 
   true
@@ -76,8 +76,11 @@ pub fn deal_again() { _ = save(@notes.dealt_again()) }
 pub fn enter(next: House) {
   @house = next
   @looked_into = none
-  saving.change(it => it.last_house = next)
+  mark_for_reload(next)
 }
+
+// Saving a change to a game does this too, so it's only needed where no game changes.
+fn mark_for_reload(marked: House) { saving.change(it => it.last_house = marked) }
 
 pub fn follow(link: Link) {
   saving.change(it => it.follow(link))
