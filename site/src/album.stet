@@ -58,7 +58,7 @@ view Thumbnail(house: House) {
 fn progress(notes: Notes) -> Text {
   if notes.fewest is some(used) { return "Proved with {used} of {notes.house.allowance}" }
   if notes.is_found { return "Found on a hunch" }
-  if notes.moved is not none { return "Still missing" }
-  if not notes.runs.is_empty() { return "Under way" }
+  if notes.game().moved is not none { return "Still missing" }
+  if not notes.game().runs.is_empty() { return "Under way" }
   "{draft_of(notes.house).sketch().wardrobes().size} wardrobes"
 }

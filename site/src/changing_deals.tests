@@ -1,7 +1,7 @@
 // Going from deal to deal in one house, by "Play again" and "Back to your earlier game".
 import random
 import test_tabs { BrowserTab, css, open_tab, wait }
-import ./rules/diary { Notes, SetAside }
+import ./rules/game_log { GameLog }
 import ./steps {
   copied_link, cottage_records, drawn_size, enter, expect_game, finish_quickly, is_inside, lengths,
   measure, measure_quickly, move_wardrobe, open_saved, prove_nursery, window_box,
@@ -85,10 +85,10 @@ test "the way back takes each measured game in turn, until the others are finish
   expect lengths(tab) == ["42 ft"] and not tab.is_visible(back)
 }
 
-const earlier = SetAside { deal: 1, runs: ["Hall, west to east"] }
+const earlier = GameLog { deal: 1, runs: ["Hall, west to east"] }
 
 test "the way back is for the house on the screen, and puts away a picked room as a link would" {
-  tab = open_saved(Notes { house: :cottage, deal: 7, set_aside: [earlier] })
+  tab = open_saved(:cottage, GameLog { deal: 7 }, set_aside: [earlier])
   enter(tab, "Tallow Farm")
   expect not tab.is_visible(back)
   enter(tab, "Wren Cottage")
@@ -100,8 +100,8 @@ test "the way back is for the house on the screen, and puts away a picked room a
 test "on a phone, the way back is in sight during a game and after it, and takes any press" {
   set_time_limit(120s)
   (moved, press) = (each(none, some(0)), each("mouse", "touch", "enter", "space"))
-  notes = Notes { house: :cottage, deal: 7, moved, set_aside: [earlier] }
-  tab = open_saved(notes, has_touch: true)
+  game = GameLog { deal: 7, moved, hinted_at: none }
+  tab = open_saved(:cottage, game, set_aside: [earlier], has_touch: true)
   tab.resize(360, 640)
   button = tab.bounding_box(back)
   expect is_inside(button, tab.bounding_box(css(".notebook")))

@@ -1,5 +1,5 @@
 import test_tabs { css, open_tab, wait }
-import ./rules/diary { Notes }
+import ./rules/game_log { GameLog }
 import ./rules/houses { House, draft_of }
 import ./rules/surveyor { advise }
 import ./steps { open_saved, saved_diary }
@@ -22,13 +22,13 @@ test "a wardrobe that has been ruled out is still the one that moves" {
 }
 
 // Follows the hints, deal after deal, until the notebook has this verdict on the wardrobe.
-fn notes_with(house: House, gap: Int, verdict: Verdict) -> Notes {
+fn game_with(house: House, gap: Int, verdict: Verdict) -> GameLog {
   for deal in 0..100 {
     var played = house.deal(deal)
     loop {
       found = played.findings()
       if words.verdict(gap, found) == verdict {
-        return Notes { house, deal: u32(deal) }.recording(played)
+        return GameLog { deal: u32(deal) }.recording(played)
       }
 
       advice = advise(played.sketch(), found) else break
@@ -45,7 +45,7 @@ test "in every house, the wardrobe that moves is the one asked about, whatever i
   sketch = draft_of(house).sketch()
   (gap, verdict) = (each(sketch.wardrobes()), each(Verdict.all))
   name = sketch.gap_name(gap)
-  tab = open_saved(notes_with(house, gap, verdict))
+  tab = open_saved(house, game_with(house, gap, verdict))
   place = tab.attribute(css("g:has(> .is-{verdict.name}[aria-label='{name}'])"), "transform")
 
   // The sketch and the notebook ask the same question.
@@ -57,5 +57,5 @@ test "in every house, the wardrobe that moves is the one asked about, whatever i
   tab.click("Move it")
   tab.press("escape")
   expect tab.attribute(css("g:has(> .moved)"), "transform") == place
-  expect saved_diary(tab).notes(house).moved == gap
+  expect saved_diary(tab).notes(house).game().moved == gap
 }

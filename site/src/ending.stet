@@ -29,7 +29,9 @@ pub view Ending() {
         "On to {next.title}"
       </button>
     }
-    <button class.primary={outcome == :missed} on.click={choosing.play_again()}>"Play again"</button>
+    <button class.primary={outcome == :missed} on.click={choosing.play_again()}>
+      "Play again"
+    </button>
   </div>
   <p class="footnote">
     "Playing again keeps the family’s sketch, and hides the room afresh in a new plan."

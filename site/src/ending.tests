@@ -1,5 +1,5 @@
 import test_tabs { BrowserTab, css, open_tab, wait }
-import ./rules/diary { Notes }
+import ./rules/game_log { GameLog }
 import ./rules/houses { House }
 import ./steps {
   cottage_records, drawn_size, enter, is_inside, measure, move_wardrobe, open_saved, prove_nursery,
@@ -110,7 +110,7 @@ test "whatever is behind the wardrobe, all of the discovery is in sight, in any 
   behind = each(Behind.all)
   house = if behind == :room { each(House.all) } else { House.cottage }
   (deal, wardrobe) = hiding(house, behind)
-  tab = open_saved(Notes { house, deal }, has_touch: true)
+  tab = open_saved(house, GameLog { deal }, has_touch: true)
   tab.set_reduced_motion(true)
   tab.resize(568, 320)
   tab.click("Move the {wardrobe}")

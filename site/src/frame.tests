@@ -1,12 +1,12 @@
 import test_tabs { BoundingBox, BrowserTab, css, wait }
-import ./rules/diary { Notes }
+import ./rules/game_log { GameLog }
 import ./rules/houses { House }
 import ./steps { enter, open_saved, open_touch_screen, window_box }
 
 with test_tabs
 
 fn open_zoomed(house: House, width: Int, height: Int, presses: Int) -> BrowserTab {
-  tab = open_saved(Notes { house, deal: house.first_deal })
+  tab = open_saved(house, GameLog { deal: house.first_deal })
   tab.resize(width, height)
   for _ in 0..presses { tab.click("Zoom in") }
   tab.focus(css(".zoomable-frame"))

@@ -1,7 +1,7 @@
 import test_tabs { BrowserTab, css, open_tab, wait }
 import ./pencil { Jottings, Rules }
-import ./rules/diary { Notes }
 import ./rules/game { Game }
+import ./rules/game_log { GameLog }
 import ./rules/houses { House }
 import ./rules/random_play { random_runs }
 import ./rules/tape { all_runs }
@@ -15,7 +15,7 @@ fn read_help(tab: BrowserTab) -> Text {
 }
 
 test "the help gives what clears the farm's Dairy wardrobe, once the Hall is measured" {
-  tab = open_saved(Notes { house: :farm, deal: 2, runs: ["Hall, west to east"] })
+  tab = open_saved(:farm, GameLog { deal: 2, runs: ["Hall, west to east"] })
   expect lengths(tab) == ["20 ft"]
   expect tab.texts(css(".is-cleared span")) == ["Dairy", "up to 5 ft, no room"]
 
@@ -29,7 +29,7 @@ test "the help gives what clears the farm's Dairy wardrobe, once the Hall is mea
 }
 
 test "the help gives what clears the rectory's Kitchen wardrobe, once the Nursery is measured" {
-  tab = open_saved(Notes { house: :rectory, deal: 1, runs: ["Nursery, north to south"] })
+  tab = open_saved(:rectory, GameLog { deal: 1, runs: ["Nursery, north to south"] })
   expect lengths(tab) == ["12 ft"]
   expect tab.texts(css(".is-cleared span"))[..2] == ["Kitchen", "up to 5 ft, no room"]
 

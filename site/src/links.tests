@@ -1,6 +1,6 @@
 // Opening a link, and copying one. A browser that won't copy is in site/test/uncopied_link.py.
 import test_tabs { css, open_tab, role, wait }
-import ./rules/diary { Notes }
+import ./rules/game_log { GameLog }
 import ./rules/houses { House }
 import ./steps {
   bad_link_notice, copied_link, cottage_records, enter, expect_game, is_inside, lengths, measure,
@@ -152,7 +152,7 @@ test "the link is the same all through a game, costs nothing, and changes with t
 test "a friend who opens the link gets the very same plan, though they were on another deal" {
   set_time_limit(120s)
   house = each(House.all)
-  mine = open_saved(Notes { house, deal: 4_000_000_000 + u32(Int(house)) })
+  mine = open_saved(house, GameLog { deal: 4_000_000_000 + u32(Int(house)) })
   friend = open_tab("/?house={house.name}&deal=9", browser: "friend")
   friend.visit(copied_link(mine).strip_prefix(site) else panic("it's a link to this site"))
   for tab in [mine, friend] {

@@ -1,6 +1,6 @@
 import random
 import test_tabs { css, open_tab, wait }
-import ./rules/diary { Notes }
+import ./rules/game_log { GameLog }
 import ./rules/houses { House }
 import ./rules/surveyor { advise }
 import ./rules/tape { all_runs }
@@ -34,13 +34,13 @@ test "a hint doesn't count on more tape than is left" {
 
 // A game that's down to its last measurement, by a mix of hints and whims, and whose hint takes so
 // many.
-fn late_game(house: House, hint_takes: Int) -> Notes {
+fn late_game(house: House, hint_takes: Int) -> GameLog {
   var rng = random.new(1)
   for deal in 0..200 {
     var played = house.deal(deal)
     while advise(played.sketch(), played.findings()) is some(advice) {
       if played.measurements_left() == 1 {
-        if advice.count == hint_takes { return Notes { house, deal: u32(deal) }.recording(played) }
+        if advice.count == hint_takes { return GameLog { deal: u32(deal) }.recording(played) }
         break
       }
 
@@ -55,7 +55,7 @@ fn late_game(house: House, hint_takes: Int) -> Notes {
 test "in every house, a hint promises a test just when the tape can finish it" {
   set_time_limit(120s)
   (house, count) = (each(House.all), each(1, 2))
-  tab = open_saved(late_game(house, count))
+  tab = open_saved(house, late_game(house, count))
   tab.click("Give me a hint")
   expect tab.has_text(css(".hint"), "would test") == (count == 1)
   expect tab.has_text(css(".hint"), "you have only 1.") == (count == 2)

@@ -1,5 +1,5 @@
 import test_tabs { BrowserTab, css, open_tab, wait }
-import ./rules/diary { Notes }
+import ./rules/game_log { GameLog }
 import ./steps { cottage_records, expect_in_sight, measure, move_wardrobe, open_saved }
 
 with test_tabs
@@ -38,12 +38,8 @@ test "a proved game's report says what each measurement ruled out, and which mad
 }
 
 test "a measurement that rules out two wardrobes names both" {
-  tab = open_saved(Notes {
-    house: :cottage,
-    runs: ["Hall, west to east", "Bedroom to Nursery"],
-    moved: 0,
-  })
-
+  runs: List<Text> = ["Hall, west to east", "Bedroom to Nursery"]
+  tab = open_saved(:cottage, GameLog { deal: 1, runs, moved: 0, hinted_at: none })
   expect tab.texts(css(".progress small")) == ["Ruled out the Parlor and Bedroom wardrobes."]
 }
 
@@ -57,7 +53,7 @@ const wasted: List<Text> = [
 
 test "a hunch's report gives the one run that would have settled it, which isn't taken" {
   set_time_limit(120s)
-  tab = open_saved(Notes { house: :cottage, runs: wasted, hinted_at: some([]) })
+  tab = open_saved(:cottage, GameLog { deal: 1, runs: wasted })
   move_wardrobe(tab, "Nursery")
   for _ in 0..2 {
     expect tab.is_visible("Found, on a hunch") and tab.is_visible("No wardrobe was ruled out.")
@@ -75,7 +71,7 @@ test "a hunch's report gives the one run that would have settled it, which isn't
 
 test "with nothing measured in Great Wyvern, two further runs are the proof" {
   set_time_limit(120s)
-  tab = open_saved(Notes { house: :manor, deal: 3 })
+  tab = open_saved(:manor, GameLog { deal: 3 })
   move_wardrobe(tab, "Library")
   expect tab.is_visible("The wrong wardrobe") and tab.is_visible("10 measurements left")
   expect further(tab)
@@ -86,7 +82,7 @@ test "with nothing measured in Great Wyvern, two further runs are the proof" {
 // Any set with none to spare would do, and rules/report.tests checks that this is one.
 test "where no two runs would have done, the report gives more" {
   set_time_limit(120s)
-  tab = open_saved(Notes { house: :rectory, deal: 1 })
+  tab = open_saved(:rectory, GameLog { deal: 1 })
   move_wardrobe(tab, "Study")
   expect tab.is_visible("Found, on a hunch") and proof(tab) == further(tab)
   expect further(tab) == [
@@ -99,7 +95,7 @@ test "where no two runs would have done, the report gives more" {
 test "on a phone, even a long proof can be seen with its tapes, though the sketch was zoomed" {
   set_time_limit(120s)
   (width, height) = each((360, 640), (800, 390))
-  tab = open_saved(Notes { house: :manor, deal: 14 })
+  tab = open_saved(:manor, GameLog { deal: 14 })
   tab.resize(width, height)
   tab.click("Zoom in")
   tab.click("Move the Library wardrobe")

@@ -1,18 +1,20 @@
 // The diary in the browser's storage, along with whatever this tab couldn't save there.
 import storage
 import ./rules/diary { Diary }
+import ./rules/save_format { Save }
 import ./rules/unsaved { Unsaved }
 
 const key = "missing-room"
 
 // A slot whose save has failed stops following other tabs. So one slot does all of the writing, and
 // the other always has what the browser really holds.
-live writer = storage.slot(key, Diary {})
-live reader = storage.slot(key, Diary {})
+live writer = storage.slot(key, Save {})
+live reader = storage.slot(key, Save {})
+live saved = @reader.value.diary()
 
 var unsaved: Unsaved? = none
 
-pub live diary = @unsaved?.merged_with(@reader.value) else @reader.value
+pub live diary = @unsaved?.merged_with(@saved) else @saved
 pub live is_unreadable = @reader.is_unreadable
 
 // Makes a change to the newest diary, and saves all of that if there's room.
@@ -20,8 +22,8 @@ pub fn change<R: Owned>(make_change: pure fn(edit Diary) -> R) -> R {
   @reader.read_again()
   var mine = copy @diary
   result = make_change(edit mine)
-  @writer.set(mine)
+  @writer.set(Save.of(mine))
   @reader.read_again()
-  @unsaved = if @writer.has_failed { Unsaved { base: @reader.value, mine } } else { none }
+  @unsaved = if @writer.has_failed { Unsaved { base: @saved, mine } } else { none }
   result
 }

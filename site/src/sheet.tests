@@ -1,9 +1,9 @@
 // Measures the SVG of every house with a ruler, and compares that with the real plan.
 import test_tabs { BrowserTab, css }
 import ./rules/deals { real_plan }
-import ./rules/diary { Notes }
 import ./rules/findings { Findings }
 import ./rules/game { Game }
+import ./rules/game_log { GameLog }
 import ./rules/houses { House }
 import ./rules/plan { Plan }
 import ./rules/random_play { measured_at_random }
@@ -223,7 +223,7 @@ test "every house is drawn and labeled as it was measured" {
     measured_at_random(dealt, house.allowance, deal)
   }
 
-  tab = open_saved(Notes { house, deal: u32(deal) }.recording(played))
+  tab = open_saved(house, GameLog { deal: u32(deal) }.recording(played))
   expect_page(tab, played, played.findings(), real_plan(dealt))
 }
 
@@ -233,7 +233,7 @@ test "every house's real plan is drawn in full, with one void that's a room" {
   var played = survey(house.deal(house.first_deal))
   real = real_plan(played)
   expect played.move_wardrobe(real.secret)
-  tab = open_saved(Notes { house, deal: house.first_deal }.recording(played))
+  tab = open_saved(house, GameLog { deal: house.first_deal }.recording(played))
   expect_page(tab, played, real.in_full(), real)
   expect tab.texts(css(".room-name .room-size"))
     == real.sketch.rooms.map(room => size_of(room.walls, real))
@@ -260,7 +260,7 @@ test "a reading at a doorway isn't covered by one from the wall beside it" {
     "Pantry, north to south",
     "Pantry, west to east",
   ]
-  tab = open_saved(Notes { house: :rectory, deal: 37, runs })
+  tab = open_saved(:rectory, GameLog { deal: 37, runs })
   boxes = tab.bounding_boxes(css(".sketch .reading rect"))
   (doorway, wall) = (boxes[1], boxes[5])
   expect (doorway.x - wall.x).abs() >= wall.width or (doorway.y - wall.y).abs() >= wall.height

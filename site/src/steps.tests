@@ -8,7 +8,9 @@
 import json
 import test_tabs { BoundingBox, BrowserTab, css, open_blank_tab, wait }
 import ./rules/diary { Diary, Notes }
+import ./rules/game_log { GameLog }
 import ./rules/houses { House }
+import ./rules/save_format { Save }
 
 pub const fresh_start_notice = "Your saved games couldn’t be read, so the page has started afresh."
 pub const bad_link_notice = "That link doesn’t lead to a house"
@@ -131,7 +133,9 @@ const save_key = "missing-room"
 
 pub fn saved_text(tab: BrowserTab) -> Text? { tab.stored(:local, save_key) }
 
-pub fn saved_diary(tab: BrowserTab) -> Diary { json.decode<Diary>(saved_text(tab) else "\{\}") }
+pub fn saved_diary(tab: BrowserTab) -> Diary {
+  json.decode<Save>(saved_text(tab) else "\{\}").diary()
+}
 
 // A whole save, from the JSON of its houses' notes.
 pub fn save_of(pages: Str, last_house: House = House.cottage) -> Text {
@@ -153,6 +157,12 @@ pub fn open_with(save: Str, address: Str = "/", has_touch: Bool = false) -> Brow
   tab
 }
 
-pub fn open_saved(notes: Notes, has_touch: Bool = false) -> BrowserTab {
-  open_with(save_of(json.encode(notes), last_house: notes.house), has_touch: has_touch)
+pub fn open_saved(
+  house: House,
+  game: GameLog,
+  set_aside: [GameLog] = [],
+  has_touch: Bool = false,
+) -> BrowserTab {
+  diary = Diary { last_house: house, pages: [Notes { house, current: game, set_aside }] }
+  open_with(json.encode(Save.of(diary)), has_touch: has_touch)
 }

@@ -1,7 +1,7 @@
 // Every test in which two tabs share one browser's save belongs here, whatever else it's about.
 import random
 import test_tabs { BrowserTab, css, open_tab, wait }
-import ./rules/diary { Notes, SetAside }
+import ./rules/game_log { GameLog }
 import ./rules/houses { House }
 import ./steps {
   cottage_records, enter, expect_game, finish_quickly, fresh_start_notice, glance_at_hint,
@@ -127,7 +127,7 @@ type Closer = second_press | room | hint | house | other_measures | other_moves 
 test "a second press, a room, or a change of game or measurements closes Why?" {
   set_time_limit(120s)
   runs: List<Text> = ["Hall, north to south", "Bedroom, north to south", "Nursery, north to south"]
-  tab = open_saved(Notes { house: :cottage, runs, hinted_at: some([]) })
+  tab = open_saved(:cottage, GameLog { deal: 1, runs })
   other = open_tab("/")
   tab.click("Why? Bedroom wardrobe")
 
@@ -411,7 +411,7 @@ test "however two tabs play while the browser fills and empties, a move with roo
     stored = saved_diary(tabs[turn])
     expect is_full or stored.last_house == players[turn].house
     for any_house in House.all {
-      expect stored.notes(any_house).runs == (saved.get(any_house) else [])
+      expect stored.notes(any_house).game().runs == (saved.get(any_house) else [])
     }
 
     for index, player in players {
@@ -457,14 +457,14 @@ test "a reload opens the house of the last thing that counts, and open tabs keep
 
   // A game whose hints weren't counted has nothing to save for one.
   is_counted = act is not :new_hint | :same_hint or each(true, false)
-  tab = open_saved(Notes {
-    house: :cottage,
+  game = GameLog {
+    deal: 1,
     runs: ["Bedroom, north to south", "Nursery, north to south"],
     moved: if act == :play_again { 0 } else { none },
     hinted_at: if is_counted { some([]) } else { none },
-    set_aside: [SetAside { deal: 7, runs: ["Hall, west to east"] }],
-  })
+  }
 
+  tab = open_saved(:cottage, game, set_aside: [GameLog { deal: 7, runs: ["Hall, west to east"] }])
   if act == :same_hint {
     tab.click("Give me a hint")
     tab.click("Cancel")

@@ -13,9 +13,9 @@ pub live diary = saving.diary
 pub var house: House = @diary.last_house
 
 live notes = @diary.notes(@house)
-pub live deal = @notes.deal
+pub live deal = @notes.deal()
 pub live earlier_deal = @notes.earlier_deal()
-pub live hint_count = @notes.hints()?.size
+pub live hint_count = @notes.game().hinted_at?.size
 live dealt = dealt_game()
 pub live game = saved_game()
 
@@ -40,7 +40,7 @@ pub live placed = Layout(@game.sketch(), @real?.at else @game.drawing())
 // These two are functions so that the claims in app.stet can name them.
 pub fn dealt_game() -> Game { @house.deal(@deal) }
 
-pub fn saved_game() -> Game { @notes.replay(@dealt) }
+pub fn saved_game() -> Game { @notes.game().replay(@dealt) }
 
 // A length that's known already isn't worth any tape, so it's left alone.
 pub fn measure(run: Run) {

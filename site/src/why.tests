@@ -1,6 +1,6 @@
 import test_tabs { BrowserTab, css, open_tab, wait }
-import ./rules/diary { Notes }
 import ./rules/findings { deduce }
+import ./rules/game_log { GameLog }
 import ./rules/houses { House }
 import ./rules/random_play { measured_at_random }
 import ./rules/surveyor { survey }
@@ -23,9 +23,7 @@ const parlor_runs: List<Text> = [
   "Hall, west to east",
 ]
 
-fn open_cottage(runs: [Text]) -> BrowserTab {
-  open_saved(Notes { house: :cottage, runs, hinted_at: some([]) })
-}
+fn open_cottage(runs: [Text]) -> BrowserTab { open_saved(:cottage, GameLog { deal: 1, runs }) }
 
 fn listed(tab: BrowserTab) -> List<Text> { tab.texts(css(".why .lengths li")) }
 
@@ -134,14 +132,15 @@ test "a second Why? with the same tapes brings them back into the frame too" {
 test "no line has a Why? before anything is measured" {
   set_time_limit(120s)
   house = each(House.all)
-  expect open_saved(Notes { house }).count(css("[aria-expanded]")) == 0
+  expect open_saved(house, GameLog { deal: 1 }).count(css("[aria-expanded]")) == 0
 }
 
 test "a Why? that takes all ten of Great Wyvern's measurements still fits a phone" {
   set_time_limit(120s)
   (width, height) = each((360, 640), (800, 390))
   tab = open_saved(
-    Notes { house: :manor, deal: 30 }.recording(survey(House.manor.deal(30))),
+    :manor,
+    GameLog { deal: 30 }.recording(survey(House.manor.deal(30))),
     has_touch: true,
   )
   tab.resize(width, height)
@@ -156,7 +155,7 @@ test "in every house, each Why? lists what's left by crossing out from the last 
   house = each(House.all)
   played = measured_at_random(house.deal(7), house.allowance, 7)
   sketch = played.sketch()
-  tab = open_saved(Notes { house, deal: 7 }.recording(played))
+  tab = open_saved(house, GameLog { deal: 7 }.recording(played))
   lines = tab.texts(css(".wardrobe-depth"))
   expect 0 < tab.count(css("[aria-expanded]")) == lines.count(line => line != "unknown")
   for row, gap in sketch.wardrobes() {

@@ -1,5 +1,8 @@
+import json
+import json
 import ./lodge { lodge_plan, measured }
 import ./random_play { measured_at_random }
+import ./save_format { Save }
 
 fn finished(titles: [Str], gap: Int) -> Game {
   var played = measured(lodge_plan(), titles)
@@ -7,10 +10,15 @@ fn finished(titles: [Str], gap: Int) -> Game {
   played
 }
 
+fn reloaded(notes: Notes) -> Notes {
+  text = json.encode(Save.of(Diary { pages: [notes] }))
+  json.decode<Save>(text).diary().notes(notes.house)
+}
+
 test "the record is the shortest proof, and a guess or a miss doesn't touch it" {
   short = finished(["Hall, west to east", "Library to Study"], 0)
   long = finished(["Hall to Kitchen", "Hall, west to east", "Library to Study"], 0)
-  var notes = Notes { house: :cottage }, records = List<(Bool, Int?)>()
+  var notes = Notes(:cottage), records = List<(Bool, Int?)>()
   for played in [finished([], 2), finished([], 0), long, short, long, finished([], 2)] {
     notes = notes.recording(played).dealt_again()
     records.push((notes.is_found, notes.fewest))
@@ -21,7 +29,7 @@ test "the record is the shortest proof, and a guess or a miss doesn't touch it" 
 
 test "moves that break the rules are left out of a replay" {
   runs: List<Text> = ["Attic to Cellar", "Library to Study", "Library to Hall"]
-  played = Notes { house: :cottage, runs, moved: 99 }.replay(Game(lodge_plan(), 1))
+  played = GameLog { deal: 1, runs, moved: 99 }.replay(Game(lodge_plan(), 1))
   expect played.readings.map(reading => reading.feet) == [23] and played.moved is none
 }
 
@@ -38,8 +46,11 @@ test "a game that goes through JSON comes back the same, in any house" (
 
   // Some of these aren't wardrobes, which leaves the game under way.
   _ = played.move_wardrobe(choice % 16)
-  expect diary.write(Notes { house, deal }.recording(played), diary.notes(house))
-  loaded = json.decode<Diary>(json.encode(diary)).notes(house)
+  expect diary.write(
+    Notes { house, current: GameLog { deal } }.recording(played),
+    diary.notes(house),
+  )
+  loaded = reloaded(diary.notes(house)).game()
   expect loaded.deal == deal and loaded.replay(dealt) == played
 }
 
@@ -54,7 +65,7 @@ test "the unaided record is the shortest proof that had no hint" {
     (short, false),
     (long, false),
   ]
-  var notes = Notes { house: :cottage }, records = List<Int?>()
+  var notes = Notes(:cottage), records = List<Int?>()
   for (played, is_hinted) in games {
     if is_hinted { notes = notes.counting_hint() }
     notes = notes.recording(played).dealt_again()
@@ -70,13 +81,13 @@ type Step = go_to(Deal) | play_again | go_back | measure | ask_for_hint | finish
 test "however a house goes from deal to deal, each keeps its game, and Play again finds one to play" (
   steps: List<Step>,
 ) {
-  var notes = Notes { house: :cottage }
+  var notes = Notes(:cottage)
   var deal: u32 = 1, finished_deals = Set<u32>(), taken = Map<u32, Int>(), hinted = Set<u32>()
 
   // The other deals that are under way, from the one that was left longest ago.
   var waiting = List<u32>()
   for step in steps {
-    (before, is_finished) = (deal, finished_deals.has(deal))
+    (before, game, is_finished) = (deal, notes.game(), finished_deals.has(deal))
     match step {
       :go_to(next) => {
         notes = notes.at_deal(next)
@@ -91,7 +102,7 @@ test "however a house goes from deal to deal, each keeps its game, and Play agai
         deal = first
       }
       :measure if not is_finished => {
-        notes = Notes { ..notes, runs: notes.runs + ["in {deal}"], hinted_at: notes.hints() }
+        notes = Notes { ..notes, current: GameLog { ..game, runs: game.runs + ["in {deal}"] } }
         taken.get_or_insert(deal, 0) += 1
       }
       :ask_for_hint if not is_finished => {
@@ -99,7 +110,7 @@ test "however a house goes from deal to deal, each keeps its game, and Play agai
         _ = hinted.add(deal)
       }
       :finish if not is_finished => {
-        notes = Notes { ..notes, moved: Int(deal), hinted_at: notes.hints() }
+        notes = Notes { ..notes, current: GameLog { ..game, moved: Int(deal) } }
         _ = finished_deals.add(deal)
       }
       else => {}
@@ -107,26 +118,27 @@ test "however a house goes from deal to deal, each keeps its game, and Play agai
 
     if taken.has(before) and not finished_deals.has(before) { waiting.push(before) }
     waiting.retain(other => other != deal)
-    notes = json.decode<Notes>(json.encode(notes))
-    expect notes.deal == deal and notes.earlier_deal() == waiting.first()
-    expect notes.moved == if finished_deals.has(deal) { some(Int(deal)) } else { none }
-    expect notes.runs == List.filled_by(taken.get(deal) else 0, _ => "in {deal}")
-    expect notes.is_unaided() == not hinted.has(deal)
+    notes = reloaded(notes)
+    expect notes.deal() == deal and notes.earlier_deal() == waiting.first()
+    expect notes.game().moved == if finished_deals.has(deal) { some(Int(deal)) } else { none }
+    expect notes.game().runs == List.filled_by(taken.get(deal) else 0, _ => "in {deal}")
+    expect notes.game().is_unaided() == not hinted.has(deal)
   }
 }
 
 test "a game whose hints weren't counted still can't be unaided after it has been set aside" {
-  begun = Notes { house: :cottage, runs: ["Hall, west to east"] }
-  back = json.decode<Notes>(json.encode(begun.at_deal(7))).at_deal(1)
-  expect back == begun and back.hints() is none
+  current = GameLog { deal: 1, runs: ["Hall, west to east"], hinted_at: none }
+  begun = Notes { house: :cottage, current }
+  back = reloaded(begun.at_deal(7)).at_deal(1)
+  expect back == begun and back.game().hinted_at is none
 }
 
 test "nothing is set aside for a deal that wasn't begun" {
-  notes = Notes { house: :cottage }.recording(finished(["Hall, west to east"], 0))
+  notes = Notes(:cottage).recording(finished(["Hall, west to east"], 0))
   expect notes.dealt_again().at_deal(7).set_aside
-    == [SetAside { deal: 1, runs: ["Hall, west to east"], moved: 0 }]
+    == [GameLog { deal: 1, runs: ["Hall, west to east"], moved: 0 }]
 }
 
 test "the deal after the last is the first" {
-  expect Notes { house: :cottage, deal: 4_294_967_295 }.dealt_again().deal == 0
+  expect Notes(:cottage).at_deal(4_294_967_295).dealt_again().deal() == 0
 }

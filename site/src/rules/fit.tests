@@ -1,5 +1,5 @@
-import ./diary { Notes }
 import ./game { Game }
+import ./game_log { GameLog }
 import ./houses { House }
 import ./lodge { lodge, lodge_plan, lodge_positions, measured }
 import ./plan { Plan }
@@ -41,5 +41,5 @@ test "feet that are too few for a wardrobe's void go to the chimney that shares 
     "Bedroom to Nursery",
     "Parlor to Kitchen",
   ]
-  expect drawn_gaps(Notes { house: :cottage, runs }.replay(House.cottage.deal(deal))) == depths
+  expect drawn_gaps(GameLog { deal: u32(deal), runs }.replay(House.cottage.deal(deal))) == depths
 }

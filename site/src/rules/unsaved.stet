@@ -1,5 +1,6 @@
 // Putting what a tab couldn't save together with what other tabs have saved since.
-import ./diary { Diary, Notes, SetAside }
+import ./diary { Diary, Notes }
+import ./game_log { GameLog }
 import ./houses { House }
 
 // `base` is what the browser held when it refused `mine`.
@@ -34,7 +35,10 @@ pub fn merged_notes(base: Notes, mine: Notes, theirs: Notes) -> Notes {
   claim if mine == base { result == theirs }
 
   // Otherwise the other tab's game stays on the screen, and each deal is settled by itself.
-  claim if theirs != base { result.house == theirs.house and result.deal == theirs.deal }
+  claim if theirs != base {
+    result.house == theirs.house and result.deal() == theirs.deal()
+  }
+
   claim every deal: u32 {
     result.game_in(deal)
       == merged_game(base.game_in(deal), mine.game_in(deal), theirs.game_in(deal))
@@ -45,22 +49,19 @@ pub fn merged_notes(base: Notes, mine: Notes, theirs: Notes) -> Notes {
   their_deals = theirs.deals()
   deals = their_deals + mine.deals().filter(deal => not their_deals.has(deal))
   games = deals.map(deal => settled(deal, base, mine, theirs))
-  set_aside = games.filter(game => game.deal != theirs.deal and game.is_begun())
+  set_aside = games.filter(game => game.deal != theirs.deal() and game.is_begun())
   prove every game in set_aside { game == settled(game.deal, base, mine, theirs) }
   prove every deal: u32 {
-    if deal != theirs.deal and settled(deal, base, mine, theirs).is_begun() {
+    if deal != theirs.deal() and settled(deal, base, mine, theirs).is_begun() {
       deals.has(deal)
         and games.has(settled(deal, base, mine, theirs))
         and set_aside.has(settled(deal, base, mine, theirs))
     }
   }
 
-  shown = settled(theirs.deal, base, mine, theirs)
   Notes {
     ..theirs,
-    runs: shown.runs,
-    moved: shown.moved,
-    hinted_at: shown.hinted_at,
+    current: settled(theirs.deal(), base, mine, theirs),
     is_found: mine.is_found or theirs.is_found,
     fewest: best(mine.fewest, theirs.fewest),
     fewest_unaided: best(mine.fewest_unaided, theirs.fewest_unaided),
@@ -68,14 +69,14 @@ pub fn merged_notes(base: Notes, mine: Notes, theirs: Notes) -> Notes {
   }
 }
 
-fn settled(deal: u32, base: Notes, mine: Notes, theirs: Notes) -> SetAside {
-  claim result.deal == deal and (result.is_begun() or result == SetAside { deal })
+fn settled(deal: u32, base: Notes, mine: Notes, theirs: Notes) -> GameLog {
+  claim result.deal == deal and (result.is_begun() or result == GameLog { deal })
   claim if result.is_begun() { mine.deals().has(deal) or theirs.deals().has(deal) }
 
   merged_game(base.game_in(deal), mine.game_in(deal), theirs.game_in(deal))
 }
 
-pub fn merged_game(base: SetAside, mine: SetAside, theirs: SetAside) -> SetAside {
+pub fn merged_game(base: GameLog, mine: GameLog, theirs: GameLog) -> GameLog {
   // This tab's game is kept, unless another tab has played on in it.
   claim if theirs == base { result == mine }
   claim if theirs != base { result.runs == theirs.runs and result.moved == theirs.moved }
@@ -93,7 +94,7 @@ pub fn merged_game(base: SetAside, mine: SetAside, theirs: SetAside) -> SetAside
   if theirs == base { return mine }
   if mine == base or theirs.moved is not none { return theirs }
   hints = theirs.hinted_at else return theirs
-  SetAside { ..theirs, hinted_at: hints + (mine.hinted_at else []).filter(at => not hints.has(at)) }
+  GameLog { ..theirs, hinted_at: hints + (mine.hinted_at else []).filter(at => not hints.has(at)) }
 }
 
 fn best(one: Int?, other: Int?) -> Int? { [one, other].filter_map(record => record).min() }
