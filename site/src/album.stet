@@ -30,14 +30,14 @@ pub view Album(on.close) {
           aria-current={if house == visit.house { "true" }}
           on.click={enter(house)}
         >
-          if notes.is_found {
+          if notes.records.is_found {
             <svg viewBox="0 0 480 280" aria-hidden="true"><Interior house={house}/></svg>
           } else {
             <Thumbnail house={house}/>
           }
           <b>{house.title}</b>
           <small>{progress(notes)}</small>
-          if notes.fewest_unaided is some(used) {
+          if notes.records.fewest_unaided is some(used) {
             <span class="unaided">"Unaided with {used}"</span>
           }
         </button>
@@ -56,8 +56,8 @@ view Thumbnail(house: House) {
 }
 
 fn progress(notes: Notes) -> Text {
-  if notes.fewest is some(used) { return "Proved with {used} of {notes.house.allowance}" }
-  if notes.is_found { return "Found on a hunch" }
+  if notes.records.fewest is some(used) { return "Proved with {used} of {notes.house.allowance}" }
+  if notes.records.is_found { return "Found on a hunch" }
   if notes.game().moved is not none { return "Still missing" }
   if not notes.game().runs.is_empty() { return "Under way" }
   "{draft_of(notes.house).sketch().wardrobes().size} wardrobes"

@@ -3,14 +3,13 @@ import ./game { Game, Outcome }
 import ./game_log { GameLog }
 import ./houses { House, draft_of }
 import ./link { Link }
+import ./records { Records }
 
 pub data Notes {
   house: House,
   current: GameLog,               // This is just as it was saved, so read it by `game`.
   set_aside: List<GameLog> = [],  // The one that was left longest ago is first.
-  is_found: Bool = false,
-  fewest: Int? = none,
-  fewest_unaided: Int? = none,
+  records: Records = Records {},
 }
 
 // A house that has never been played. save_format.stet says why it has no `hinted_at`.
@@ -99,54 +98,43 @@ pub proof fn never_forgets_hint(notes: Notes, played: Game) {
   claim if not notes.game().is_unaided()
       and (played.moved is not none or played.readings.size > 0) {
     not notes.recording(played).game().is_unaided()
-      and notes.recording(played).fewest_unaided == notes.fewest_unaided
+      and notes.recording(played).records.fewest_unaided == notes.records.fewest_unaided
   }
 }
 
 pub fn Notes.recording(self, played: Game) -> Notes {
   claim result.game().has_moves_of(played) and result.house == @house and result.deal() == @deal()
-  claim result.is_found == (@is_found or played.outcome() is some(:proved | :lucky))
+  claim result.records.is_found == (@records.is_found or played.outcome() is some(:proved | :lucky))
   claim result.set_aside == @set_aside
 
   // Only a proof sets a record, and a longer one doesn't replace it.
-  spec is_best = played.readings.size < (@fewest else Int.max_value())
-  claim result.fewest
+  spec is_best = played.readings.size < (@records.fewest else Int.max_value())
+  claim result.records.fewest
     == if played.outcome() == Outcome.proved and is_best {
       some(played.readings.size)
     } else {
-      @fewest
+      @records.fewest
     }
 
   // The unaided record is kept in the same way, but only by a game that's known to have no hints.
-  spec is_best_unaided = played.readings.size < (@fewest_unaided else Int.max_value())
+  spec is_best_unaided = played.readings.size < (@records.fewest_unaided else Int.max_value())
   claim result.current.hinted_at == @game().hinted_at
-  claim result.fewest_unaided
+  claim result.records.fewest_unaided
     == if played.outcome() == Outcome.proved and @game().hinted_at is some([]) and is_best_unaided {
       some(played.readings.size)
     } else {
-      @fewest_unaided
+      @records.fewest_unaided
     }
 
-  outcome = played.outcome()
-  used = played.readings.size
-  Notes {
-    ..self,
-    current: @game().recording(played),
-    is_found: @is_found or outcome is some(:proved | :lucky),
-    fewest: if outcome is some(:proved) { min(used, @fewest else used) } else { @fewest },
-    fewest_unaided: if outcome is some(:proved) and @game().is_unaided() {
-      min(used, @fewest_unaided else used)
-    } else {
-      @fewest_unaided
-    },
-  }
+  game = @game()
+  records = @records.best(Records.set_by(played, game.is_unaided()))
+  Notes { ..self, current: game.recording(played), records }
 }
 
 // Goes to a deal, and sets aside the game that it leaves.
 pub fn Notes.at_deal(self, deal: u32) -> Notes {
   claim result.house == @house and result.deal() == deal
-  claim result.is_found == @is_found and result.fewest == @fewest
-  claim result.fewest_unaided == @fewest_unaided
+  claim result.records == @records
   claim if deal == @deal() { identical(result, self) }
   claim if deal != @deal() and not @has_set_aside(deal) { result.game() == GameLog { deal } }
 
@@ -191,8 +179,7 @@ fn Notes.is_waiting(self, game: GameLog) -> Bool {
 pub fn Notes.dealt_again(self) -> Notes {
   // A plan that has been seen isn't dealt again, and the album loses nothing.
   claim identical(result, @at_deal(result.deal())) and result.game().moved is none
-  claim result.house == @house and result.is_found == @is_found and result.fewest == @fewest
-  claim result.fewest_unaided == @fewest_unaided
+  claim result.house == @house and result.records == @records
   claim @has_set_aside(result.deal()) or result.game() == GameLog { deal: result.deal() }
 
   // It goes up, and passes over only deals that are finished.

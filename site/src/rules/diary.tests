@@ -21,7 +21,7 @@ test "the record is the shortest proof, and a guess or a miss doesn't touch it" 
   var notes = Notes(:cottage), records = List<(Bool, Int?)>()
   for played in [finished([], 2), finished([], 0), long, short, long, finished([], 2)] {
     notes = notes.recording(played).dealt_again()
-    records.push((notes.is_found, notes.fewest))
+    records.push((notes.records.is_found, notes.records.fewest))
   }
 
   expect records == [(false, none), (true, none), (true, 3), (true, 2), (true, 2), (true, 2)]
@@ -69,7 +69,7 @@ test "the unaided record is the shortest proof that had no hint" {
   for (played, is_hinted) in games {
     if is_hinted { notes = notes.counting_hint() }
     notes = notes.recording(played).dealt_again()
-    records.push(notes.fewest_unaided)
+    records.push(notes.records.fewest_unaided)
   }
 
   expect records == [none, none, 3, 3, 2, 2]

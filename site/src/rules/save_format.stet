@@ -13,6 +13,7 @@ import json { Json }
 import ./diary { Diary, Notes }
 import ./game_log { GameLog }
 import ./houses { House }
+import ./records { Records }
 
 pub data Save { last_house: House = House.cottage, pages: List<SavedNotes> = [] }
 Save is Json
@@ -46,9 +47,9 @@ fn SavedNotes.of(notes: Notes) -> SavedNotes {
     runs: notes.current.runs,
     moved: notes.current.moved,
     hinted_at: notes.current.hinted_at,
-    is_found: notes.is_found,
-    fewest: notes.fewest,
-    fewest_unaided: notes.fewest_unaided,
+    is_found: notes.records.is_found,
+    fewest: notes.records.fewest,
+    fewest_unaided: notes.records.fewest_unaided,
     set_aside: notes.set_aside,
   }
 }
@@ -58,9 +59,7 @@ fn SavedNotes.notes(self) -> Notes {
     house: @house,
     current: GameLog { deal: @deal, runs: @runs, moved: @moved, hinted_at: @hinted_at },
     set_aside: @set_aside,
-    is_found: @is_found,
-    fewest: @fewest,
-    fewest_unaided: @fewest_unaided,
+    records: Records { is_found: @is_found, fewest: @fewest, fewest_unaided: @fewest_unaided },
   }
 }
 

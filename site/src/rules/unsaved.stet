@@ -62,9 +62,7 @@ pub fn merged_notes(base: Notes, mine: Notes, theirs: Notes) -> Notes {
   Notes {
     ..theirs,
     current: settled(theirs.deal(), base, mine, theirs),
-    is_found: mine.is_found or theirs.is_found,
-    fewest: best(mine.fewest, theirs.fewest),
-    fewest_unaided: best(mine.fewest_unaided, theirs.fewest_unaided),
+    records: mine.records.best(theirs.records),
     set_aside,
   }
 }
@@ -97,8 +95,6 @@ pub fn merged_game(base: GameLog, mine: GameLog, theirs: GameLog) -> GameLog {
   GameLog { ..theirs, hinted_at: hints + (mine.hinted_at else []).filter(at => not hints.has(at)) }
 }
 
-fn best(one: Int?, other: Int?) -> Int? { [one, other].filter_map(record => record).min() }
-
 // No ending that's saved is undone.
 pub proof fn keeps_saved_endings(base: Notes, mine: Notes, theirs: Notes) {
   require mine.keeps_endings(base) and theirs.house == base.house
@@ -110,9 +106,9 @@ pub proof fn keeps_records(base: Notes, mine: Notes, theirs: Notes) {
   require mine != base and theirs != base
 
   spec merged = merged_notes(base, mine, theirs)
-  claim merged.is_found == (mine.is_found or theirs.is_found)
-  claim is_best(merged.fewest, mine.fewest, theirs.fewest)
-  claim is_best(merged.fewest_unaided, mine.fewest_unaided, theirs.fewest_unaided)
+  claim merged.records.is_found == (mine.records.is_found or theirs.records.is_found)
+  claim is_best(merged.records.fewest, mine.records.fewest, theirs.records.fewest)
+  claim is_best(merged.records.fewest_unaided, mine.records.fewest_unaided, theirs.records.fewest_unaided)
 }
 
 pub spec fn is_best(record: Int?, one: Int?, other: Int?) -> Bool {
