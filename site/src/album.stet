@@ -7,6 +7,7 @@ import ./drawing/rooms { Block }
 import ./drawing/scene { Interior }
 import ./rules/diary { Notes }
 import ./rules/houses { House, draft_of }
+import ./saving
 import ./visit
 
 pub view Album(on.close) {
@@ -24,7 +25,7 @@ pub view Album(on.close) {
     </header>
     <div class="houses">
       for house in House.all {
-        notes = visit.diary.notes(house)
+        notes = saving.diary.notes(house)
         <button
           class="plain house"
           aria-current={if house == visit.house { "true" }}

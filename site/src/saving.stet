@@ -10,20 +10,23 @@ const key = "missing-room"
 // the other always has what the browser really holds.
 live writer = storage.slot(key, Save {})
 live reader = storage.slot(key, Save {})
-live saved = @reader.value.diary()
 
 var unsaved: Unsaved? = none
 
-pub live diary = @unsaved?.merged_with(@saved) else @saved
+pub live diary = @unsaved?.merged_with(saved()) else saved()
 pub live is_unreadable = @reader.is_unreadable
+
+// A live value would keep one more copy of every game.
+fn saved() -> Diary { (copy @reader.value).diary() }
 
 // Makes a change to the newest diary, and saves all of that if there's room.
 pub fn change<R: Owned>(make_change: pure fn(edit Diary) -> R) -> R {
   @reader.read_again()
   var mine = copy @diary
   result = make_change(edit mine)
-  @writer.set(Save.of(mine))
+  save = Save.of(mine)
+  @writer.set(save)
   @reader.read_again()
-  @unsaved = if @writer.has_failed { Unsaved { base: @saved, mine } } else { none }
+  @unsaved = if @writer.has_failed { Unsaved { base: saved(), mine: save.diary() } } else { none }
   result
 }

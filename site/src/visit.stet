@@ -8,11 +8,9 @@ import ./rules/report { report_on }
 import ./rules/tape { Run }
 import ./saving
 
-pub live diary = saving.diary
+pub var house: House = saving.diary.last_house
 
-pub var house: House = @diary.last_house
-
-live notes = @diary.notes(@house)
+live notes = saving.diary.notes(@house)
 pub live deal = @notes.deal()
 pub live earlier_deal = @notes.earlier_deal()
 pub live hint_count = @notes.game().hinted_at?.size

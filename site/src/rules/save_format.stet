@@ -32,35 +32,33 @@ pub data SavedNotes {
 
 SavedNotes is Json
 
-pub fn Save.of(diary: Diary) -> Save {
-  Save { last_house: diary.last_house, pages: diary.pages.map(SavedNotes.of) }
+// These take what they convert, so that a long list of games is moved and not copied.
+pub fn Save.of(take diary: Diary) -> Save {
+  Diary { last_house, pages } = take diary
+  var saved = List<SavedNotes>()
+  for notes in take pages { saved.push(SavedNotes.of(notes)) }
+  Save { last_house, pages: saved }
 }
 
-pub fn Save.diary(self) -> Diary {
-  Diary { last_house: @last_house, pages: @pages.map(saved => saved.notes()) }
+pub fn Save.diary(take self) -> Diary {
+  Save { last_house, pages } = take self
+  var notes = List<Notes>()
+  for saved in take pages { notes.push(saved.notes()) }
+  Diary { last_house, pages: notes }
 }
 
-fn SavedNotes.of(notes: Notes) -> SavedNotes {
-  SavedNotes {
-    house: notes.house,
-    deal: notes.current.deal,
-    runs: notes.current.runs,
-    moved: notes.current.moved,
-    hinted_at: notes.current.hinted_at,
-    is_found: notes.records.is_found,
-    fewest: notes.records.fewest,
-    fewest_unaided: notes.records.fewest_unaided,
-    set_aside: notes.set_aside,
-  }
+fn SavedNotes.of(take notes: Notes) -> SavedNotes {
+  Notes { house, current, set_aside, records } = take notes
+  GameLog { deal, runs, moved, hinted_at } = take current
+  Records { is_found, fewest, fewest_unaided } = take records
+  SavedNotes { house, deal, runs, moved, hinted_at, is_found, fewest, fewest_unaided, set_aside }
 }
 
-fn SavedNotes.notes(self) -> Notes {
-  Notes {
-    house: @house,
-    current: GameLog { deal: @deal, runs: @runs, moved: @moved, hinted_at: @hinted_at },
-    set_aside: @set_aside,
-    records: Records { is_found: @is_found, fewest: @fewest, fewest_unaided: @fewest_unaided },
-  }
+fn SavedNotes.notes(take self) -> Notes {
+  SavedNotes { house, deal, runs, moved, hinted_at, is_found, fewest, fewest_unaided, set_aside } =
+    take self
+  current = GameLog { deal, runs, moved, hinted_at }
+  Notes { house, current, set_aside, records: Records { is_found, fewest, fewest_unaided } }
 }
 
 // Going between the two layouts loses nothing and adds nothing, either way.

@@ -108,7 +108,9 @@ pub proof fn keeps_records(base: Notes, mine: Notes, theirs: Notes) {
   spec merged = merged_notes(base, mine, theirs)
   claim merged.records.is_found == (mine.records.is_found or theirs.records.is_found)
   claim is_best(merged.records.fewest, mine.records.fewest, theirs.records.fewest)
-  claim is_best(merged.records.fewest_unaided, mine.records.fewest_unaided, theirs.records.fewest_unaided)
+  claim is_best(
+    merged.records.fewest_unaided, mine.records.fewest_unaided, theirs.records.fewest_unaided,
+  )
 }
 
 pub spec fn is_best(record: Int?, one: Int?, other: Int?) -> Bool {
