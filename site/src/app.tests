@@ -1,5 +1,7 @@
 import test_tabs { css, open_tab, wait }
-import ./steps { drawn_size, is_inside, lengths, measure, open_touch_screen, window_box }
+import ./steps {
+  drawn_size, expect_game, is_inside, lengths, measure, open_touch_screen, window_box,
+}
 
 with test_tabs
 
@@ -188,4 +190,23 @@ test "the sketch and the notebook share the window, side by side if it's short a
 test "random clicks and reloads break nothing" {
   set_time_limit(120s)
   open_tab("/").run_random_steps(120)
+}
+
+test "the first game in README.md goes as it's shown there" {
+  set_time_limit(120s)
+  tab = open_tab("/")
+  expect_game(tab, "Wren Cottage", 5)
+  for control in ["Hall", "Hall, west to east", "Nursery", "Bedroom to Nursery"] {
+    tab.click(control)
+    wait(2s)
+  }
+
+  expect lengths(tab) == ["46 ft", "37 ft"]
+  expect tab.texts(css(".sum p")) == ["9 ft is missing. It’s behind the Nursery wardrobe."]
+  tab.click("Nursery wardrobe")
+  tab.click("Move it")
+  wait(4s)
+  expect tab.is_visible("The birthday present")
+  tab.click("See the real plan")
+  expect tab.is_visible("Found, and proved") and tab.is_visible("The report")
 }

@@ -14,6 +14,8 @@ pub data Notes {
 
 // A house that has never been played. save_format.stet says why it has no `hinted_at`.
 pub fn Notes.new(house: House) -> Notes {
+  claim result.house == house and result.game() == GameLog { deal: house.first_deal }
+
   Notes { house, current: GameLog { deal: house.first_deal, hinted_at: none } }
 }
 
